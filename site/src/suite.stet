@@ -1,0 +1,131 @@
+// All that the developer has told the page. Every figure that it shows is derived from a Suite.
+import glob
+import json { Json }
+import ./durations { Millis }
+import ./ordering { Link }
+
+pub const max_runners = 64
+
+pub type RunnerCount = Int where 1 <= it <= max_runners
+
+// Runners are counted from 0 in the code, and from 1 on the page.
+pub type RunnerIndex = Int where 0 <= it < max_runners
+
+// How much later than the others a runner may finish before it counts as lagging, in percent.
+pub type Tolerance = Int where 1 <= it <= 100
+
+// How much room a split leaves for erratic tests, in standard deviations of each runner's time.
+pub table Caution | label: Str | deviations: F64 {
+  off             | "None"     | 0.0
+  normal          | "Some"     | 1.0
+  high            | "Plenty"   | 2.0
+}
+
+// A test that the run skipped is listed with no time.
+pub data Run { name: Text, times: Map<Text, Millis?> = Map() }
+
+// A setup is needed by the tests that it names, and by those that fit one of its patterns.
+pub data Setup { name: Text, cost: Millis, tests: List<Text> = [], patterns: List<Text> = [] }
+
+pub fn Setup.is_needed_by(self, test: Str) -> Bool {
+  @tests.has(test) or @patterns.any(pattern => fits(test, pattern))
+}
+
+// In a pattern, * stands for any text. Nothing else is special, since names are full of
+// punctuation.
+pub fn fits(test: Str, pattern: Str) -> Bool {
+  glob.matches_wildcard(pattern.replace(`\`, `\\`).replace("?", `\?`), test)
+}
+
+// Tests that have to run in this order. Chains may share tests.
+pub type Chain = List<Text>
+pub type Chains = List<Chain> where ordering.depths(links_of(it)) is not none
+
+pub fn links_of(chains: [Chain]) -> List<Link> {
+  claim every chain in chains {
+    every at in 1..chain.size {
+      result.has(Link { earlier: chain[at - 1], later: chain[at] })
+    }
+  }
+
+  chains.flat_map(links_in)
+}
+
+fn links_in(chain: Chain) -> List<Link> {
+  List.filled_by(max(0, chain.size - 1), at => Link { earlier: chain[at], later: chain[at + 1] })
+}
+
+pub data Suite {
+  runs: List<Run> = [],
+  // The tests that were added by hand, each with the developer's guess if she made one.
+  added: Map<Text, Millis?> = Map(),
+  setups: List<Setup> = [],
+  chains: Chains = [],
+  pins: Map<Text, RunnerIndex> = Map(),
+  runner_count: RunnerCount = 4,
+  caution: Caution = :normal,
+  tolerance: Tolerance = 20,
+  is_example: Bool = false,
+}
+
+Suite is Json
+
+// A test that a chain names stays in the suite after its runs have gone, since others depend on it.
+pub fn Suite.test_names(self) -> Set<Text> {
+  claim every run in @runs {
+    every name, _ in run.times { result.has(name) }
+  }
+
+  claim every name, _ in @added { result.has(name) }
+  claim every chain in @chains {
+    every name in chain { result.has(name) }
+  }
+
+  Set.of(@runs.flat_map(run => run.times.keys()) + @added.keys() + @chains.flatten())
+}
+
+// A run is known by its name, so one that has none, or another run's, is numbered.
+pub fn Suite.add_run(edit self, run: Run) {
+  is_unnamed = run.name.is_blank()
+  stem = if is_unnamed { "Run" } else { run.name.trim() }
+  var number = if is_unnamed { @runs.size + 1 } else { 1 }
+  var name = if is_unnamed { "{stem} {number}" } else { "{stem}" }
+  while @runs.any(other => other.name == name) {
+    number += 1
+    name = "{stem} {number}"
+  }
+
+  @runs.push(Run { ..run, name })
+}
+
+// Puts `setup` in the place of the one that's named `replacing`, or else at the end.
+pub fn Suite.save_setup(edit self, setup: Setup, replacing: Str?) {
+  match @setups.find_where(other => other.name == replacing) {
+    some(at) => @setups[at] = setup
+    none => @setups.push(setup)
+  }
+}
+
+// The chains with `chain` in the place of `replacing`, or none if they'd contradict each other.
+pub fn Suite.chains_with(self, chain: Chain, replacing: Chain?) -> Chains? {
+  var chains: List<Chain> = @chains.map(other => if other == replacing { chain } else { other })
+  chains.push(chain)
+  Chains.of(Set.of(chains).into_list())
+}
+
+// Linked tests share a runner, so this pin takes the place of any other in the test's group.
+pub fn Suite.pin(edit self, test: Str, runner: RunnerIndex) {
+  leaders = ordering.leaders(links_of(@chains))
+  @pins.retain((other, _) => leaders.of(other) != leaders.of(test))
+  @pins[test] = runner
+}
+
+// Forgets a test altogether, as when it has been deleted since those runs.
+pub fn Suite.remove_test(edit self, test: Str) {
+  for edit run in @runs { run.times.swap_remove(test) }
+  for edit setup in @setups { setup.tests.retain(other => other != test) }
+  @added.swap_remove(test)
+  @pins.swap_remove(test)
+  shortened = @chains.map(chain => chain.filter(other => other != test))
+  @chains = Set.of(shortened.filter(chain => chain.size > 1)).into_list()
+}

@@ -1,0 +1,56 @@
+import ./helpers { run_of }
+
+test "a test is listed once, wherever it was named" {
+  suite = Suite {
+    runs: [run_of("one", [("a", 1), ("b", 1)]), run_of("two", [("b", 1)])],
+    added: Map.of_pairs([("c", none)]),
+    chains: [["a", "d"]],
+  }
+
+  expect suite.test_names().keys() == ["a", "b", "c", "d"]
+}
+
+test "no two runs get the same name" {
+  var suite = Suite {}
+  for name in ["Run 2", "", "main", "main", " "] { suite.add_run(Run { name }) }
+  expect suite.runs.map(run => run.name) == ["Run 2", "Run 3", "main", "main 2", "Run 5"]
+}
+
+test "only a star is special in a pattern, and nothing is in a name" {
+  setup = Setup { name: "Database", cost: 1, tests: ["2 * 3"], patterns: [`db\*`, "why?*"] }
+  expect setup.is_needed_by(each(`db\users`, "why? because", "2 * 3"))
+  expect not setup.is_needed_by(each(`api\db\users`, "whys", "2 + 3"))
+}
+
+test "a chain that contradicts another is refused, unless it replaces that one" {
+  suite = Suite { chains: [["a", "b"], ["b", "c"]] }
+  expect suite.chains_with(["c", "a"], none) is none
+  expect suite.chains_with(["c", "a"], ["a", "b"]) == [["c", "a"], ["b", "c"]]
+  expect suite.chains_with(["a", "b"], none) == suite.chains
+}
+
+test "a pin replaces the others in its group, and no more" {
+  var suite = Suite { chains: [["a", "b"], ["c", "b"]] }
+  suite.pin("a", 0)
+  suite.pin("z", 1)
+  suite.pin("c", 2)
+  expect suite.pins.keys() == ["z", "c"]
+}
+
+test "removing a test closes up its chains" {
+  var suite = Suite { runs: [run_of("one", [("b", 1)])], chains: [["a", "b", "c"], ["b", "c"]] }
+  suite.pin("b", 0)
+  suite.remove_test("b")
+  expect suite.chains == [["a", "c"]]
+  expect suite.pins.is_empty() and not suite.test_names().has("b")
+}
+
+test "a skipped test is still there after saving" {
+  suite = Suite { runs: [Run { name: "one", times: Map.of_pairs([("skipped", none)]) }] }
+  expect json.try_decode<Suite>(json.encode(suite)) == suite
+}
+
+test "saved text that breaks a rule isn't read" {
+  text = each(`{"chains":[["a","b","a"]]}`, `{"runner_count":0}`, `{"added":{"free":0}}`)
+  expect json.try_decode<Suite>(text) is none
+}
