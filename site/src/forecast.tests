@@ -1,0 +1,28 @@
+import ./helpers { run_of }
+
+fn medians() -> Medians {
+  Medians([
+    run_of("one", [("e2e/a", 50), ("e2e/b", 10), ("unit/a.py::x", 1), ("unit/a.py::y", 2)]),
+    run_of("two", [("e2e/a", 70), ("e2e/c", 200), ("unit/a.py::z", 3), ("unit/b.py::x", 7)]),
+  ])
+}
+
+test "a run that missed a test doesn't lower its average, and a guess doesn't replace it" {
+  found = forecast("a", [10_000, none, 20_000, 30_000], 5000, medians())
+  expect found == Forecast { expected: 20_000, spread: 10_000.0, basis: :measured }
+}
+
+test "an estimate comes from the closest thing that's known" {
+  expect forecast("e2e/new", [none], 5000, medians()) == estimate(5000, :guess)
+  expect forecast("e2e/new", [none], none, medians()) == estimate(60_000, :neighbors)
+  expect forecast("unit/a.py::new[a/b]", [], none, medians()) == estimate(2000, :neighbors)
+  expect forecast("api/new", [none], none, medians()) == estimate(7000, :whole_suite)
+  expect forecast("api/new", [], none, Medians([])) == estimate(30_000, :default)
+}
+
+test "a test is erratic only if its swings are large and noticeable" {
+  expect forecast("a", [10_000, 20_000], none, medians()).is_erratic()
+  expect not forecast("a", [100_000, 110_000], none, medians()).is_erratic()
+  expect not forecast("a", [10, 200], none, medians()).is_erratic()
+  expect not forecast("a", [none], 60_000, medians()).is_erratic()
+}
