@@ -1,0 +1,101 @@
+// Gathers all that's known about each test into one list, which is what gets split.
+import ./durations { Millis }
+import ./forecast { Forecast, Medians }
+import ./ordering { Link }
+import ./suite { RunnerIndex, Setup, Suite, links_of }
+
+pub data Test {
+  name: Text,
+  // Its time in each past run, or none where it wasn't timed.
+  history: List<Millis?>,
+  forecast: Forecast,
+  // The positions of the setups that it needs.
+  setups: List<Int>,
+  // Tests with the same leader have to share a runner.
+  leader: Text,
+  pin: RunnerIndex?,
+}
+
+// The tests are in an order in which they can be run.
+pub type Workload {
+  pub readonly tests: List<Test>,
+  pub readonly setups: List<Setup>,
+  pub readonly links: List<Link>,
+  pub readonly run_names: List<Text>,
+}
+  claim every i, one in @tests {
+    every j, other in @tests { i == j or one.name != other.name }
+  }
+  claim every i, one in @tests {
+    every j, other in @tests {
+      if @links.has(Link { earlier: one.name, later: other.name }) {
+        i < j and one.leader == other.leader
+      }
+    }
+  }
+
+pub fn Workload.new(suite: Suite) -> Workload {
+  claim every name in suite.test_names() {
+    any test in result.tests { test.name == name }
+  }
+
+  claim every test in result.tests { is_true_to(suite, test) }
+  claim result.setups == suite.setups and result.links == links_of(suite.chains)
+
+  links = links_of(suite.chains)
+  leaders = ordering.leaders(links)
+  medians = Medians(suite.runs)
+  tests = in_running_order(suite.test_names(), links)
+    .map(name => describe(suite, name, leaders.of(name), medians))
+  Workload { tests, setups: suite.setups, links, run_names: suite.runs.map(run => run.name) }
+}
+
+// A test has the pin and the setups that the suite gives it, and is labeled as an estimate just
+// when no run has timed it.
+pub spec fn is_true_to(suite: Suite, test: Test) -> Bool {
+  is_untimed = every run in suite.runs { run.time_of(test.name) is none }
+  has_its_setups = every at, setup in suite.setups {
+    test.setups.has(at) == setup.is_needed_by(test.name)
+  }
+
+  test.pin == suite.pins.get(test.name)
+    and has_its_setups
+    and test.forecast.is_estimate() == is_untimed
+}
+
+// Tests are in the order of their names, except that those in a group follow one another.
+fn in_running_order(names: Set<Text>, links: [Link]) -> List<Text> {
+  claim every name in names { result.has(name) }
+  claim every i, one in result {
+    every j, other in result { i == j or one != other }
+  }
+
+  claim every i, earlier in result {
+    every j, later in result {
+      if links.has(Link { earlier, later }) { i < j }
+    }
+  }
+
+  leaders = ordering.leaders(links)
+  depths = ordering.depths(links) else panic("a suite's chains never make a circle")
+  names.keys().sorted_by(name => (leaders.of(name), depths.of(name)))
+}
+
+fn describe(suite: Suite, name: Str, leader: Str, medians: Medians) -> Test {
+  claim result.name == name and result.leader == leader and is_true_to(suite, result)
+
+  history = suite.runs.map(run => run.time_of(name))
+  var setups = List<Int>()
+  for at, setup in suite.setups {
+    if setup.is_needed_by(name) { setups.push(at) }
+  }
+
+  Test {
+    name,
+    history,
+    forecast: forecast.forecast(name, history, suite.added.get(name) else none, medians),
+    setups,
+    leader,
+    pin: suite.pins.get(name),
+  }
+}
