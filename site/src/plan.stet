@@ -1,0 +1,150 @@
+// Turns a proposal into a plan. The rules are kept here, whatever was proposed, so the search for a
+// good proposal is free to be as clever as it likes.
+import ./ordering { Link }
+import ./suite { RunnerCount }
+import ./workload { Test, Workload }
+
+// `tests` and `setups` are positions in the workload, in the order that they run. `load` is how
+// long all of them are expected to take.
+pub data Runner { tests: List<Int>, setups: List<Int>, load: Int }
+
+pub type Plan { pub readonly runners: List<Runner> }
+
+// `proposal` has a runner for each group, by its leader's name.
+pub fn Plan.new(workload: Workload, runner_count: RunnerCount, proposal: Map<Text, Int>) -> Plan {
+  claim result.runners.size == runner_count
+  claim runs_every_test(workload, result.runners)
+  claim runs_nothing_twice(result.runners)
+  claim keeps_links(workload, result.runners)
+  claim keeps_pins(workload, result.runners)
+  claim every runner in result.runners { is_counted_rightly(workload, runner) }
+
+  pins = group_pins(workload.tests, runner_count)
+  places = workload.tests.map(test => runner_for(test.leader, pins, proposal, runner_count))
+  runners = List.filled_by(runner_count, index => runner_with(workload, placed_on(index, places)))
+  prove every test, place in places { runners[place].tests.has(test) }
+  Plan { runners }
+}
+
+pub spec fn runs_every_test(workload: Workload, runners: [Runner]) -> Bool {
+  every test in 0..workload.tests.size {
+    any runner in runners { runner.tests.has(test) }
+  }
+}
+
+pub spec fn runs_nothing_twice(runners: [Runner]) -> Bool {
+  every i, one in runners {
+    has_no_repeats(one.tests) and every j, other in runners {
+      i == j or every test in one.tests { not other.tests.has(test) }
+    }
+  }
+}
+
+// Whichever runner has a test has all that it depends on, and runs those first.
+pub spec fn keeps_links(workload: Workload, runners: [Runner]) -> Bool {
+  every runner in runners {
+    every turn, later in runner.tests {
+      every earlier, test in workload.tests {
+        if workload.links.has(Link { earlier: test.name, later: workload.tests[later].name }) {
+          runner.tests[..turn].has(earlier)
+        }
+      }
+    }
+  }
+}
+
+// A pin holds unless its runner isn't there, or its group has a pin to another runner.
+pub spec fn keeps_pins(workload: Workload, runners: [Runner]) -> Bool {
+  every at, test in workload.tests {
+    if test.pin is some(pin) and pin < runners.size and not is_contested(workload.tests, test) {
+      runners[pin].tests.has(at)
+    }
+  }
+}
+
+pub spec fn is_contested(tests: [Test], test: Test) -> Bool {
+  any other in tests {
+    other.leader == test.leader and other.pin is not none and other.pin != test.pin
+  }
+}
+
+// A runner pays once for each setup that any of its tests needs, and for no other.
+pub spec fn is_counted_rightly(workload: Workload, runner: Runner) -> Bool {
+  if runner.setups.any(setup => workload.setups.get(setup) is none) { return false }
+  has_what_it_needs = every setup in 0..workload.setups.size {
+    runner.setups.has(setup)
+      == (any test in runner.tests { workload.tests[test].setups.has(setup) })
+  }
+
+  test_time = runner.tests.sum(test => Int(workload.tests[test].forecast.expected))
+  setup_time = runner.setups.sum(setup => Int(workload.setups[setup].cost))
+  has_what_it_needs and has_no_repeats(runner.setups) and runner.load == test_time + setup_time
+}
+
+pub spec fn has_no_repeats(items: [Int]) -> Bool {
+  every later in 0..items.size {
+    every earlier in 0..later { items[earlier] != items[later] }
+  }
+}
+
+// The runner that each pinned group goes on. If its pins disagree, the last test's holds.
+pub fn group_pins(tests: [Test], runner_count: RunnerCount) -> Map<Text, Int> {
+  claim every test in tests {
+    if test.pin is some(pin) and pin < runner_count and not is_contested(tests, test) {
+      result.get(test.leader) == pin
+    }
+  }
+
+  var pins = Map<Text, Int>()
+  for test in tests {
+    if test.pin is some(pin) and pin < runner_count { pins[test.leader] = pin }
+  }
+
+  pins
+}
+
+// A group that the proposal forgot, or put on a runner that isn't there, still has to be run.
+fn runner_for(
+  leader: Str,
+  pins: Map<Text, Int>,
+  proposal: Map<Text, Int>,
+  count: RunnerCount,
+) -> Int {
+  (pins.get(leader) else proposal.get(leader) else 0).clamp(0, count - 1)
+}
+
+fn placed_on(runner: Int, places: [Int]) -> List<Int> {
+  claim every test in result { 0 <= test < places.size and places[test] == runner }
+  claim every test, place in places {
+    if place == runner { result.has(test) }
+  }
+
+  claim every later in 0..result.size {
+    every earlier in 0..later { result[earlier] < result[later] }
+  }
+
+  var tests = List<Int>()
+  for test, place in places {
+    if place == runner { tests.push(test) }
+  }
+
+  tests
+}
+
+pub fn runner_with(workload: Workload, take tests: List<Int>) -> Runner {
+  claim result.tests == old tests and is_counted_rightly(workload, result)
+
+  // However the load is worked out, no test may ride for free.
+  claim result.load >= result.tests.size
+
+  var setups = List<Int>()
+  for setup in 0..workload.setups.size {
+    invariant has_no_repeats(setups) and every found in setups { 0 <= found < setup }
+
+    if tests.any(test => workload.tests[test].setups.has(setup)) { setups.push(setup) }
+  }
+
+  test_time = tests.sum(test => Int(workload.tests[test].forecast.expected))
+  setup_time = setups.sum(setup => Int(workload.setups[setup].cost))
+  Runner { tests, setups, load: test_time + setup_time }
+}

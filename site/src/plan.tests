@@ -1,0 +1,28 @@
+import ./helpers { run_of }
+import ./suite { Setup, Suite }
+
+fn shop() -> Suite {
+  Suite {
+    runs: [run_of("one", [("db/a", 10), ("db/b", 20), ("db/c", 40), ("lint", 5)])],
+    setups: [Setup { name: "Database", cost: 100_000, patterns: ["db/*"] }],
+  }
+}
+
+fn loads(suite: Suite, proposal: List<(Text, Int)>) -> List<Int> {
+  Plan(Workload(suite), 3, Map.of_pairs(proposal)).runners.map(runner => runner.load / 1000)
+}
+
+test "a setup is paid for once on each runner that needs it" {
+  expect loads(shop(), [("db/a", 0), ("db/b", 0), ("db/c", 1), ("lint", 2)]) == [130, 140, 5]
+}
+
+test "a pin overrules the proposal, unless its runner isn't there" {
+  var suite = shop()
+  suite.pin("db/a", 2)
+  suite.pin("db/c", 3)
+  expect loads(suite, [("db/a", 0), ("db/b", 0), ("db/c", 1), ("lint", 2)]) == [120, 140, 115]
+}
+
+test "a senseless proposal still runs every test" {
+  expect loads(shop(), [("db/a", -1), ("lint", 9)]) == [170, 0, 5]
+}
