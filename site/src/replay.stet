@@ -1,0 +1,72 @@
+// Plays a past run again, as if it had been split by a plan.
+import ./durations { Millis }
+import ./plan { Plan, Runner }
+import ./suite { Tolerance }
+import ./workload { Test, Workload }
+
+// What a test took in a past run. If that run didn't time it, or there's no run, its forecast
+// stands in.
+pub fn time_in(test: Test, run: Int?) -> Millis {
+  past_run = run else return test.forecast.expected
+  test.history[past_run] else test.forecast.expected
+}
+
+pub fn setup_time(workload: Workload, runner: Runner) -> Int {
+  runner.setups.sum(setup => Int(workload.setups[setup].cost))
+}
+
+pub fn runner_time(workload: Workload, runner: Runner, run: Int?) -> Int {
+  // A test that the run missed doesn't ride for free.
+  claim result >= setup_time(workload, runner) + runner.tests.size
+
+  setup_time(workload, runner) + runner.tests.sum(test => Int(time_in(workload.tests[test], run)))
+}
+
+// The last runner lags if it takes longer than the others' average by more than the tolerance.
+pub fn lagging_runner(times: [Int], tolerance: Tolerance) -> Int? {
+  require every time in times { time >= 0 }
+
+  // Only the runner that everyone waits for is blamed, and nobody is if they all finish together.
+  claim if result is some(runner) {
+    every time in times { time <= times[runner] }
+  }
+
+  claim if (every time in times { time == times[0] }) { result is none }
+
+  last = try times.find_max_by(time => time)
+  others = times.sum() - times[last]
+  if times[last] * (times.size - 1) * 100 > others * (100 + tolerance) { last } else { none }
+}
+
+// A test that took `excess` longer than it usually does.
+pub data Culprit { name: Text, excess: Int }
+
+// `delay` is how long the runner went on after the others' average.
+pub data Lag { runner: Int, delay: Int, culprit: Culprit? }
+
+// `times` has each runner's, and `untimed` counts the tests whose forecasts stood in.
+pub data Replay { run_name: Text, times: List<Int>, lag: Lag?, untimed: Int }
+
+pub fn Replay.new(workload: Workload, plan: Plan, run: Int, tolerance: Tolerance) -> Replay {
+  times = plan.runners.map(runner => runner_time(workload, runner, run))
+  lag = lagging_runner(times, tolerance).map(runner => {
+    delay = times[runner] - (times.sum() - times[runner]) / (times.size - 1)
+    Lag { runner, delay, culprit: culprit(workload, plan.runners[runner], run, delay) }
+  })
+
+  untimed = workload.tests.count(test => test.history[run] is none)
+  Replay { run_name: workload.run_names[run], times, lag, untimed }
+}
+
+pub fn Replay.finish(self) -> Int { @times.max() else 0 }
+
+// The test that overran most, as long as that explains a quarter of the delay.
+fn culprit(workload: Workload, runner: Runner, run: Int, delay: Int) -> Culprit? {
+  overruns = runner.tests.map(at => {
+    test = workload.tests[at]
+    Culprit { name: test.name, excess: time_in(test, run) - test.forecast.expected }
+  })
+
+  worst = try overruns.max_by(overrun => overrun.excess)
+  if worst.excess * 4 > delay { worst } else { none }
+}
