@@ -1,0 +1,68 @@
+// Sums up a split, and compares the splits for different numbers of runners.
+import ./plan { Plan, runner_with }
+import ./replay { Replay }
+import ./search
+import ./suite { Caution, RunnerCount, Tolerance, max_runners }
+import ./workload { Workload }
+
+// How many runner counts are compared at once.
+const compared = 12
+
+// A plan, with its replay against each past run.
+pub data Proposal { plan: Plan, replays: List<Replay> }
+
+pub fn Proposal.new(
+  workload: Workload,
+  runner_count: RunnerCount,
+  caution: Caution,
+  tolerance: Tolerance,
+) -> Proposal {
+  claim result.replays.size == workload.run_names.size
+
+  plan = search.split(workload, runner_count, caution)
+  replays = List.filled_by(workload.run_names.size, run => Replay(workload, plan, run, tolerance))
+  Proposal { plan, replays }
+}
+
+pub fn Proposal.runner_count(self) -> Int { @plan.runners.size }
+
+// How long the developer waits for the last runner, on average over the replays. That's more than
+// the longest load, since in most runs some runner has bad luck.
+pub fn Proposal.typical_wait(self) -> Int {
+  if @replays.is_empty() { return @plan.runners.map(runner => runner.load).max() else 0 }
+  @replays.sum(replay => replay.finish()) / @replays.size
+}
+
+pub fn Proposal.worst_replay(self) -> read Replay? { @replays.max_by(replay => replay.finish()) }
+
+pub fn Proposal.lag_count(self) -> Int { @replays.count(replay => replay.lag is not none) }
+
+// The time of all the runners together, which is what a CI service charges for.
+pub fn Proposal.machine_time(self) -> Int { @plan.runners.sum(runner => runner.load) }
+
+// The runner counts to compare. They go a little past the chosen one, to show what more would save.
+pub fn counts_around(chosen: RunnerCount) -> List<RunnerCount> {
+  last = (chosen + 2).clamp(compared, max_runners)
+  List.filled_by(compared, at => last - compared + 1 + at)
+}
+
+// The fewest runners whose wait is within a tenth of the shortest.
+pub fn sweet_spot(proposals: [Proposal]) -> Int? {
+  shortest = try proposals.map(proposal => proposal.typical_wait()).min()
+  proposals.first_where(proposal => proposal.typical_wait() * 10 <= shortest * 11)?.runner_count()
+}
+
+// The group of tests that takes longest, with its setups. No number of runners can beat its time.
+pub data Bottleneck { first_test: Text, test_count: Int, time: Int }
+
+pub fn bottleneck(workload: Workload) -> Bottleneck? {
+  var groups = Map<Text, List<Int>>()
+  for at, test in workload.tests { groups.get_or_insert(test.leader, []).push(at) }
+  alone = groups.map((_, tests) => runner_with(workload, tests))
+  longest = try alone.max_by(runner => runner.load)
+  Bottleneck {
+    first_test: workload.tests[longest.tests[0]].name,
+    test_count: longest.tests.size,
+    time: longest.load,
+  }
+}

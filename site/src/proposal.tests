@@ -1,0 +1,41 @@
+import ./helpers { run_of }
+import ./suite { Setup, Suite }
+
+fn propose(suite: Suite, runner_count: RunnerCount) -> Proposal {
+  Proposal(Workload(suite), runner_count, suite.caution, suite.tolerance)
+}
+
+test "the typical wait averages each run's last finish" {
+  runs = [
+    run_of("one", [("a", 10), ("b", 30)]),
+    run_of("two", [("a", 40), ("b", 20)]),
+    run_of("three", [("a", 20), ("b", 20)]),
+  ]
+  proposal = propose(Suite { runs }, 2)
+  expect proposal.typical_wait() == 30_000 and proposal.lag_count() == 2
+  expect proposal.worst_replay()?.run_name == "two"
+}
+
+test "with no runs, the wait comes from the estimates" {
+  proposal = propose(Suite { added: Map.of_pairs([("a", 5000), ("b", none)]) }, 2)
+  expect proposal.typical_wait() == 30_000 and proposal.machine_time() == 35_000
+}
+
+test "the compared counts always include the chosen one" (chosen: RunnerCount) {
+  expect counts_around(chosen).has(chosen)
+}
+
+test "runners past the sweet spot save little" {
+  suite = Suite { runs: [run_of("one", [("a", 100), ("b", 55), ("c", 54)])] }
+  expect sweet_spot(counts_around(1).map(count => propose(suite, count))) == 2
+}
+
+test "the bottleneck counts a whole chain and its setup" {
+  suite = Suite {
+    runs: [run_of("one", [("a", 10), ("b", 20), ("c", 40)])],
+    setups: [Setup { name: "Database", cost: 15_000, tests: ["a", "b"] }],
+    chains: [["b", "a"]],
+  }
+
+  expect bottleneck(Workload(suite)) == Bottleneck { first_test: "b", test_count: 2, time: 45_000 }
+}
