@@ -45,16 +45,18 @@ fn read_clock(text: Str) -> F64? {
   seconds * F64(second)
 }
 
+// The units have to get smaller, so "5s 2s" isn't one time.
 fn read_units(text: [u8]) -> F64? {
   if text.is_empty() { return none }
-  var total = 0.0, at = 0
+  var total = 0.0, at = 0, last_unit = Int.max_value()
   while at < text.size {
     number_end = text.skip(at, number_bytes)
     unit_end = text.skip(number_end, unit_bytes)
     number = try read_number(text[at..number_end])
     unit = try unit_size(try text[number_end..unit_end].trim().utf8())
+    if unit >= last_unit { return none }
     total += number * F64(unit)
-    at = unit_end
+    (at, last_unit) = (unit_end, unit)
   }
 
   total

@@ -1,0 +1,55 @@
+import ./helpers { run_of }
+
+test "a line may be spelled in many ways" {
+  line = each(
+    "log in 90",
+    "log in: 1m 30s",
+    "log in, 1:30",
+    "log in,90",
+    "log in\t90000ms\r\n",
+    "\u{FEFF}90s log in",
+    "90.00s call     log in",
+    "PASS log in (90 s)",
+    "ok  \tlog in\t90.0s",
+  )
+  expect read(line) == Pasted { runs: [run_of("", [("log in", 90)])] }
+}
+
+test "numbers and commas in a name stay in it" {
+  name =
+    each("adds[1,2]", "retries 3", "expires after 1 hour", "404 page", "#save works", "waits 5s")
+  expect read("{name} 2s\nother {name} 3s").runs == [run_of("", [(name, 2), ("other {name}", 3)])]
+}
+
+test "a heading starts a run" {
+  runs = read("# Monday\na 1s\n\n# Empty\n# Tuesday\ntest,seconds\na,2").runs
+  expect runs == [run_of("Monday", [("a", 1)]), run_of("Tuesday", [("a", 2)])]
+}
+
+test "lines that aren't timings are reported by their numbers" {
+  pasted = read("=== slowest ===\na 1s\n\nb -4s\n12 passed\nTime: 5.2 s")
+  expect pasted == Pasted { runs: [run_of("", [("a", 1)])], skipped_lines: [1, 4, 5, 6] }
+}
+
+test "a test's times in one run are added up, and that's reported" {
+  pasted = read("3s call a\n1s teardown a\nb 20h\nb 20h")
+  expect pasted.runs == [run_of("", [("a", 4), ("b", 72_000)])]
+  expect pasted.repeated.keys() == ["a"] and pasted.skipped_lines == [4]
+}
+
+test "a table has a run in each column, and a blank cell isn't a zero" {
+  pasted = read("test,4811,4812\n\"a, b\",1,2\nc,,3\nd,oops,4")
+  expect pasted.runs[0].name == "4811" and pasted.runs[0].times.values() == [1000, none]
+  expect pasted.runs[1] == run_of("4812", [("a, b", 2), ("c", 3)])
+  expect pasted.skipped_lines == [4]
+}
+
+test "a column whose title says milliseconds is read in those" {
+  expect read("name,{each("ms", "duration_ms", "Time (ms)")}\na,2000").runs
+    == [run_of("", [("a", 2)])]
+  expect read("name,forms\na,2").runs == [run_of("", [("a", 2)])]
+}
+
+test "any text can be pasted" (text: Text) {
+  expect read(text).runs.all(run => not run.times.is_empty())
+}

@@ -1,0 +1,48 @@
+// Reads a CSV file, or cells from a spreadsheet, with a test on each row and a run in each column.
+import csv
+import ./durations { Millis }
+
+pub data Row { name: Text, times: List<Millis?> }
+
+// There's a title for each run, which is empty if there's no header. A row that couldn't be read is
+// none.
+pub data Table { titles: List<Text>, rows: List<Row?> }
+
+const name_titles: List<Text> = ["", "test", "tests", "test name", "name", "file", "spec"]
+
+// Returns none unless at least half of the lines are rows of such a table.
+pub fn read(lines: [Text]) -> Table? {
+  separator = csv.guess_separator(lines.first_items(20).join("\n"))
+  top = cells_of(try lines.first(), separator)
+  if top.size < 2 { return none }
+
+  // Runs are often titled by their numbers, so a header can look like a row of times.
+  has_header =
+    name_titles.has(top[0].lower_ascii()) or read_row(top, List.filled(top.size - 1, "")) is none
+  titles: List<Text> = top[1..].map(title => if has_header { title } else { "" })
+  body = if has_header { lines[1..] } else { lines }
+  rows = body.map(line => read_row(cells_of(line, separator), titles))
+  if rows.is_empty() or rows.count(row => row is none) * 2 > rows.size { return none }
+  Table { titles, rows }
+}
+
+fn cells_of(line: Str, separator: csv.Separator) -> List<Text> {
+  rows = csv.rows(line, separator) catch _ { return [] }
+  rows.flatten().map(cell => "{cell.trim()}")
+}
+
+fn read_row(cells: [Text], titles: [Text]) -> Row? {
+  if not (2 <= cells.size <= titles.size + 1) or cells[0].is_empty() { return none }
+  var times = List<Millis?>()
+  for column, cell in cells[1..] {
+    times.push(if cell is "" | "-" { none } else { try read_time(cell, titles[column]) })
+  }
+
+  Row { name: cells[0], times }
+}
+
+// A bare number is in seconds, unless its column has a title such as "duration_ms".
+fn read_time(cell: Str, title: Str) -> Millis? {
+  is_in_millis = [" ms", "_ms", "(ms)"].any(ending => " {title}".lower_ascii().ends_with(ending))
+  durations.read(if is_in_millis and cell.to_float() is not none { "{cell}ms" } else { cell })
+}
