@@ -1,5 +1,6 @@
 // Reads the timings that a developer pastes in, in whichever form her tools gave them.
 import ./durations { Millis }
+import ./junit
 import ./suite { Run }
 import ./timing_lines
 import ./timing_tables
@@ -21,9 +22,13 @@ data Section { title: Text, lines: List<Line> = [] }
 pub fn read(text: Str) -> Pasted {
   var pasted = Pasted {}
   for section in sections(text.replace("\u{FEFF}", "")) {
-    match timing_tables.read(section.lines.map(line => line.text)) {
-      some(table) => pasted.add_table(section, table)
-      none => pasted.add_lines(section)
+    lines = section.lines.map(line => line.text)
+    if junit.is_report(lines.join("\n")) {
+      pasted.add_report(section, junit.read(lines.join("\n")))
+    } else if timing_tables.read(lines) is some(table) {
+      pasted.add_table(section, table)
+    } else {
+      pasted.add_lines(section)
     }
   }
 
@@ -52,6 +57,13 @@ fn Pasted.add_lines(edit self, section: Section) {
       some((name, time)) => @record(@runs.size - 1, name, time, line)
       none => @skipped_lines.push(line.number)
     }
+  }
+}
+
+fn Pasted.add_report(edit self, section: Section, cases: [junit.Case]) {
+  @runs.push(Run { name: section.title })
+  for case in cases {
+    @record(@runs.size - 1, case.name, case.time, section.lines[0])
   }
 }
 

@@ -50,6 +50,11 @@ test "a column whose title says milliseconds is read in those" {
   expect read("name,forms\na,2").runs == [run_of("", [("a", 2)])]
 }
 
+test "a JUnit report can be pasted beside other runs" {
+  runs = read("a 1s\n# Nightly\n<testsuite>\n<testcase name='a' time='2'/>\n</testsuite>").runs
+  expect runs == [run_of("", [("a", 1)]), run_of("Nightly", [("a", 2)])]
+}
+
 test "any text can be pasted" (text: Text) {
   expect read(text).runs.all(run => not run.times.is_empty())
 }

@@ -1,0 +1,32 @@
+test "cases are named by their class, and a skipped one has no time" {
+  report = """
+    <?xml version="1.0"?>
+    <testsuite name="shop" time="99">
+      <testcase classname="Cart" name="adds" time="1.5"/>
+      <testcase time='1,204.5' name = 'a > b &amp; c&#33;'></testcase>
+      <testcase classname="Cart" name="later" time="0"><skipped message="soon"/></testcase>
+      <testcase classname="quick" name="quick" time="1.2e-05"/>
+    </testsuite>
+    """
+  expect is_report(report)
+  expect read(report) == [
+    Case { name: "Cart::adds", time: 1500 },
+    Case { name: "a > b & c!", time: 1_204_500 },
+    Case { name: "Cart::later", time: none },
+    Case { name: "quick", time: 1 },
+  ]
+}
+
+test "comments and captured output aren't taken for tags" {
+  report = """
+    <!-- <testcase name="old" time="1"/> -->
+    <testcase name="a" time="2"><system-out><![CDATA[<skipped/>]]></system-out></testcase>
+    """
+  expect read(report) == [Case { name: "a", time: 2000 }]
+}
+
+test "a report that's cut short gives what it has" {
+  report = `<testcase name="a" time="2"/><testcase name="b" time="35"/>`
+  cases = read(report.first_bytes(each(29..57)))
+  expect cases.filter(case => case.time is not none) == [Case { name: "a", time: 2000 }]
+}
