@@ -1,8 +1,40 @@
-import ./suite { Run }
+import json
+import test_tabs { BrowserTab, css, open_blank_tab }
+import ./suite { Run, Setup, Suite }
 
 // A run whose times are given in seconds.
 pub fn run_of(name: Str, seconds: [(Str, Int)]) -> Run {
   var run = Run { name }
   for (test, time) in seconds { run.times[test] = time * 1000 }
   run
+}
+
+// A suite whose splits can be worked out by hand. On two runners, one gets the database and its two
+// tests, and the other gets the rest, which is 90s each.
+pub fn small_suite() -> Suite {
+  steady = [("db/load", 30), ("db/query", 20), ("lint", 10), ("unit/math", 20)]
+  Suite {
+    runs: [
+      run_of("Mon", steady + [("e2e/pay", 30)]),
+      run_of("Tue", steady + [("e2e/pay", 60)]),
+      run_of("Wed", steady + [("e2e/pay", 90)]),
+    ],
+    setups: [Setup { name: "Database", cost: 40_000, patterns: ["db/*"] }],
+    runner_count: 2,
+    caution: :off,
+  }
+}
+
+pub fn open_with(suite: Suite) -> BrowserTab {
+  tab = open_blank_tab()
+  tab.store(:local, "suite", json.encode(suite))
+  tab.visit("/")
+  tab
+}
+
+pub fn totals(tab: BrowserTab) -> List<Text> { tab.texts(css(".lane-total")) }
+
+// The titles of the blocks in a runner's bar, with its setups first and then by the tests' names.
+pub fn bar(tab: BrowserTab, runner: Int) -> List<Text> {
+  tab.texts(css("[data-runner='{runner}'] .title"))
 }

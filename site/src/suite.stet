@@ -6,7 +6,7 @@ import ./ordering { Link }
 
 pub const max_runners = 64
 
-pub type RunnerCount = Int where 1 <= it <= max_runners
+pub type RunnerCount = Int where 1 <= it <= max_runners, "Choose from 1 to 64 runners."
 
 // Runners are counted from 0 in the code, and from 1 on the page.
 pub type RunnerIndex = Int where 0 <= it < max_runners

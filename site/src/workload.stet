@@ -16,6 +16,13 @@ pub data Test {
   pin: RunnerIndex?,
 }
 
+// The telling part of a name, as "checkout" is of "e2e/checkout.spec.ts", for where room is short.
+pub fn Test.short_name(self) -> Text {
+  if @name.contains("::") { return @name.split_text("::").list().last() else @name }
+  file = @name.cut_last('/').1 else return @name
+  file.cut('.').0
+}
+
 // The tests are in an order in which they can be run.
 pub type Workload {
   pub readonly tests: List<Test>,
@@ -48,6 +55,10 @@ pub fn Workload.new(suite: Suite) -> Workload {
   tests = in_running_order(suite.test_names(), links)
     .map(name => describe(suite, name, leaders.of(name), medians))
   Workload { tests, setups: suite.setups, links, run_names: suite.runs.map(run => run.name) }
+}
+
+pub fn Workload.is_linked(self, name: Str) -> Bool {
+  @links.any(link => link.earlier == name or link.later == name)
 }
 
 // A test has the pin and the setups that the suite gives it, and is labeled as an estimate just

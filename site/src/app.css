@@ -1,0 +1,22 @@
+.top, main {
+  max-width: 90rem;
+  margin-inline: auto;
+  padding-inline: clamp(0.6rem, 2.5vw, 2rem);
+}
+
+.top {
+  display: flex;
+  flex-wrap: wrap;
+  align-items: center;
+  gap: 0.7rem;
+  padding-block: 1rem;
+}
+
+h1 { margin: 0; font-size: 1.2rem }
+
+main {
+  display: grid;
+  grid-template-columns: minmax(0, 1fr);
+  gap: 1rem;
+  padding-block: 0 4rem;
+}

@@ -1,0 +1,69 @@
+// The pieces of a runner's bar.
+import icons { Icon }
+import ../bars { Axis, Block }
+import ../durations { show }
+import ../session
+import ../workload { Test }
+import ./tones { tone }
+
+pub view BlockView(block: Block, axis: Axis) {
+  <div
+    class="slot"
+    data-runner={block.runner + 1}
+    style.--lane={block.runner}
+    style.left="{axis.percent(block.start)}%"
+    style.width="{axis.percent(block.time)}%"
+  >
+    match block.content {
+      :setup(at) => <SetupBlock at={at} time={block.time}/>
+      :test(at) => <TestBlock test={session.workload.tests[at]} time={block.time}/>
+      :short_tests(tests) => <ShortTests
+        first={session.workload.tests[tests[0]]}
+        count={tests.size}
+        time={block.time}
+      />
+    }
+  </div>
+}
+
+view SetupBlock(at: Int, time: Int) {
+  live name = session.workload.setups[at].name
+
+  <div class="block setup {tone(at)}" data-tip="Setup: {@name} · {show(time)}">
+    <span class="title">{@name}</span>
+    <span class="detail time">{show(time)}</span>
+  </div>
+}
+
+view TestBlock(test: Test, time: Int) {
+  live is_estimate = test.forecast.is_estimate()
+  live summary = "{test.name} · {show(time)}{if @is_estimate { " (estimate)" } else { "" }}"
+
+  <div class="block {tone(test.setups.first())}" class.estimate={@is_estimate} data-tip={@summary}>
+    <span class="title">{test.short_name()}</span>
+    <span class="detail">
+      if test.pin is not none { <Icon name={icons.pin}/> }
+      if test.forecast.is_erratic() { <Icon name={icons.activity}/> }
+      if session.workload.is_linked(test.name) { <Icon name={icons.link}/> }
+      <span class="time">
+        if @is_estimate { "est. " } {show(time)}
+      </span>
+    </span>
+  </div>
+}
+
+// These tests all have the same setups, and either all or none of them are estimates.
+view ShortTests(first: Test, count: Int, time: Int) {
+  live is_estimate = first.forecast.is_estimate()
+
+  <div
+    class="block many {tone(first.setups.first())}"
+    class.estimate={@is_estimate}
+    data-tip="{count} short tests · {show(time)}{if @is_estimate { " (estimate)" } else { "" }}"
+  >
+    <span class="title">"{count} tests"</span>
+    <span class="detail time">
+      if @is_estimate { "est. " } {show(time)}
+    </span>
+  </div>
+}

@@ -1,0 +1,75 @@
+// The panel that shows the split, with the controls that shape it.
+import icons { Icon }
+import ../session
+import ../suite { Caution, max_runners }
+import ./chart { Chart }
+import ./tones { tone }
+
+pub view Board() {
+  <section class="panel" aria-label="The split">
+    <div class="heading">
+      <hgroup>
+        <h2>"Each runner's load"</h2>
+        <p>"Average times. The suite is split again at every change."</p>
+      </hgroup>
+      <div class="row controls">
+        <label class="inline">
+          "Room for erratic tests"
+          <select
+            value={session.suite.caution}
+            on.change={session.change(it => it.caution = value)}
+          >
+            for caution in Caution.all { <option value={caution.name}>{caution.label}</option> }
+          </select>
+        </label>
+        <RunnerStepper/>
+      </div>
+    </div>
+    <Chart/>
+    <Legend/>
+  </section>
+}
+
+view RunnerStepper() {
+  live count = session.suite.runner_count
+
+  <div class="stepper">
+    <label class="inline" for="runner-count">"Runners"</label>
+    <button
+      class="icon"
+      aria-label="One runner fewer"
+      disabled={@count == 1}
+      on.click={session.set_runner_count(@count - 1)}
+    >
+      <Icon name={icons.minus}/>
+    </button>
+    <input
+      id="runner-count"
+      inputmode="numeric"
+      value={@count}
+      on.change={session.set_runner_count(value)}
+    />
+    <button
+      class="icon"
+      aria-label="One runner more"
+      disabled={@count == max_runners}
+      on.click={session.set_runner_count(@count + 1)}
+    >
+      <Icon name={icons.plus}/>
+    </button>
+  </div>
+}
+
+view Legend() {
+  <ul class="legend" aria-label="Legend">
+    for at, setup in session.workload.setups key at {
+      <li><span class="swatch {tone(at)}"></span>{setup.name}</li>
+    }
+    <li><span class="swatch bare {tone(none)}"></span>"No setup"</li>
+    <li><span class="swatch estimated"></span>"Estimate"</li>
+    <li><Icon name={icons.activity}/>"Erratic"</li>
+    <li><Icon name={icons.link}/>"Runs in order"</li>
+    <li><Icon name={icons.pin}/>"Pinned"</li>
+    <li><span class="whisker"></span>"Typical swing"</li>
+  </ul>
+}

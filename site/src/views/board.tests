@@ -1,0 +1,44 @@
+import test_tabs { css }
+import ../helpers { bar, open_with, small_suite, totals }
+
+with test_tabs
+
+test "each bar has its runner's setups and tests, and their total" {
+  tab = open_with(small_suite())
+  expect bar(tab, 1) == ["Database", "load", "query"]
+  expect bar(tab, 2) == ["pay", "lint", "math"]
+  expect totals(tab) == ["1m 30s", "1m 30s"]
+}
+
+test "blocks are drawn to scale" {
+  // The axis ends at 120s, which is runner 2's load and its swing of 30s.
+  tab = open_with(small_suite())
+  style = tab.attribute(css(".slot:has([data-tip='e2e/pay · 1m 00s'])"), "style") else ""
+  expect style.contains("left: 0%") and style.contains("width: 50%")
+  swing = tab.attribute(css(".swing"), "style") else ""
+  expect swing.contains("left: 75%") and swing.contains("width: 25%")
+}
+
+test "changing the runner count splits again, and is remembered" {
+  tab = open_with(small_suite())
+  tab.click("One runner fewer")
+  expect totals(tab) == ["3m 00s"] and tab.is_disabled("One runner fewer")
+  tab.type("Runners", "6")
+  tab.press("enter")
+  tab.reload()
+  expect totals(tab).sorted() == ["10s", "1m 00s", "1m 00s", "1m 10s", "20s", "idle"]
+  expect tab.count(css(".block.setup")) == 2
+}
+
+test "a runner count that makes no sense changes nothing" {
+  tab = open_with(small_suite())
+  tab.type("Runners", each("0", "65", "many", ""))
+  tab.press("enter")
+  expect totals(tab).size == 2
+}
+
+test "room for erratic tests lightens the runner that has one" {
+  tab = open_with(small_suite())
+  tab.type("Room for erratic tests", "Plenty")
+  expect totals(tab).sorted() == ["1m 00s", "2m 00s"]
+}

@@ -1,0 +1,53 @@
+// Draws each runner's load as a bar.
+import ../bars { Axis }
+import ../durations { show, show_exactly }
+import ../plan { Runner }
+import ../session
+import ./blocks { BlockView }
+
+pub view Chart() {
+  live runners = session.chosen.plan.runners
+  live axis =
+    Axis(@runners.map(runner => runner.load + bars.swing(session.workload, runner)).max() else 0)
+
+  // A test gets a block of its own if that would be a few pixels wide, and there aren't too many.
+  live shortest = max(@axis.end / 150, session.chosen.machine_time() / 600)
+  live blocks = bars.blocks(session.workload, session.chosen.plan, none, @shortest)
+
+  <div class="chart" class.dense={@runners.size > 10}>
+    for index, runner in @runners key index { <Lane index={index} runner={runner} axis={@axis}/> }
+    <div class="plot">
+      for tick in @axis.ticks {
+        <div class="tick" style.left="{@axis.percent(tick)}%">
+          <span>{show_exactly(tick)}</span>
+        </div>
+      }
+      // An element that changes its place among the others would jump instead of gliding.
+      for block in @blocks.sorted_by(block => block.id) { <BlockView block={block} axis={@axis}/> }
+    </div>
+  </div>
+}
+
+view Lane(index: Int, runner: Runner, axis: Axis) {
+  live swing = bars.swing(session.workload, runner)
+
+  <div class="lane">
+    <div class="lane-name">
+      <b><span class="wide-only">"Runner "</span>"{index + 1}"</b>
+      <small class="wide-only">{runner.tests.size.with_noun("test", "tests")}</small>
+    </div>
+    <div class="track">
+      if @swing > 0 {
+        <div
+          class="swing"
+          style.left="{axis.percent(runner.load)}%"
+          style.width="{axis.percent(@swing)}%"
+          data-tip="This runner typically swings by {show(@swing)}"
+        ></div>
+      }
+    </div>
+    <div class="lane-total">
+      if runner.tests.is_empty() { "idle" } else { {show(runner.load)} }
+    </div>
+  </div>
+}
