@@ -20,3 +20,13 @@ main {
   gap: 1rem;
   padding-block: 0 4rem;
 }
+
+.results {
+  display: grid;
+  grid-template-columns: minmax(0, 1fr);
+  gap: 1rem;
+}
+
+@media (width >= 70rem) {
+  .results { grid-template-columns: minmax(0, 1fr) 23rem }
+}

@@ -1,5 +1,7 @@
 import widgets/tooltips
 import ./views/board { Board }
+import ./views/replays { Replays }
+import ./views/summary { Summary }
 
 view Page() {
   <div>
@@ -8,7 +10,8 @@ view Page() {
       <h1>"Test Suite Splitter"</h1>
     </header>
     <main>
-      <Board/>
+      <Summary/>
+      <div class="results"><Board/><Replays/></div>
     </main>
     <tooltips.Tooltips delay={100ms}/>
   </div>

@@ -1,6 +1,6 @@
 // Lays a plan out as a bar of blocks for each runner, along an axis of time.
 import ./plan { Plan, Runner }
-import ./replay { time_in }
+import ./replay { is_estimated_in, time_in }
 import ./workload { Workload }
 
 // A block is a setup or a test, by its position in the workload, or several tests that are each too
@@ -29,7 +29,7 @@ fn contents(workload: Workload, runner: Runner, run: Int?, shortest: Int) -> Lis
   stretches = runner.tests.chunks_by(at => {
     test = workload.tests[at]
     stands_alone = time_in(test, run) >= shortest or test.pin is not none
-    (if stands_alone { at } else { -1 }, test.forecast.is_estimate(), copy test.setups)
+    (if stands_alone { at } else { -1 }, is_estimated_in(test, run), copy test.setups)
   })
 
   tests = stretches.map(stretch => {

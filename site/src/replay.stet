@@ -11,6 +11,11 @@ pub fn time_in(test: Test, run: Int?) -> Millis {
   test.history[past_run] else test.forecast.expected
 }
 
+pub fn is_estimated_in(test: Test, run: Int?) -> Bool {
+  past_run = run else return test.forecast.is_estimate()
+  test.history[past_run] is none
+}
+
 pub fn setup_time(workload: Workload, runner: Runner) -> Int {
   runner.setups.sum(setup => Int(workload.setups[setup].cost))
 }

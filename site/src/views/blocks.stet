@@ -2,8 +2,10 @@
 import icons { Icon }
 import ../bars { Axis, Block }
 import ../durations { show }
+import ../replay { is_estimated_in }
 import ../session
 import ../workload { Test }
+import ./focus
 import ./tones { tone }
 
 pub view BlockView(block: Block, axis: Axis) {
@@ -36,7 +38,7 @@ view SetupBlock(at: Int, time: Int) {
 }
 
 view TestBlock(test: Test, time: Int) {
-  live is_estimate = test.forecast.is_estimate()
+  live is_estimate = is_estimated_in(test, focus.run)
   live summary = "{test.name} · {show(time)}{if @is_estimate { " (estimate)" } else { "" }}"
 
   <div class="block {tone(test.setups.first())}" class.estimate={@is_estimate} data-tip={@summary}>
@@ -54,7 +56,7 @@ view TestBlock(test: Test, time: Int) {
 
 // These tests all have the same setups, and either all or none of them are estimates.
 view ShortTests(first: Test, count: Int, time: Int) {
-  live is_estimate = first.forecast.is_estimate()
+  live is_estimate = is_estimated_in(first, focus.run)
 
   <div
     class="block many {tone(first.setups.first())}"

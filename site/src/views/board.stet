@@ -3,6 +3,7 @@ import icons { Icon }
 import ../session
 import ../suite { Caution, max_runners }
 import ./chart { Chart }
+import ./focus
 import ./tones { tone }
 
 pub view Board() {
@@ -10,7 +11,7 @@ pub view Board() {
     <div class="heading">
       <hgroup>
         <h2>"Each runner's load"</h2>
-        <p>"Average times. The suite is split again at every change."</p>
+        <Caption/>
       </hgroup>
       <div class="row controls">
         <label class="inline">
@@ -28,6 +29,20 @@ pub view Board() {
     <Chart/>
     <Legend/>
   </section>
+}
+
+view Caption() {
+  if focus.replay is some(replay) {
+    <p>
+      "As it would have gone in " <b>{replay.run_name}</b>
+      if replay.untimed > 0 {
+        ", with an estimate for {replay.untimed.with_noun("test", "tests")} that it didn't time"
+      }
+      ". " <button class="link" on.click={focus.show_run(none)}>"Back to averages"</button>
+    </p>
+  } else {
+    <p>"Average times. The suite is split again at every change."</p>
+  }
 }
 
 view RunnerStepper() {

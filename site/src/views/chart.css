@@ -19,6 +19,8 @@
   border-radius: 8px;
 }
 
+.lane.lagging { background: var(--destructive-soft); color: var(--destructive) }
+
 .lane-name { display: grid; padding-left: 0.3rem; font-size: 0.85rem; line-height: 1.25 }
 .lane-name b { font-weight: 600 }
 .lane-name small { color: var(--muted-foreground) }

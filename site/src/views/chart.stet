@@ -4,15 +4,18 @@ import ../durations { show, show_exactly }
 import ../plan { Runner }
 import ../session
 import ./blocks { BlockView }
+import ./focus
 
 pub view Chart() {
   live runners = session.chosen.plan.runners
-  live axis =
-    Axis(@runners.map(runner => runner.load + bars.swing(session.workload, runner)).max() else 0)
+
+  // The axis has room for every replay, so that it holds still from one to the next.
+  live reaches = @runners.map(runner => runner.load + bars.swing(session.workload, runner))
+  live axis = Axis(max(@reaches.max() else 0, session.chosen.worst_replay()?.finish() else 0))
 
   // A test gets a block of its own if that would be a few pixels wide, and there aren't too many.
   live shortest = max(@axis.end / 150, session.chosen.machine_time() / 600)
-  live blocks = bars.blocks(session.workload, session.chosen.plan, none, @shortest)
+  live blocks = bars.blocks(session.workload, session.chosen.plan, focus.run, @shortest)
 
   <div class="chart" class.dense={@runners.size > 10}>
     for index, runner in @runners key index { <Lane index={index} runner={runner} axis={@axis}/> }
@@ -30,14 +33,15 @@ pub view Chart() {
 
 view Lane(index: Int, runner: Runner, axis: Axis) {
   live swing = bars.swing(session.workload, runner)
+  live total = focus.replay?.times[index] else runner.load
 
-  <div class="lane">
+  <div class="lane" class.lagging={focus.replay?.lag?.runner == index}>
     <div class="lane-name">
       <b><span class="wide-only">"Runner "</span>"{index + 1}"</b>
       <small class="wide-only">{runner.tests.size.with_noun("test", "tests")}</small>
     </div>
     <div class="track">
-      if @swing > 0 {
+      if @swing > 0 and focus.run is none {
         <div
           class="swing"
           style.left="{axis.percent(runner.load)}%"
@@ -47,7 +51,7 @@ view Lane(index: Int, runner: Runner, axis: Axis) {
       }
     </div>
     <div class="lane-total">
-      if runner.tests.is_empty() { "idle" } else { {show(runner.load)} }
+      if runner.tests.is_empty() { "idle" } else { {show(@total)} }
     </div>
   </div>
 }

@@ -1,0 +1,10 @@
+// What the developer is looking at. It's kept by name, so it lapses if that thing is removed.
+import ../session
+
+var run_name: Text? = none
+
+// The past run that the bars show. With none, they show average times.
+pub live run = session.workload.run_names.find_where(name => name == @run_name)
+pub live replay = session.chosen.replays.first_where(replay => replay.run_name == @run_name)
+
+pub fn show_run(name: Str?) { @run_name = name }

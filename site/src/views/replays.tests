@@ -1,0 +1,45 @@
+import test_tabs { css }
+import ../helpers { open_with, small_suite, totals }
+
+with test_tabs
+
+test "each past run gets its own finish and verdict" {
+  // Runner 1 always takes 90s. Runner 2 takes 60s, 90s and then 120s.
+  tab = open_with(small_suite())
+  expect tab.texts(css(".finish")) == ["1m 30s", "1m 30s", "2m 00s"]
+  expect tab.texts(css(".verdict"))
+    == ["Runner 1 lagged by 30s.", "Runner 2 lagged by 30s. e2e/pay ran 30s over its average."]
+  expect (tab.attribute(css(".replay:first-child .late"), "style") else "").contains("left: 50%")
+  expect tab.texts(css(".figures dd")) == [
+    "1m 40s", "for 5 tests", "2m 00s", "replaying Wed", "2 of 3", "past runs", "3m 00s",
+    "with 40s of setup",
+  ]
+}
+
+test "a wider tolerance forgives a smaller lag" {
+  tab = open_with(small_suite())
+  tab.type("A runner lags if it's over the others' average by", "50%")
+  expect tab.count(css(".verdict")) == 0 and tab.is_visible("0 of 3")
+}
+
+test "picking a run shows its times in the bars, and picking it again goes back" {
+  tab = open_with(small_suite())
+  tab.click(css(".run-name", text: "Wed"))
+  expect totals(tab) == ["1m 30s", "2m 00s"]
+  expect tab.texts(css(".lane.lagging b")) == ["Runner 2"]
+  expect tab.is_visible(css("[data-tip='e2e/pay · 1m 30s']"))
+  tab.click(css(".run-name", text: "Wed"))
+  expect totals(tab) == ["1m 30s", "1m 30s"]
+}
+
+test "a replay says when it had to fill in a time" {
+  var suite = small_suite()
+  suite.runs[0].times.swap_remove("lint")
+  tab = open_with(suite)
+  tab.click(css(".run-name", text: "Mon"))
+  expect totals(tab) == ["1m 30s", "1m 00s"]
+  expect tab.screen().contains("with an estimate for 1 test that it didn't time")
+  expect tab.is_visible(css("[data-tip='lint · 10s (estimate)']"))
+  tab.click("Back to averages")
+  expect tab.is_visible(css("[data-tip='lint · 10s']"))
+}
