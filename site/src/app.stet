@@ -1,6 +1,7 @@
 import widgets/tooltips
 import ./views/board { Board }
 import ./views/replays { Replays }
+import ./views/savings { Savings }
 import ./views/summary { Summary }
 
 view Page() {
@@ -12,6 +13,7 @@ view Page() {
     <main>
       <Summary/>
       <div class="results"><Board/><Replays/></div>
+      <Savings/>
     </main>
     <tooltips.Tooltips delay={100ms}/>
   </div>

@@ -46,7 +46,6 @@
 }
 
 @container (height < 2.5rem) {
-  .block { display: flex; align-items: center; gap: 3px }
-  .detail { flex: none }
+  .block { grid-auto-flow: column; align-items: center }
   .time { font-size: 0 }
 }

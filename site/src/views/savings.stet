@@ -1,0 +1,80 @@
+// Compares runner counts, to show what each extra runner would save.
+import ../durations { show }
+import ../proposal { Proposal, bottleneck, sweet_spot }
+import ../session
+
+pub view Savings() {
+  live waits = session.proposals.map(proposal => proposal.typical_wait())
+
+  <section class="panel" aria-label="Savings">
+    <div class="heading">
+      <hgroup><h2>"What each extra runner would save"</h2><Advice/></hgroup>
+    </div>
+    <div class="options">
+      for at, proposal in session.proposals key proposal.runner_count() {
+        <Option
+          proposal={proposal}
+          previous_wait={@waits.get(at - 1)}
+          longest={@waits.max() else 0}
+        />
+      }
+    </div>
+  </section>
+}
+
+view Advice() {
+  live most = session.proposals.last()?.runner_count()
+
+  <p class="advice">
+    if sweet_spot(session.proposals) is some(count) and count != @most {
+      <b>
+        "With {count.with_noun("runner", "runners")}, you're within 10% of the shortest wait here. "
+      </b>
+    }
+    if bottleneck(session.workload) is some(longest) {
+      "No number of runners gets the longest load under {show(longest.time)}, which is "
+      if longest.test_count > 1 { "the {longest.test_count} ordered tests from " }
+      "{longest.first_test} with any setup."
+    }
+  </p>
+}
+
+// `previous_wait` is the wait with one runner fewer, if that's among those compared.
+view Option(proposal: Proposal, previous_wait: Int?, longest: Int) {
+  live count = proposal.runner_count()
+  live wait = proposal.typical_wait()
+  live saved = previous_wait.map(previous => previous - @wait)
+
+  <button
+    class="plain option"
+    aria-pressed={@count == session.suite.runner_count}
+    on.click={session.set_runner_count(@count)}
+  >
+    <span class="column">
+      <span class="saved" style.height="{percent(max(0, @saved else 0), longest)}%"></span>
+      <span class="waited" style.height="{percent(@wait, longest)}%"></span>
+    </span>
+    <span class="count">{@count.with_noun("runner", "runners")}</span>
+    <span class="wait">{show(@wait)}</span>
+    <span class="saving" class.worthwhile={(@saved else 0) * 20 > @wait}>
+      {describe_saving(@saved)}
+    </span>
+    if not proposal.replays.is_empty() {
+      <small class="lags">"lags in {proposal.lag_count()} of {proposal.replays.size}"</small>
+    }
+    <small class="machine">"{show(proposal.machine_time())} in all"</small>
+  </button>
+}
+
+fn percent(part: Int, whole: Int) -> F64 { F64(part) * 100.0 / F64(max(1, whole)) }
+
+fn describe_saving(saved: Int?) -> Text {
+  match saved {
+    none => "–"
+    some(0) => "no saving"
+    some(time) if time > 0 => "saves {show(time)}"
+    some(time) => "{show(-time)} slower"
+  }
+}
+
+expect describe_saving(-3000) == "3s slower"

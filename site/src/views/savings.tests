@@ -1,0 +1,29 @@
+import test_tabs { css }
+import ../helpers { open_with, small_suite, totals }
+
+with test_tabs
+
+test "each runner count has its wait, its saving, its lags and its machine time" {
+  // Three runners finish the runs in 80s, 80s and 100s, and four in 70s, 70s and 90s.
+  tab = open_with(small_suite())
+  expect tab.texts(css(".wait"))[..5] == ["3m 00s", "1m 40s", "1m 27s", "1m 17s", "1m 17s"]
+  expect tab.texts(css(".saving"))[..5]
+    == ["–", "saves 1m 20s", "saves 13s", "saves 10s", "no saving"]
+  expect tab.texts(css(".lags"))[..2] == ["lags in 0 of 3", "lags in 2 of 3"]
+  expect tab.texts(css(".machine"))[1..3] == ["3m 00s in all", "3m 40s in all"]
+  expect (tab.attribute(css("[aria-pressed=true] .waited"), "style") else "").contains("55.5")
+  expect (tab.attribute(css("[aria-pressed=true] .saved"), "style") else "").contains("44.4")
+}
+
+test "the advice names the sweet spot and the bottleneck" {
+  tab = open_with(small_suite())
+  expect tab.has_text(css(".advice"), "With 4 runners, you're within 10%")
+  expect tab.has_text(css(".advice"), "under 1m 10s, which is db/load with any setup")
+}
+
+test "picking a count shows its split" {
+  tab = open_with(small_suite())
+  tab.click(css(".count", text: "12 runners"))
+  expect totals(tab).size == 12 and tab.value("Runners") == "12"
+  expect tab.texts(css(".count")).last() == "14 runners"
+}
