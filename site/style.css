@@ -50,7 +50,7 @@ label.inline {
   font-weight: normal;
 }
 
-label.inline select { width: auto }
+label.inline select { flex: none; width: auto }
 
 /* A setup and its tests share a hue. Red is kept for a runner that lags. */
 [class*="tone-"] {

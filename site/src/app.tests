@@ -5,6 +5,6 @@ with test_tabs
 
 test "a first visit shows the example, with every test drawn once" {
   tab = open_tab("/")
-  expect totals(tab).size == 5
+  expect totals(tab).size == 6
   expect tab.count(css(".block:not(.setup)")) == 36
 }

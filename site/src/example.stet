@@ -17,7 +17,7 @@ pub fn web_shop() -> Suite {
       ["db/migrate-up.test.ts", "db/backfill.test.ts", "db/migrate-down.test.ts"],
       ["e2e/cart.spec.ts", "e2e/checkout.spec.ts", "e2e/refund.spec.ts"],
     ],
-    runner_count: 5,
+    runner_count: 6,
     is_example: true,
   }
 }

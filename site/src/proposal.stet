@@ -46,10 +46,17 @@ pub fn counts_around(chosen: RunnerCount) -> List<RunnerCount> {
   List.filled_by(compared, at => last - compared + 1 + at)
 }
 
-// The fewest runners whose wait is within a tenth of the shortest.
-pub fn sweet_spot(proposals: [Proposal]) -> Int? {
-  shortest = try proposals.map(proposal => proposal.typical_wait()).min()
-  proposals.first_where(proposal => proposal.typical_wait() * 10 <= shortest * 11)?.runner_count()
+// An extra runner pays off if it saves at least a tenth of the wait.
+pub fn pays_off(wait_before: Int, wait_after: Int) -> Bool { wait_after * 10 <= wait_before * 9 }
+
+// The last runner count that pays off, or else the first of those compared.
+pub fn sweet_spot(proposals: [Proposal]) -> Int {
+  for at in reverse 1..proposals.size {
+    (fewer, more) = (proposals[at - 1], proposals[at])
+    if pays_off(fewer.typical_wait(), more.typical_wait()) { return more.runner_count() }
+  }
+
+  proposals[0].runner_count()
 }
 
 // The group of tests that takes longest, with its setups. No number of runners can beat its time.

@@ -14,7 +14,7 @@ pub view Replays() {
     <div class="heading">
       <hgroup>
         <h2>"Replayed against past runs"</h2>
-        <p>"Each dot is a runner finishing. Pick a run to see its bars."</p>
+        <p>"A dot is a runner finishing. Pick a run to see it."</p>
       </hgroup>
     </div>
     if @replays.is_empty() {

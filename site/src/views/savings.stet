@@ -1,6 +1,6 @@
 // Compares runner counts, to show what each extra runner would save.
 import ../durations { show }
-import ../proposal { Proposal, bottleneck, sweet_spot }
+import ../proposal { Proposal, bottleneck, pays_off, sweet_spot }
 import ../session
 
 pub view Savings() {
@@ -23,18 +23,16 @@ pub view Savings() {
 }
 
 view Advice() {
-  live most = session.proposals.last()?.runner_count()
+  live enough = sweet_spot(session.proposals)
 
   <p class="advice">
-    if sweet_spot(session.proposals) is some(count) and count != @most {
-      <b>
-        "With {count.with_noun("runner", "runners")}, you're within 10% of the shortest wait here. "
-      </b>
+    if @enough != session.proposals.last()?.runner_count() {
+      <b>"Past {@enough.with_noun("runner", "runners")}, each one here saves under 10%. "</b>
     }
     if bottleneck(session.workload) is some(longest) {
-      "No number of runners gets the longest load under {show(longest.time)}, which is "
-      if longest.test_count > 1 { "the {longest.test_count} ordered tests from " }
-      "{longest.first_test} with any setup."
+      "However many you add, one has {show(longest.time)} of work: "
+      if longest.test_count > 1 { "the {longest.test_count} ordered tests that begin with " }
+      "{longest.first_test}, and any setup."
     }
   </p>
 }
@@ -56,13 +54,16 @@ view Option(proposal: Proposal, previous_wait: Int?, longest: Int) {
     </span>
     <span class="count">{@count.with_noun("runner", "runners")}</span>
     <span class="wait">{show(@wait)}</span>
-    <span class="saving" class.worthwhile={(@saved else 0) * 20 > @wait}>
+    <span
+      class="saving"
+      class.worthwhile={previous_wait is some(before) and pays_off(before, @wait)}
+    >
       {describe_saving(@saved)}
     </span>
     if not proposal.replays.is_empty() {
       <small class="lags">"lags in {proposal.lag_count()} of {proposal.replays.size}"</small>
     }
-    <small class="machine">"{show(proposal.machine_time())} in all"</small>
+    <small class="machine">"{show(proposal.machine_time())} billed"</small>
   </button>
 }
 

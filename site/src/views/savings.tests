@@ -10,15 +10,15 @@ test "each runner count has its wait, its saving, its lags and its machine time"
   expect tab.texts(css(".saving"))[..5]
     == ["–", "saves 1m 20s", "saves 13s", "saves 10s", "no saving"]
   expect tab.texts(css(".lags"))[..2] == ["lags in 0 of 3", "lags in 2 of 3"]
-  expect tab.texts(css(".machine"))[1..3] == ["3m 00s in all", "3m 40s in all"]
+  expect tab.texts(css(".machine"))[1..3] == ["3m 00s billed", "3m 40s billed"]
   expect (tab.attribute(css("[aria-pressed=true] .waited"), "style") else "").contains("55.5")
   expect (tab.attribute(css("[aria-pressed=true] .saved"), "style") else "").contains("44.4")
 }
 
 test "the advice names the sweet spot and the bottleneck" {
   tab = open_with(small_suite())
-  expect tab.has_text(css(".advice"), "With 4 runners, you're within 10%")
-  expect tab.has_text(css(".advice"), "under 1m 10s, which is db/load with any setup")
+  expect tab.has_text(css(".advice"), "Past 4 runners, each one here saves under 10%")
+  expect tab.has_text(css(".advice"), "one has 1m 10s of work: db/load, and any setup")
 }
 
 test "picking a count shows its split" {
