@@ -14,6 +14,8 @@
 
 h1 { margin: 0; font-size: 1.2rem }
 
+.actions { display: flex; gap: 0.4rem; margin-inline-start: auto }
+
 main {
   display: grid;
   grid-template-columns: minmax(0, 1fr);
@@ -30,3 +32,7 @@ main {
 @media (width >= 70rem) {
   .results { grid-template-columns: minmax(0, 1fr) 23rem }
 }
+
+.panel.welcome { justify-items: center; padding-block: 4rem; text-align: center }
+.welcome h2 { margin: 0; font-size: 1.5rem }
+.welcome p { max-width: 32rem; margin: 0 }
