@@ -52,6 +52,13 @@ label.inline {
 
 label.inline select { flex: none; width: auto }
 
+dialog.roomy {
+  --code-min-height: 11rem;
+  --code-max-height: 14rem;
+  width: min(46rem, 100vw - 1.5rem);
+  max-width: none;
+}
+
 /* A setup and its tests share a hue. Red is kept for a runner that lags. */
 [class*="tone-"] {
   --chroma: 1;

@@ -14,6 +14,9 @@
 
 h1 { margin: 0; font-size: 1.2rem }
 
+.title { flex: 1 1 14rem }
+.title p { margin: 0; color: var(--muted-foreground); font-size: 0.82rem }
+
 .actions { display: flex; gap: 0.4rem; margin-inline-start: auto }
 
 main {

@@ -6,6 +6,7 @@ import widgets/tooltips
 import ./example
 import ./session
 import ./suite { Suite }
+import ./views/add_runs { AddRuns }
 import ./views/board { Board }
 import ./views/replays { Replays }
 import ./views/savings { Savings }
@@ -45,6 +46,7 @@ view Page() {
         <Savings/>
       }
     </main>
+    <AddRuns/>
     <toasts.ToastList/>
     <tooltips.Tooltips delay={100ms}/>
   </div>
@@ -60,7 +62,12 @@ fn load_example() { replace_suite(example.web_shop(), "Loaded the example.") }
 view TopBar() {
   <header class="top">
     <img src="/icon.svg" alt="" width="32" height="32"/>
-    <h1>"Test Suite Splitter"</h1>
+    <div class="title">
+      <h1>"Test Suite Splitter"</h1>
+      if session.suite.is_example {
+        <p>"This is a made-up web shop's suite. Add runs to split your own."</p>
+      }
+    </div>
     <div class="actions">
       <button
         class="ghost icon"
@@ -87,6 +94,9 @@ view TopBar() {
           "Clear everything"
         </menus.MenuItem>
       </menus.Menu>
+      <button class="primary" on.click={add_runs.open()}>
+        <Icon name={icons.clipboard_paste}/>"Add runs"
+      </button>
     </div>
   </header>
 }
@@ -99,7 +109,8 @@ view Welcome() {
       "Paste the test times from a few recent runs. You'll get an even split, and see what each extra runner would save. Nothing leaves your browser."
     </p>
     <div class="row">
-      <button on.click={load_example()}>"See an example"</button>
+      <button on.click={add_runs.open()}>"Paste your timings"</button>
+      <button class="ghost" on.click={load_example()}>"See an example"</button>
     </div>
   </section>
 }

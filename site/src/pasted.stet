@@ -19,9 +19,10 @@ data Line { number: Int, text: Text }
 // The lines under one heading, such as "# Monday", apart from the blank ones.
 data Section { title: Text, lines: List<Line> = [] }
 
-pub fn read(text: Str) -> Pasted {
+// `title` names a run that has no heading.
+pub fn read(text: Str, title: Str = "") -> Pasted {
   var pasted = Pasted {}
-  for section in sections(text.replace("\u{FEFF}", "")) {
+  for section in sections(text.replace("\u{FEFF}", ""), title) {
     lines = section.lines.map(line => line.text)
     if junit.is_report(lines.join("\n")) {
       pasted.add_report(section, junit.read(lines.join("\n")))
@@ -36,8 +37,27 @@ pub fn read(text: Str) -> Pasted {
   pasted
 }
 
-fn sections(text: Str) -> List<Section> {
-  var found = List<Section>(), section = Section { title: "" }
+pub fn joined(parts: [Pasted]) -> Pasted {
+  Pasted {
+    runs: parts.flat_map(part => part.runs),
+    skipped_lines: parts.flat_map(part => part.skipped_lines),
+    repeated: Set.of(parts.flat_map(part => part.repeated.keys())),
+  }
+}
+
+// A suite that's already split leaves a report from each runner, which together make one run.
+pub fn Pasted.as_one_run(self) -> Pasted {
+  if @runs.size < 2 { return self }
+  var whole = Pasted { ..self, runs: [Run { name: "" }] }
+  for run in @runs {
+    for name, time in run.times { whole.record(0, name, time, 1) }
+  }
+
+  whole
+}
+
+fn sections(text: Str, title: Str) -> List<Section> {
+  var found = List<Section>(), section = Section { title }
   for index, line in text.lines() {
     (first_word, rest) = line.trim().cut(' ')
     if first_word == "#" {
@@ -54,7 +74,7 @@ fn Pasted.add_lines(edit self, section: Section) {
   @runs.push(Run { name: section.title })
   for line in section.lines {
     match timing_lines.read(line.text) {
-      some((name, time)) => @record(@runs.size - 1, name, time, line)
+      some((name, time)) => @record(@runs.size - 1, name, time, line.number)
       none => @skipped_lines.push(line.number)
     }
   }
@@ -63,7 +83,7 @@ fn Pasted.add_lines(edit self, section: Section) {
 fn Pasted.add_report(edit self, section: Section, cases: [junit.Case]) {
   @runs.push(Run { name: section.title })
   for case in cases {
-    @record(@runs.size - 1, case.name, case.time, section.lines[0])
+    @record(@runs.size - 1, case.name, case.time, section.lines[0].number)
   }
 }
 
@@ -78,7 +98,7 @@ fn Pasted.add_table(edit self, section: Section, table: timing_tables.Table) {
   for at, line in section.lines.last_items(table.rows.size) {
     match table.rows[at] {
       some(row) => for column, time in row.times {
-        @record(first_run + column, row.name, time, line)
+        @record(first_run + column, row.name, time, line.number)
       }
       none => @skipped_lines.push(line.number)
     }
@@ -86,14 +106,14 @@ fn Pasted.add_table(edit self, section: Section, table: timing_tables.Table) {
 }
 
 // A test's times in one run are added up, since its phases and its retries all take time.
-fn Pasted.record(edit self, run: Int, name: Str, time: Millis?, line: Line) {
+fn Pasted.record(edit self, run: Int, name: Str, time: Millis?, line_number: Int) {
   earlier = @runs[run].time_of(name)
   (some(first), some(second)) = (earlier, time) else {
     @runs[run].times[name] = time else earlier
     return
   }
 
-  total = Millis.of(first + second) else return @skipped_lines.push(line.number)
+  total = Millis.of(first + second) else return @skipped_lines.push(line_number)
   @runs[run].times[name] = total
   @repeated.add(name)
 }

@@ -1,0 +1,63 @@
+import test_tabs { BrowserTab, css, open_tab }
+import ../helpers { open_with, small_suite, totals }
+
+with test_tabs
+
+fn paste(tab: BrowserTab, text: Str) {
+  tab.click("Add runs")
+  tab.type("Timings", text)
+}
+
+test "pasted runs take the example's place" {
+  tab = open_tab("/")
+  paste(tab, "# Mon\na 10s\nb 1m\n# Tue\na 30s")
+  expect tab.texts(css("dialog tbody td"))
+    == ["b", "Mon", "1m 00s", "a", "Tue", "30s", "a", "Mon", "10s"]
+  tab.click("Add 2 runs")
+  expect totals(tab).sorted() == ["1m 00s", "20s", "idle", "idle"]
+  expect tab.texts(css(".run-name")) == ["Mon", "Tue"]
+}
+
+test "once the example has been kept, it isn't offered up again" {
+  tab = open_tab("/")
+  paste(tab, "a 10s")
+  tab.click("Replace the example")
+  tab.click("Add 1 run")
+  expect tab.count(css(".run-name")) == 9
+  tab.click("Add runs")
+  expect tab.value("Timings") == "" and not tab.is_visible("Replace the example")
+}
+
+test "lines that weren't understood, and times that were added up, are pointed out" {
+  tab = open_with(small_suite())
+  paste(tab, "hello")
+  expect tab.is_disabled("Add 0 runs")
+  tab.type("Timings", "a 1s\nwhat?\na 2s")
+  expect tab.screen()
+    .contains("1 line with no test and time will be left out. The first is line 2.")
+  expect tab.screen().contains("several times for 1 test, such as a,")
+}
+
+test "Escape keeps a draft, and Cancel discards it" {
+  tab = open_with(small_suite())
+  paste(tab, "a 1s")
+  tab.press_in("Cancel", "escape")
+  tab.click("Add runs")
+  expect tab.value("Timings") == "a 1s"
+  tab.click("Cancel")
+  tab.click("Add runs")
+  expect tab.value("Timings") == ""
+}
+
+test "several runners' reports can be added as one run, and a file that's dropped twice counts once" {
+  tab = open_tab("/")
+  tab.add_file("one.xml", "text/xml", `<testcase name="a" time="10"/>`.bytes)
+  tab.add_file("two.xml", "text/xml", `<testcase name="b" time="20"/>`.bytes)
+  tab.add_file("photo.png", "image/png", [0xff, 0xfe])
+  tab.click("Add runs")
+  tab.drop_files(css(".drop-zone"), ["one.xml", "two.xml", "one.xml", "photo.png"])
+  expect tab.is_visible("Add 2 runs") and tab.is_visible("There are no timings in photo.png.")
+  tab.click("These are all parts of one run")
+  tab.click("Add 1 run")
+  expect totals(tab).sorted() == ["10s", "20s", "idle", "idle"]
+}
