@@ -8,6 +8,7 @@ import ./session
 import ./suite { Suite }
 import ./views/add_runs { AddRuns }
 import ./views/board { Board }
+import ./views/inspector { Inspector }
 import ./views/replays { Replays }
 import ./views/savings { Savings }
 import ./views/summary { Summary }
@@ -47,6 +48,7 @@ view Page() {
       }
     </main>
     <AddRuns/>
+    <Inspector/>
     <toasts.ToastList/>
     <tooltips.Tooltips delay={100ms}/>
   </div>

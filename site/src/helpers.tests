@@ -38,3 +38,5 @@ pub fn totals(tab: BrowserTab) -> List<Text> { tab.texts(css(".lane-total")) }
 pub fn bar(tab: BrowserTab, runner: Int) -> List<Text> {
   tab.texts(css("[data-runner='{runner}'] .title"))
 }
+
+pub fn block(test: Str) -> Text { css(".block[data-tip^='{test} ·']") }

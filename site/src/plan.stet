@@ -26,6 +26,16 @@ pub fn Plan.new(workload: Workload, runner_count: RunnerCount, proposal: Map<Tex
   Plan { runners }
 }
 
+// Each test's runner.
+pub fn Plan.places(self) -> Map<Int, Int> {
+  var places = Map<Int, Int>()
+  for index, runner in @runners {
+    for test in runner.tests { places[test] = index }
+  }
+
+  places
+}
+
 pub spec fn runs_every_test(workload: Workload, runners: [Runner]) -> Bool {
   every test in 0..workload.tests.size {
     any runner in runners { runner.tests.has(test) }

@@ -32,6 +32,9 @@ pub live proposals = @counts.map(count => Proposal(@workload, count, @caution, @
 // The proposal for the chosen number of runners.
 pub live chosen = @proposals[@suite.runner_count - @counts[0]]
 
+// Each test's runner in that proposal, by the test's position in the workload.
+pub live places = @chosen.plan.places()
+
 pub fn change(make_change: fn(edit Suite)) {
   var changed = copy @suite
   make_change(edit changed)

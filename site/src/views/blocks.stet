@@ -41,7 +41,14 @@ view TestBlock(test: Test, time: Int) {
   live is_estimate = is_estimated_in(test, focus.run)
   live summary = "{test.name} · {show(time)}{if @is_estimate { " (estimate)" } else { "" }}"
 
-  <div class="block {tone(test.setups.first())}" class.estimate={@is_estimate} data-tip={@summary}>
+  <button
+    class="plain block {tone(test.setups.first())}"
+    class.estimate={@is_estimate}
+    class.pinned={test.pin is not none}
+    aria-label={@summary}
+    data-tip={@summary}
+    on.click={focus.show_test(test.name)}
+  >
     <span class="title">{test.short_name()}</span>
     <span class="detail">
       if test.pin is not none { <Icon name={icons.pin}/> }
@@ -51,7 +58,7 @@ view TestBlock(test: Test, time: Int) {
         if @is_estimate { "est. " } {show(time)}
       </span>
     </span>
-  </div>
+  </button>
 }
 
 // These tests all have the same setups, and either all or none of them are estimates.

@@ -4,6 +4,7 @@ import ../session
 import ../suite { Caution, max_runners }
 import ./chart { Chart }
 import ./focus
+import ./pins { Pins }
 import ./tones { tone }
 
 pub view Board() {
@@ -28,6 +29,7 @@ pub view Board() {
     </div>
     <Chart/>
     <Legend/>
+    <Pins/>
   </section>
 }
 

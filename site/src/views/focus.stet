@@ -8,3 +8,10 @@ pub live run = session.workload.run_names.find_where(name => name == @run_name)
 pub live replay = session.chosen.replays.first_where(replay => replay.run_name == @run_name)
 
 pub fn show_run(name: Str?) { @run_name = name }
+
+var test_name: Text? = none
+
+// The test whose details are open, by its position in the workload.
+pub live test = session.workload.tests.find_where(it => it.name == @test_name)
+
+pub fn show_test(name: Str?) { @test_name = name }

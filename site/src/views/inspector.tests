@@ -1,0 +1,42 @@
+import test_tabs { css }
+import ../helpers { block, open_with, small_suite, totals }
+
+with test_tabs
+
+test "a test's details have its history and what it needs" {
+  var suite = small_suite()
+  suite.chains = [["db/load", "e2e/pay", "lint"]]
+  suite.setups[0].tests.push("e2e/pay")
+  tab = open_with(suite)
+  tab.click(block("e2e/pay"))
+  expect tab.texts(css(".about")) == ["It averages 1m 00s over 3 runs, from 30s to 1m 30s. Erratic"]
+  expect tab.texts(css(".took")) == ["30s", "1m 00s", "1m 30s"]
+  expect tab.texts(css(".facts > *"))[..6]
+    == ["Needs", "Database", "Runs after", "db/load", "Runs before", "lint"]
+}
+
+test "an estimate is labeled and counted, and can be replaced by a guess" {
+  var suite = small_suite()
+  suite.runner_count = 1
+  suite.added["e2e/new"] = none
+  tab = open_with(suite)
+  expect tab.texts(css(".estimate .time")) == ["est. 1m 00s"] and totals(tab) == ["4m 00s"]
+  tab.click(block("e2e/new"))
+  expect tab.has_text(css(".about"), "the median of the timed tests in its folder")
+
+  for (guess, total) in [("15s", "3m 15s"), ("soon", "3m 15s"), ("", "4m 00s")] {
+    tab.type("Your own guess", guess)
+    tab.press("enter")
+    expect totals(tab) == [total]
+    expect tab.is_visible("Give a time such as 45s or 1m 30s.") == (guess == "soon")
+  }
+}
+
+test "a removed test is gone until that's undone" {
+  tab = open_with(small_suite())
+  tab.click(block("e2e/pay"))
+  tab.click("Remove from the suite")
+  expect tab.count(block("e2e/pay")) == 0
+  tab.click("Undo")
+  expect tab.count(block("e2e/pay")) == 1 and not tab.is_visible("Done")
+}
