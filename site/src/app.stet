@@ -8,6 +8,7 @@ import ./session
 import ./suite { Suite }
 import ./views/add_runs { AddRuns }
 import ./views/board { Board }
+import ./views/drag_to_pin { DragLayer }
 import ./views/inspector { Inspector }
 import ./views/replays { Replays }
 import ./views/savings { Savings }
@@ -25,6 +26,7 @@ view Page() {
 
   <div
     on.keydown={
+      if event.key == "Escape" { drag_to_pin.call_off() }
       command = @listener.press(event, @commands) else return
       match command {
         :undo => session.undo_change()
@@ -47,6 +49,7 @@ view Page() {
         <Savings/>
       }
     </main>
+    <DragLayer/>
     <AddRuns/>
     <Inspector/>
     <toasts.ToastList/>

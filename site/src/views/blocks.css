@@ -36,6 +36,7 @@
 .many { background: repeating-linear-gradient(90deg, transparent 0 4px, #ffffff38 4px 5px) var(--soft) }
 .estimate { border: 1.5px dashed var(--strong); background: var(--card) }
 
+.held { opacity: 0.4 }
 .pinned, button.block:hover { box-shadow: inset 0 0 0 2px var(--strong) }
 
 .title { overflow: hidden; font-weight: 600; text-overflow: ellipsis }

@@ -5,6 +5,7 @@ import ../durations { show }
 import ../replay { is_estimated_in }
 import ../session
 import ../workload { Test }
+import ./drag_to_pin
 import ./focus
 import ./tones { tone }
 
@@ -47,6 +48,8 @@ view TestBlock(test: Test, time: Int) {
     class.pinned={test.pin is not none}
     aria-label={@summary}
     data-tip={@summary}
+    class.held={drag_to_pin.held == test.name}
+    on.pointerdown={drag_to_pin.begin(test.name, event.handle)}
     on.click={focus.show_test(test.name)}
   >
     <span class="title">{test.short_name()}</span>

@@ -11,7 +11,9 @@ pub view Board() {
   <section class="panel" aria-label="The split">
     <div class="heading">
       <hgroup>
-        <h2>"Each runner's load"</h2>
+        <h2>
+          "Each runner's load" if focus.run is none { ", on average" }
+        </h2>
         <Caption/>
       </hgroup>
       <div class="row controls">
@@ -43,7 +45,7 @@ view Caption() {
       ". " <button class="link" on.click={focus.show_run(none)}>"Back to averages"</button>
     </p>
   } else {
-    <p>"Average times. The suite is split again at every change."</p>
+    <p>"Click a test for its history, or drag it to pin it. Every change splits again."</p>
   }
 }
 

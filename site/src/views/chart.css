@@ -20,6 +20,7 @@
 }
 
 .lane.lagging { background: var(--destructive-soft); color: var(--destructive) }
+.lane.aimed { background: var(--selected); box-shadow: inset 0 0 0 1.5px var(--ring) }
 
 .lane-name { display: grid; padding-left: 0.3rem; font-size: 0.85rem; line-height: 1.25 }
 .lane-name b { font-weight: 600 }

@@ -4,6 +4,7 @@ import ../durations { show, show_exactly }
 import ../plan { Runner }
 import ../session
 import ./blocks { BlockView }
+import ./drag_to_pin
 import ./focus
 
 pub view Chart() {
@@ -17,7 +18,12 @@ pub view Chart() {
   live shortest = max(@axis.end / 150, session.chosen.machine_time() / 600)
   live blocks = bars.blocks(session.workload, session.chosen.plan, focus.run, @shortest)
 
-  <div class="chart" class.dense={@runners.size > 10}>
+  <div
+    id="chart"
+    class="chart"
+    class.dense={@runners.size > 10}
+    on.touchmove={if drag_to_pin.held is not none { event.prevent_default() }}
+  >
     for index, runner in @runners key index { <Lane index={index} runner={runner} axis={@axis}/> }
     <div class="plot">
       for tick in @axis.ticks {
@@ -35,7 +41,11 @@ view Lane(index: Int, runner: Runner, axis: Axis) {
   live swing = bars.swing(session.workload, runner)
   live total = focus.replay?.times[index] else runner.load
 
-  <div class="lane" class.lagging={focus.replay?.lag?.runner == index}>
+  <div
+    class="lane"
+    class.aimed={drag_to_pin.target == index}
+    class.lagging={focus.replay?.lag?.runner == index}
+  >
     <div class="lane-name">
       <b><span class="wide-only">"Runner "</span>"{index + 1}"</b>
       <small class="wide-only">{runner.tests.size.with_noun("test", "tests")}</small>
