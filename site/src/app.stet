@@ -9,6 +9,7 @@ import ./suite { Suite }
 import ./views/add_runs { AddRuns }
 import ./views/board { Board }
 import ./views/drag_to_pin { DragLayer }
+import ./views/editor { Editor }
 import ./views/inspector { Inspector }
 import ./views/replays { Replays }
 import ./views/savings { Savings }
@@ -48,6 +49,7 @@ view Page() {
         <div class="results"><Board/><Replays/></div>
         <Savings/>
       }
+      <Editor/>
     </main>
     <DragLayer/>
     <AddRuns/>

@@ -1,6 +1,7 @@
 // Finds the test cases in a JUnit report, which nearly every test tool can write. This reads only
 // as much of XML as that takes.
 import ./durations { Millis }
+import ./suite { tidy_name }
 
 // A case that was skipped has no time, though reports give it one of zero.
 pub data Case { name: Text, time: Millis? }
@@ -51,7 +52,7 @@ fn attributes(tag: Str) -> Map<Text, Text> {
     quote = if after.first_bytes(8).trim().starts_with("'") { "'" } else { "\"" }
     (_, some(inside)) = after.cut_text(quote) else break
     (value, some(following)) = inside.cut_text(quote) else break
-    found[name.trim()] = unescape(value).words().map(word => "{word}").join(" ")
+    found[name.trim()] = tidy_name(unescape(value))
     rest = following
   }
 

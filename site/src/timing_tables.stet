@@ -1,6 +1,7 @@
 // Reads a CSV file, or cells from a spreadsheet, with a test on each row and a run in each column.
 import csv
 import ./durations { Millis }
+import ./suite { tidy_name }
 
 pub data Row { name: Text, times: List<Millis?> }
 
@@ -28,7 +29,7 @@ pub fn read(lines: [Text]) -> Table? {
 
 fn cells_of(line: Str, separator: csv.Separator) -> List<Text> {
   rows = csv.rows(line, separator) catch _ { return [] }
-  rows.flatten().map(cell => "{cell.trim()}")
+  rows.flatten().map(cell => tidy_name(cell))
 }
 
 fn read_row(cells: [Text], titles: [Text]) -> Row? {

@@ -1,0 +1,45 @@
+import test_tabs { css }
+import ../helpers { bar, open_with, small_suite, totals }
+import ../suite { Suite }
+
+with test_tabs
+
+test "the table has each test's time, setups and runner, slowest first" {
+  tab = open_with(small_suite())
+  columns = [1, 2, 4, 5, 6].map(column => tab.texts(css("td:nth-child({column})")).join("|"))
+  expect columns == [
+    "e2e/pay|db/load|db/query|unit/math|lint",
+    "1m 00s|30s|20s|20s|10s",
+    "Erratic|Steady|Steady|Steady|Steady",
+    "|Database|Database||",
+    "2|1|1|2|2",
+  ]
+}
+
+test "a test can be pinned and unpinned from the table" {
+  tab = open_with(small_suite())
+  tab.type("Pin lint", "Runner 1")
+  expect bar(tab, 1).has("lint")
+  tab.type("Pin lint", "Not pinned")
+  expect bar(tab, 2).has("lint") and tab.count(css(".pin")) == 0
+}
+
+test "a test can be added to an empty suite, but only once" {
+  tab = open_with(Suite { runner_count: 1 })
+  tab.type("A test with no history", " new  test ")
+  tab.click("Add test")
+  expect tab.has_text(css(".about"), "estimated at 30s. That's a default")
+  tab.click("Done")
+  tab.type("A test with no history", "new test")
+  tab.click("Add test")
+  expect tab.is_visible("new test is already in the suite.")
+  expect totals(tab) == ["30s"] and tab.is_visible("for 1 test, 1 estimated")
+}
+
+test "removing a run takes it out of the averages and the replays" {
+  tab = open_with(Suite { ..small_suite(), runner_count: 1 })
+  tab.click("Past runs (3)")
+  expect tab.is_visible("5 tests timed, taking 2m 50s")
+  tab.click("Remove Wed")
+  expect totals(tab) == ["2m 45s"] and tab.texts(css(".run-name")) == ["Mon", "Tue"]
+}
