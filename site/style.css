@@ -66,6 +66,8 @@ dialog.roomy {
   --strong: light-dark(oklch(0.47 calc(0.13 * var(--chroma)) var(--hue)), oklch(0.78 calc(0.11 * var(--chroma)) var(--hue)));
 }
 
+.setup-mark { flex: none; width: 0.9rem; height: 0.9rem; border-radius: 4px; background: var(--strong) }
+
 .tone-plain { --hue: 260; --chroma: 0.2 }
 .tone-0 { --hue: 255 }
 .tone-1 { --hue: 172 }

@@ -2,16 +2,19 @@
 import widgets/tabs
 import ../session
 import ./run_list { RunList }
+import ./setups { Setups }
 import ./test_table { TestTable }
 
 table Topic | title: Str {
   tests     | "Tests"
+  setups | "Setups"
   runs      | "Past runs"
 }
 
 fn count_of(topic: Topic) -> Int {
   match topic {
     :tests => session.workload.tests.size
+    :setups => session.suite.setups.size
     :runs => session.suite.runs.size
   }
 }
@@ -32,6 +35,7 @@ pub view Editor() {
     <tabs.Panel id="topics" class="stack">
       match @topic {
         :tests => <TestTable/>
+        :setups => <Setups/>
         :runs => <RunList/>
       }
     </tabs.Panel>
