@@ -1,6 +1,7 @@
 // The panel in which the suite is described, with a tab for each kind of thing in it.
 import widgets/tabs
 import ../session
+import ./chains { Chains }
 import ./run_list { RunList }
 import ./setups { Setups }
 import ./test_table { TestTable }
@@ -8,6 +9,7 @@ import ./test_table { TestTable }
 table Topic | title: Str {
   tests     | "Tests"
   setups | "Setups"
+  chains | "Required order"
   runs      | "Past runs"
 }
 
@@ -15,6 +17,7 @@ fn count_of(topic: Topic) -> Int {
   match topic {
     :tests => session.workload.tests.size
     :setups => session.suite.setups.size
+    :chains => session.suite.chains.size
     :runs => session.suite.runs.size
   }
 }
@@ -36,6 +39,7 @@ pub view Editor() {
       match @topic {
         :tests => <TestTable/>
         :setups => <Setups/>
+        :chains => <Chains/>
         :runs => <RunList/>
       }
     </tabs.Panel>
