@@ -10,6 +10,7 @@ import ./views/add_runs { AddRuns }
 import ./views/board { Board }
 import ./views/drag_to_pin { DragLayer }
 import ./views/editor { Editor }
+import ./views/export { Export }
 import ./views/inspector { Inspector }
 import ./views/replays { Replays }
 import ./views/savings { Savings }
@@ -101,6 +102,7 @@ view TopBar() {
           "Clear everything"
         </menus.MenuItem>
       </menus.Menu>
+      <Export/>
       <button class="primary" on.click={add_runs.open()}>
         <Icon name={icons.clipboard_paste}/>"Add runs"
       </button>

@@ -8,8 +8,8 @@ import ./test_table { TestTable }
 
 table Topic | title: Str {
   tests     | "Tests"
-  setups | "Setups"
-  chains | "Required order"
+  setups    | "Setups"
+  chains    | "Required order"
   runs      | "Past runs"
 }
 
