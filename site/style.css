@@ -13,6 +13,7 @@ body {
 }
 
 .panel {
+  --background: var(--card);
   display: grid;
   grid-template-columns: minmax(0, 1fr);
   align-content: start;
@@ -51,6 +52,9 @@ label.inline {
 }
 
 label.inline select { flex: none; width: auto }
+
+.grows { flex: 1 }
+.field-group { display: grid; gap: 0.35rem }
 
 dialog.roomy {
   --code-min-height: 11rem;

@@ -44,3 +44,10 @@ test "the page goes on working when there's no room to save" {
   tab.click("One runner more")
   expect totals(tab).size == 4
 }
+
+test "the page fits a phone" {
+  tab = open_tab("/")
+  tab.resize(360, 800)
+  expect not tab.overflows_horizontally(css("html"))
+  expect not tab.overflows_horizontally(css(".options"))
+}

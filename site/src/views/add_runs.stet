@@ -160,8 +160,9 @@ Timing is fields.Fields
 fn timings_in(runs: [Run]) -> List<Timing> {
   var timings = List<Timing>()
   for at, run in runs {
+    title = if run.name.is_empty() { "Unnamed" } else { run.name }
     for test, time in run.times {
-      timings.push(Timing { id: "{at} {test}", test, run: run.name, time })
+      timings.push(Timing { id: "{at} {test}", test, run: title, time })
     }
   }
 

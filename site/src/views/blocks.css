@@ -40,6 +40,7 @@
 .pinned, button.block:hover { box-shadow: inset 0 0 0 2px var(--strong) }
 
 .title { overflow: hidden; font-weight: 600; text-overflow: ellipsis }
+.time { overflow: hidden; text-overflow: ellipsis }
 .detail { display: flex; flex-wrap: wrap; align-items: center; gap: 1rem 2px; height: 1.35em; overflow: hidden }
 .detail :global(svg) { flex: none; width: 0.72rem; height: 1.35em }
 

@@ -38,9 +38,9 @@ pub view Board() {
 view Caption() {
   if focus.replay is some(replay) {
     <p>
-      "As it would have gone in " <b>{replay.run_name}</b>
+      "Replaying " <b>{replay.run_name}</b>
       if replay.untimed > 0 {
-        ", with an estimate for {replay.untimed.with_noun("test", "tests")} that it didn't time"
+        ", with {replay.untimed.with_noun("missing time", "missing times")} estimated"
       }
       ". " <button class="link" on.click={focus.show_run(none)}>"Back to averages"</button>
     </p>

@@ -70,7 +70,7 @@ view ChainForm(original: Chain?, on.close) {
         on.move={value.apply(edit @chain, name => name)}
       >
         view row(name) {
-          <div class="row">
+          <div class="row grows">
             <span class="test-name">{name}</span>
             <button
               class="ghost small end"

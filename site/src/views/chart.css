@@ -1,6 +1,6 @@
 /* All the blocks are in one layer over the lanes, so that they can glide from one to another. */
 .chart {
-  --lane-height: 3.4rem;
+  --lane-height: 3.7rem;
   --name-width: 5.2rem;
   --total-width: 4.4rem;
   position: relative;

@@ -36,6 +36,8 @@
   white-space: normal;
 }
 
+.overrun { white-space: nowrap }
+
 .dots {
   position: relative;
   height: 0.65rem;

@@ -66,7 +66,8 @@ view ReplayRow(replay: Replay, earliest: Int, latest: Int) {
       <span class="verdict">
         <b>"Runner {lag.runner + 1} lagged by {show(lag.delay)}."</b>
         if lag.culprit is some(culprit) {
-          " {culprit.name} ran {show(culprit.excess)} over its average."
+          " {culprit.name} "
+          <span class="overrun">"ran {show(culprit.excess)} over its average."</span>
         }
       </span>
     }

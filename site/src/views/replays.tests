@@ -38,7 +38,7 @@ test "a replay says when it had to fill in a time" {
   tab = open_with(suite)
   tab.click(css(".run-name", text: "Mon"))
   expect totals(tab) == ["1m 30s", "1m 00s"]
-  expect tab.screen().contains("with an estimate for 1 test that it didn't time")
+  expect tab.screen().contains("Replaying Mon, with 1 missing time estimated")
   expect tab.is_visible(css("[data-tip='lint · 10s (estimate)']"))
   tab.click("Back to averages")
   expect tab.is_visible(css("[data-tip='lint · 10s']"))

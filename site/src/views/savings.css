@@ -32,7 +32,7 @@
   margin-bottom: 0.4rem;
 }
 
-.saved, .waited { transition: height 0.45s }
+.saved, .waited { transition: flex-basis 0.45s }
 
 .saved {
   border-radius: 5px 5px 0 0;
@@ -47,3 +47,23 @@
 .saving { margin-bottom: 0.25rem }
 .saving.worthwhile { color: var(--success); font-weight: 600 }
 small { font-size: 0.72rem }
+
+/* Where twelve columns won't fit, each becomes a row. */
+@media (width < 78rem) {
+  .options { grid-auto-flow: row; grid-template-columns: repeat(auto-fill, minmax(19rem, 1fr)) }
+
+  .option {
+    grid-template: "count wait saving" "column column column" "lags lags machine" / 5rem 1fr auto;
+    align-items: baseline;
+    justify-items: start;
+    padding: 0.45rem 0.5rem;
+  }
+
+  .column { grid-area: column; flex-direction: row-reverse; justify-content: left; width: 100%; height: 0.6rem; margin: 0 }
+  .saved { border-radius: 0 3px 3px 0 }
+  .count { grid-area: count }
+  .wait { grid-area: wait }
+  .saving { grid-area: saving; justify-self: end; margin: 0 }
+  .lags { grid-area: lags }
+  .machine { grid-area: machine; justify-self: end }
+}

@@ -49,8 +49,8 @@ view Option(proposal: Proposal, previous_wait: Int?, longest: Int) {
     on.click={session.set_runner_count(@count)}
   >
     <span class="column">
-      <span class="saved" style.height="{percent(max(0, @saved else 0), longest)}%"></span>
-      <span class="waited" style.height="{percent(@wait, longest)}%"></span>
+      <span class="saved" style.flex-basis="{percent(max(0, @saved else 0), longest)}%"></span>
+      <span class="waited" style.flex-basis="{percent(@wait, longest)}%"></span>
     </span>
     <span class="count">{@count.with_noun("runner", "runners")}</span>
     <span class="wait">{show(@wait)}</span>

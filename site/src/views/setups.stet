@@ -99,15 +99,17 @@ view SetupForm(original: Setup?, on.close) {
       </h2>
       <label>"Name" <input placeholder="Database" value={edit @name}/></label>
       <label>"How long it takes" <input placeholder="45s" value={edit @cost}/></label>
-      <label for="setup-tests">"Tests that need it"</label>
-      <MultiSelect
-        id="setup-tests"
-        placeholder="A name, or a pattern like api/*"
-        chosen={@chosen}
-        options={offers(@search, @chosen)}
-        on.search={@search = value}
-        on.change={@chosen = value}
-      />
+      <div class="field-group">
+        <label for="setup-tests">"Tests that need it"</label>
+        <MultiSelect
+          id="setup-tests"
+          placeholder="A name, or a pattern like api/*"
+          chosen={@chosen}
+          options={offers(@search, @chosen)}
+          on.search={@search = value}
+          on.change={@chosen = value}
+        />
+      </div>
       if not @problem.is_empty() { <p class="danger" role="alert">{@problem}</p> }
       <footer>
         <button type="button" on.click={on.close()}>"Cancel"</button>

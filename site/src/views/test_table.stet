@@ -68,6 +68,7 @@ pub view TestTable() {
         "name" => <button class="link test-name" on.click={focus.show_test(row.name)}>
           {row.name}
         </button>
+        "time" if row.timing == :estimate => "est. {show(row.time)}"
         "time" => "{show(row.time)}"
         "past" => <Sparkline times={row.history.last_items(20)}/>
         "timing" => <span class={row.timing.tone}>{row.timing.label}</span>
