@@ -51,3 +51,8 @@ test "the page fits a phone" {
   expect not tab.overflows_horizontally(css("html"))
   expect not tab.overflows_horizontally(css(".options"))
 }
+
+test "nothing that's clicked or typed at random breaks the page" {
+  set_time_limit(120s)
+  open_with(small_suite()).run_random_steps(80)
+}

@@ -12,12 +12,7 @@ pub type Plan { pub readonly runners: List<Runner> }
 
 // `proposal` has a runner for each group, by its leader's name.
 pub fn Plan.new(workload: Workload, runner_count: RunnerCount, proposal: Map<Text, Int>) -> Plan {
-  claim result.runners.size == runner_count
-  claim runs_every_test(workload, result.runners)
-  claim runs_nothing_twice(result.runners)
-  claim keeps_links(workload, result.runners)
-  claim keeps_pins(workload, result.runners)
-  claim every runner in result.runners { is_counted_rightly(workload, runner) }
+  claim result.runners.size == runner_count and keeps_the_rules(workload, result.runners)
 
   pins = group_pins(workload.tests, runner_count)
   places = workload.tests.map(test => runner_for(test.leader, pins, proposal, runner_count))
@@ -34,6 +29,14 @@ pub fn Plan.places(self) -> Map<Int, Int> {
   }
 
   places
+}
+
+pub spec fn keeps_the_rules(workload: Workload, runners: [Runner]) -> Bool {
+  runs_every_test(workload, runners)
+    and runs_nothing_twice(runners)
+    and keeps_links(workload, runners)
+    and keeps_pins(workload, runners)
+    and every runner in runners { is_counted_rightly(workload, runner) }
 }
 
 pub spec fn runs_every_test(workload: Workload, runners: [Runner]) -> Bool {

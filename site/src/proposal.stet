@@ -1,5 +1,5 @@
 // Sums up a split, and compares the splits for different numbers of runners.
-import ./plan { Plan, runner_with }
+import ./plan { Plan, keeps_the_rules, runner_with }
 import ./replay { Replay }
 import ./search
 import ./suite { Caution, RunnerCount, Tolerance, max_runners }
@@ -17,6 +17,7 @@ pub fn Proposal.new(
   caution: Caution,
   tolerance: Tolerance,
 ) -> Proposal {
+  claim result.plan.runners.size == runner_count and keeps_the_rules(workload, result.plan.runners)
   claim result.replays.size == workload.run_names.size
 
   plan = search.split(workload, runner_count, caution)

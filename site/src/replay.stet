@@ -31,6 +31,10 @@ pub fn runner_time(workload: Workload, runner: Runner, run: Int?) -> Int {
 pub fn lagging_runner(times: [Int], tolerance: Tolerance) -> Int? {
   require every time in times { time >= 0 }
 
+  claim (result is not none) == (any time in times {
+    time * (times.size - 1) * 100 > (times.sum() - time) * (100 + tolerance)
+  })
+
   // Only the runner that everyone waits for is blamed, and nobody is if they all finish together.
   claim if result is some(runner) {
     every time in times { time <= times[runner] }

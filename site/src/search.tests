@@ -78,3 +78,11 @@ test "on small suites it comes within 3% of the best split that there is" {
   slowest = split(workload, 3, :off).runners.map(runner => runner.load).max() else 0
   expect slowest * 100 <= best_possible(workload) * 103
 }
+
+test "thousands of tests on the most runners beat an even split that repeats every setup" {
+  set_time_limit(120s)
+  workload = Workload(random_suite(1, 3000))
+  testing = workload.tests.sum(test => Int(test.forecast.expected))
+  even_share = testing / 64 + workload.setups.sum(setup => Int(setup.cost))
+  expect split(workload, 64, :off).runners.all(runner => runner.load <= even_share)
+}

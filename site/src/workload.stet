@@ -47,6 +47,7 @@ pub fn Workload.new(suite: Suite) -> Workload {
   }
 
   claim every test in result.tests { is_true_to(suite, test) }
+  claim result.run_names.size == suite.runs.size
   claim result.setups == suite.setups and result.links == links_of(suite.chains)
 
   links = links_of(suite.chains)

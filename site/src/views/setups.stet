@@ -83,7 +83,9 @@ view SetupForm(original: Setup?, on.close) {
     is_taken = title != original?.name and session.suite.setups.any(other => other.name == title)
     if title.is_empty() or is_taken { return refuse("Give the setup a name of its own.") }
     time = durations.read(@cost) else return refuse("Give a time such as 45s or 1m 30s.")
-    if @chosen.is_empty() { return refuse("Pick the tests that need it from the list.") }
+    if @chosen.is_empty() or not @search.is_blank() {
+      return refuse("Pick the tests that need it from the list.")
+    }
 
     tests = @chosen.filter(it => it.label == it.value).map(it => it.value)
     patterns = @chosen.filter(it => it.label != it.value).map(it => it.value)

@@ -51,3 +51,11 @@ test "a half-filled form says what it lacks, and leaves nothing behind" {
   tab.click("Add a setup")
   expect tab.value("Name") == "" and totals(tab) == ["3m 00s"]
 }
+
+test "a pattern that was typed but not picked isn't silently dropped" {
+  tab = open_setups()
+  tab.click("Edit Database")
+  tab.type("Tests that need it", "unit/*")
+  tab.press_in("Name", "enter")
+  expect tab.is_visible("Pick the tests that need it from the list.")
+}
