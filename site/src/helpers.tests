@@ -40,3 +40,7 @@ pub fn bar(tab: BrowserTab, runner: Int) -> List<Text> {
 }
 
 pub fn block(test: Str) -> Text { css(".block[data-tip^='{test} ·']") }
+
+pub fn style_of(tab: BrowserTab, selector: Str) -> Text {
+  tab.attribute(css(selector), "style") else ""
+}

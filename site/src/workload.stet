@@ -20,7 +20,8 @@ pub data Test {
 pub fn Test.short_name(self) -> Text {
   if @name.contains("::") { return @name.split_text("::").list().last() else @name }
   file = @name.cut_last('/').1 else return @name
-  file.cut('.').0
+  stem = file.cut('.').0
+  if stem.is_empty() { @name } else { stem }
 }
 
 // The tests are in an order in which they can be run.

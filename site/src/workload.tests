@@ -23,3 +23,9 @@ test "a test gets its history, its setups and its pin" {
   found = workload.tests[0]
   expect found.history == [4000, none] and found.setups == [1] and found.pin == 2
 }
+
+test "a short name drops the folder, the class and the extension" {
+  names = ["Cart::adds", "GET /", "e2e/pay.spec.ts", "version 1.2"]
+  workload = Workload(Suite { runs: [run_of("one", names.map(name => (name, 1)))] })
+  expect workload.tests.map(test => test.short_name()) == ["adds", "GET /", "pay", "version 1.2"]
+}

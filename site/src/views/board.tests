@@ -1,5 +1,5 @@
 import test_tabs { css }
-import ../helpers { bar, open_with, small_suite, totals }
+import ../helpers { bar, open_with, small_suite, style_of, totals }
 
 with test_tabs
 
@@ -13,10 +13,11 @@ test "each bar has its runner's setups and tests, and their total" {
 test "blocks are drawn to scale" {
   // The axis ends at 120s, which is runner 2's load and its swing of 30s.
   tab = open_with(small_suite())
-  style = tab.attribute(css(".slot:has([data-tip='e2e/pay · 1m 00s'])"), "style") else ""
+  style = style_of(tab, ".slot:has([data-tip='e2e/pay · 1m 00s'])")
   expect style.contains("left: 0%") and style.contains("width: 50%")
-  swing = tab.attribute(css(".swing"), "style") else ""
+  swing = style_of(tab, ".swing")
   expect swing.contains("left: 75%") and swing.contains("width: 25%")
+  expect tab.texts(css(".tick")) == ["0s", "30s", "1m", "1m 30s", "2m"]
 }
 
 test "changing the runner count splits again, and is remembered" {

@@ -39,3 +39,13 @@ test "an order that contradicts the others can't be saved, but one can be revers
   tab.click("Save")
   expect tab.texts(css(".chain")) == ["db/load → lint"]
 }
+
+test "a test can be moved to another place in its order" {
+  tab = open_with(Suite { ..small_suite(), chains: [["lint", "db/load"]] })
+  tab.click("Required order (1)")
+  tab.click("Edit order 1")
+  tab.focus("Move lint")
+  for key in ["space", "down", "space"] { tab.press(key) }
+  tab.click("Save")
+  expect tab.texts(css(".chain")) == ["db/load → lint"]
+}

@@ -1,5 +1,5 @@
 import test_tabs { css }
-import ../helpers { bar, open_with, small_suite, totals }
+import ../helpers { bar, open_with, small_suite, style_of, totals }
 import ../suite { Suite }
 
 with test_tabs
@@ -14,6 +14,7 @@ test "the table has each test's time, setups and runner, slowest first" {
     "|Database|Database||",
     "2|1|1|2|2",
   ]
+  expect style_of(tab, "tr:has(.badge) .sparkline :first-child").contains("height: 33%")
 }
 
 test "a test can be pinned and unpinned from the table" {

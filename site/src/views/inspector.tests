@@ -1,5 +1,5 @@
 import test_tabs { css }
-import ../helpers { block, open_with, small_suite, totals }
+import ../helpers { block, open_with, small_suite, style_of, totals }
 
 with test_tabs
 
@@ -13,6 +13,13 @@ test "a test's details have its history and what it needs" {
   expect tab.texts(css(".took")) == ["30s", "1m 00s", "1m 30s"]
   expect tab.texts(css(".facts > *"))[..6]
     == ["Needs", "Database", "Runs after", "db/load", "Runs before", "lint"]
+}
+
+test "a test's details draw its history to scale, and name its runner" {
+  tab = open_with(small_suite())
+  tab.click(block("e2e/pay"))
+  expect style_of(tab, ".length:nth-child(5)").contains("width: 66%")
+  expect tab.texts(css(".facts dd"))[0] == "Runner 2"
 }
 
 test "an estimate is labeled and counted, and can be replaced by a guess" {

@@ -1,5 +1,5 @@
 import test_tabs { css }
-import ../helpers { open_with, small_suite, totals }
+import ../helpers { open_with, small_suite, style_of, totals }
 
 with test_tabs
 
@@ -9,7 +9,7 @@ test "each past run gets its own finish and verdict" {
   expect tab.texts(css(".finish")) == ["1m 30s", "1m 30s", "2m 00s"]
   expect tab.texts(css(".verdict"))
     == ["Runner 1 lagged by 30s.", "Runner 2 lagged by 30s. e2e/pay ran 30s over its average."]
-  expect (tab.attribute(css(".replay:first-child .late"), "style") else "").contains("left: 50%")
+  expect style_of(tab, ".replay:first-child .late").contains("left: 50%")
   expect tab.texts(css(".figures dd")) == [
     "1m 40s", "for 5 tests", "2m 00s", "replaying Wed", "2 of 3", "past runs", "3m 00s",
     "with 40s of setup",

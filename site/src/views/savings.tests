@@ -1,5 +1,5 @@
 import test_tabs { css }
-import ../helpers { open_with, small_suite, totals }
+import ../helpers { open_with, small_suite, style_of, totals }
 
 with test_tabs
 
@@ -11,8 +11,8 @@ test "each runner count has its wait, its saving, its lags and its machine time"
     == ["–", "saves 1m 20s", "saves 13s", "saves 10s", "no saving"]
   expect tab.texts(css(".lags"))[..2] == ["lags in 0 of 3", "lags in 2 of 3"]
   expect tab.texts(css(".machine"))[1..3] == ["3m 00s billed", "3m 40s billed"]
-  expect (tab.attribute(css("[aria-pressed=true] .waited"), "style") else "").contains("55.5")
-  expect (tab.attribute(css("[aria-pressed=true] .saved"), "style") else "").contains("44.4")
+  expect style_of(tab, "[aria-pressed=true] .waited").contains("55.5")
+  expect style_of(tab, "[aria-pressed=true] .saved").contains("44.4")
 }
 
 test "the advice names the sweet spot and the bottleneck" {

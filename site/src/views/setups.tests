@@ -59,3 +59,11 @@ test "a pattern that was typed but not picked isn't silently dropped" {
   tab.press_in("Name", "enter")
   expect tab.is_visible("Pick the tests that need it from the list.")
 }
+
+test "a setup is said to be paid for only on the runners that need it" {
+  tab = open_with(small_suite())
+  tab.click("Setups (1)")
+  expect tab.is_visible("Needed by 2 tests, and paid for on 1 runner")
+  tab.click("One runner more")
+  expect tab.is_visible("Needed by 2 tests, and paid for on 2 runners")
+}
