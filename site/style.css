@@ -4,6 +4,7 @@
 
 :root {
   --radius: 10px;
+  --background: var(--card);
   background: var(--sidebar);
 }
 
@@ -13,7 +14,6 @@ body {
 }
 
 .panel {
-  --background: var(--card);
   display: grid;
   grid-template-columns: minmax(0, 1fr);
   align-content: start;

@@ -45,7 +45,7 @@ view Caption() {
       ". " <button class="link" on.click={focus.show_run(none)}>"Back to averages"</button>
     </p>
   } else {
-    <p>"Click a test for its history, or drag it to pin it. Every change splits again."</p>
+    <p>"Click a test for its history, or drag it to pin it."</p>
   }
 }
 
