@@ -58,3 +58,17 @@ test "a JUnit report can be pasted beside other runs" {
 test "any text can be pasted" (text: Text) {
   expect read(text).runs.all(run => not run.times.is_empty())
 }
+
+test "a # in a report's output isn't a heading, and one after the report is" {
+  output = each("\n# seeding\n", "<![CDATA[\n# seeding\n]]>")
+  text = """
+    # Mon
+    <testsuite><testcase name="a" time="10"><system-out>{output}</system-out></testcase><testcase name="b" time="20"/></testsuite>
+    # Tue
+    a 12s
+    b 22s
+    """
+  expect read(text) == Pasted {
+    runs: [run_of("Mon", [("a", 10), ("b", 20)]), run_of("Tue", [("a", 12), ("b", 22)])],
+  }
+}

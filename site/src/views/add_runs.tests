@@ -61,3 +61,29 @@ test "several runners' reports can be added as one run, and a file that's droppe
   tab.click("Add 1 run")
   expect totals(tab).sorted() == ["10s", "20s", "idle", "idle"]
 }
+
+test "a report that quotes a comment keeps all of its tests, pasted or dropped" {
+  report = """
+    <testsuite><testcase classname="shop" name="a" time="10"><failure>def a():
+        # check the total
+        assert total == 3</failure></testcase><testcase classname="shop" name="b" time="20"/><testcase classname="shop" name="c" time="30"/></testsuite>
+    """
+  tab = open_tab("/")
+  is_dropped = each(false, true)
+  if is_dropped {
+    tab.add_file("mon.xml", "text/xml", report.bytes)
+    tab.click("Add runs")
+    tab.drop_files(css(".drop-zone"), ["mon.xml"])
+  } else {
+    paste(tab, report)
+  }
+
+  run = if is_dropped { "mon" } else { "Unnamed" }
+  expect tab.texts(css("dialog tbody td"))
+    == ["shop::c", run, "30s", "shop::b", run, "20s", "shop::a", run, "10s"]
+  expect tab.count(css("dialog .warning")) == 0
+  tab.click("Add 1 run")
+  tab.type("Runners", "2")
+  tab.press("enter")
+  expect totals(tab) == ["30s", "30s"]
+}
