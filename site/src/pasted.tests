@@ -72,3 +72,99 @@ test "a # in a report's output isn't a heading, and one after the report is" {
     runs: [run_of("Mon", [("a", 10), ("b", 20)]), run_of("Tue", [("a", 12), ("b", 22)])],
   }
 }
+
+// Outside a report, each of these would mean something.
+table Quote    | text: Str {
+  heading      | "# seeding"
+  bare_heading | "#"
+  comment      | "    # wait 5"
+  timing       | "ghost 5s"
+  row          | "ghost,1,2"
+  duration     | "5.00s call t.py::ghost"
+  summary      | "Time: 5 s"
+  blank        | ""
+  suite_start  | "<testsuite>"
+  case         | `<testcase name="ghost" time="5"/>`
+  skipped      | "<skipped/>"
+  suite_end    | "</testcase></testsuite></testsuites>"
+}
+
+type Quoting = in_text | in_attribute | in_cdata | in_comment
+
+table Frame | opening: Str                         | closing: Str {
+  bare      | ""                                   | ""
+  suite     | "<testsuite name='a/>b'>"            | "</testsuite>"
+  nested    | "<testsuite><testsuite/><testsuite>" | "</testsuite></testsuite >"
+  declared  | "<?xml version='1.0'?>\n<testsuites><testsuite>" | "</testsuite></testsuites>"
+  commented | "<!--\n# generated\n-->\n<testsuite\n name='s'>" | "</testsuite>"
+  second    | "<testsuite/><?xml version='1.0'?><testsuite>" | "</testsuite>"
+}
+
+type Seconds = Int where 1 <= it <= 999
+data DrawnCase { seconds: Seconds, quoting: Quoting, quotes: List<Quote> }
+data DrawnReport { frame: Frame, is_indented: Bool, cases: List<DrawnCase> }
+
+fn DrawnCase.xml(self, name: Str) -> Text {
+  quoted = @quotes.map(quote => "\n{quote.text}").join("")
+  escaped = quoted.replace("<", "&lt;")
+  inside = match @quoting {
+    :in_text => "<failure>{escaped}</failure>"
+    :in_attribute => "<failure message='{escaped}'/>"
+    :in_cdata => "<system-out><![CDATA[{quoted}]]></system-out>"
+    :in_comment => "<!--{quoted}-->"
+  }
+
+  "<testcase name='{name}' time='{@seconds}'>{inside}</testcase>"
+}
+
+test "a whole report gives just its cases, in one run, whatever it quotes" (
+  reports: List<(DrawnReport, Bool)>,
+  has_returns: Bool,
+) {
+  var text = "", expected = Pasted {}
+  for number, (report, has_command) in reports {
+    text.add("# Run {number}\n")
+    if has_command {
+      text.add("$ cat report.xml\n")
+      expected.skipped_lines.push(text.count("\n"))
+    }
+
+    var run = Run { name: "Run {number}" }, parts: List<Text> = [report.frame.opening]
+    for at, case in report.cases {
+      parts.push(case.xml("t{at}"))
+      run.times["t{at}"] = case.seconds * 1000
+    }
+
+    parts.push("{report.frame.closing}\n")
+    text.add(parts.join(if report.is_indented { "\n  " } else { "" }))
+    if not report.cases.is_empty() { expected.runs.push(run) }
+  }
+
+  expect read(if has_returns { text.replace("\n", "\r\n") } else { text }) == expected
+}
+
+test "wherever a report is cut short, what follows it is read or else marked" {
+  report = """
+    <?xml version="1.0"?><!-- ours -->
+    <testsuite name="s"><testcase name="a" time="1"><failure>no</failure>
+    <system-out><![CDATA[<p>hi]]></system-out><!-- ok --></testcase>
+    <testcase name="b" time="2"/>
+    </testsuite>
+    """
+  cut = report.first_bytes(each(1..report.size))
+  heading = each("", "# Tue\n")
+  more = each(
+    "z 7s",
+    "7.00s call z",
+    `<testcase name="z" time="7"/>`,
+    `<?xml version="1.0"?><!-- c --><testsuite><testcase name="z" time="7"/></testsuite>`,
+    `<testsuite><testcase name="z" time="7"><![CDATA[x]]><!-- c --></testcase></testsuite>`,
+  )
+
+  text = "# Mon\n{cut}\n{heading}{more}"
+  pasted = read(text)
+  if cut.contains(`time="1">`) { expect pasted.runs[0].time_of("a") == 1000 }
+  title = if heading.is_empty() { "Mon" } else { "Tue" }
+  expect pasted.runs.any(run => run.name == title and run.time_of("z") == 7000)
+    or pasted.skipped_lines.has(text.lines().size)
+}
