@@ -6,17 +6,13 @@ import ./suite { tidy_name }
 // A case that was skipped has no time, though reports give it one of zero.
 pub data Case { name: Text, time: Millis? }
 
+const name_ends = ascii_set(" \t\r\n/>")
+
 pub fn is_report(text: Str) -> Bool { text.trim().starts_with("<") and text.contains("<test") }
 
 pub fn read(report: Str) -> List<Case> {
   var cases = List<Case>(), rest = report
-  while rest.cut('<').1 is some(markup) {
-    // A test's captured output may look like tags.
-    if markup.starts_with("![CDATA[") or markup.starts_with("!--") {
-      rest = markup.cut_text(if markup.starts_with("!--") { "-->" } else { "]]>" }).1 else ""
-      continue
-    }
-
+  while next_tag(rest) is some(markup) {
     if markup.strip_prefix("testcase") is some(tag) and read_case(tag) is some(case) {
       cases.push(case)
     } else if markup.starts_with("skipped") and edit cases.last() is some(case) {
@@ -27,6 +23,94 @@ pub fn read(report: Str) -> List<Case> {
   }
 
   cases
+}
+
+// How many bytes at the start of `text` are whole reports, with their declarations and comments.
+pub fn whole_size(text: Str) -> Int {
+  var rest = text, has_report = false
+  loop {
+    if after_report(rest.trim_start()) is some(after) {
+      (rest, has_report) = (after, true)
+    } else {
+      rest = after_remark(rest.trim_start()) else break
+    }
+  }
+
+  if has_report { text.size - rest.size } else { 0 }
+}
+
+// A report that's cut short inside a quote looks whole if a later report closes that quote for it.
+pub fn may_hide_another(report: Str) -> Bool {
+  var rest = report
+  while rest.find('<') is some(at) {
+    markup = rest[at..]
+    rest = markup[1..]
+    (opening, closing) = quote_marks(markup) else continue
+    (quoted, after) = rest.cut_text(closing)
+    if quoted.contains(opening) and quoted.contains("<test") { return true }
+    rest = after else ""
+  }
+
+  false
+}
+
+pub fn is_only_tags(line: Str) -> Bool {
+  pieces = line.split('<').list()
+  pieces[0].is_blank() and pieces[1..].all(tag => tag.trim().ends_with(">"))
+}
+
+// A test's captured output may look like tags, so it's quoted, as CDATA or in a comment.
+fn quote_marks(markup: Str) -> (Text, Text)? {
+  if markup.starts_with("<![CDATA[") { return ("<![CDATA[", "]]>") }
+  if markup.starts_with("<!--") { ("<!--", "-->") } else { none }
+}
+
+// The text after the next < that isn't in a quote.
+fn next_tag(text: Str) -> Str? {
+  var rest = text
+  loop {
+    markup = rest[(try rest.find('<'))..]
+    (_, closing) = quote_marks(markup) else return markup[1..]
+    rest = try markup.cut_text(closing).1
+  }
+}
+
+// The text after the suites, suite or case that `text` opens with, if that's ever closed.
+fn after_report(text: Str) -> Str? {
+  root = (try text.strip_prefix("<")).cut_in(name_ends).0
+  if root is not "testsuites" | "testsuite" | "testcase" { return none }
+  var rest = text, depth = 0
+  loop {
+    rest = try next_tag(rest)
+    if rest.trim_prefix("/").cut_in(name_ends).0 != root { continue }
+    tag = rest[..(try tag_size(rest))]
+    depth += if tag.starts_with("/") { -1 } else if tag.ends_with("/>") { 0 } else { 1 }
+    if depth == 0 { return rest[tag.size..] }
+    if depth > 1 and root == "testcase" { return none }  // Only suites nest.
+  }
+}
+
+// The text after the declaration or comment that `text` opens with, unless that's cut short.
+fn after_remark(text: Str) -> Str? {
+  if not (text.starts_with("<?") or text.starts_with("<!")) { return none }
+  (opening, closing) = quote_marks(text) else ("<", ">")
+  (inside, after) = text[1..].cut_text(closing)
+  if inside.contains(opening) { none } else { after }
+}
+
+// A tag ends at the first > outside its values. If a < comes first, it was cut short.
+fn tag_size(markup: Str) -> Int? {
+  var quote: u8? = none
+  for at, byte in markup.bytes {
+    match byte {
+      '<' => break
+      '>' if quote is none => return at + 1
+      '"' | '\'' if quote is none => quote = byte
+      else => if quote == byte { quote = none }
+    }
+  }
+
+  none
 }
 
 fn read_case(tag: Str) -> Case? {

@@ -13,8 +13,12 @@ pub data Pasted {
   repeated: Set<Text> = Set(),
 }
 
-// Lines are numbered from 1.
-data Line { number: Int, text: Text }
+// Lines are numbered from 1. The first `report_size` bytes of one are part of a whole JUnit report.
+data Line { number: Int, text: Text, report_size: Int }
+
+fn Line.is_in_report(self) -> Bool { @report_size > 0 }
+
+fn texts_of(lines: [Line]) -> List<Text> { lines.map(line => line.text) }
 
 // The lines under one heading, such as "# Monday", apart from the blank ones.
 data Section { title: Text, lines: List<Line> = [] }
@@ -22,17 +26,8 @@ data Section { title: Text, lines: List<Line> = [] }
 // `title` names a run that has no heading.
 pub fn read(text: Str, title: Str = "") -> Pasted {
   var pasted = Pasted {}
-  for section in sections(text.replace("\u{FEFF}", ""), title) {
-    lines = section.lines.map(line => line.text)
-    if junit.is_report(lines.join("\n")) {
-      pasted.add_report(section, junit.read(lines.join("\n")))
-    } else if timing_tables.read(lines) is some(table) {
-      pasted.add_table(section, table)
-    } else {
-      pasted.add_lines(section)
-    }
-  }
-
+  for section in sections(text.replace("\u{FEFF}", ""), title) { pasted.add_section(section) }
+  pasted.skipped_lines = Set.of(pasted.skipped_lines).into_list().sorted()
   pasted.runs.retain(run => not run.times.is_empty())
   pasted
 }
@@ -56,34 +51,71 @@ pub fn Pasted.as_one_run(self) -> Pasted {
   whole
 }
 
+// Leaves out the blank lines.
+fn lines_of(text: Str) -> List<Line> {
+  var lines = List<Line>(), start = 0, report_end = 0
+  for index, ended in text.split_inclusive('\n') {
+    line = ended.trim_suffix("\n").trim_suffix("\r")
+    if not line.is_blank() {
+      if start >= report_end { report_end = start + junit.whole_size(text[start..]) }
+      report_size = min(line.size, report_end - start)
+      lines.push(Line { number: index + 1, text: line, report_size })
+    }
+
+    start += ended.size
+  }
+
+  lines
+}
+
 fn sections(text: Str, title: Str) -> List<Section> {
   var found = List<Section>(), section = Section { title }
-  for index, line in text.lines() {
-    (first_word, rest) = line.trim().cut(' ')
-    if first_word == "#" {
+  for line in lines_of(text) {
+    (first_word, rest) = line.text.trim().cut(' ')
+    if first_word == "#" and not line.is_in_report() {
       found.push(replace(edit section, Section { title: (rest else "").trim() }))
-    } else if not line.is_blank() {
-      section.lines.push(Line { number: index + 1, text: line })
+    } else {
+      section.lines.push(line)
     }
   }
 
   found + [section]
 }
 
-fn Pasted.add_lines(edit self, section: Section) {
+fn Pasted.add_section(edit self, section: Section) {
+  run = @runs.size
   @runs.push(Run { name: section.title })
-  for line in section.lines {
+  if junit.is_report(texts_of(section.lines).join("\n")) { return @add_reports(run, section.lines) }
+
+  others = section.lines.filter(line => not line.is_in_report())
+  match timing_tables.read(texts_of(others)) {
+    some(table) => @add_table(Section { title: section.title, lines: others }, table)
+    none => @add_lines(run, others)
+  }
+
+  @add_reports(run, section.lines.filter(line => line.is_in_report()))
+}
+
+fn Pasted.add_lines(edit self, run: Int, lines: [Line]) {
+  for line in lines {
     match timing_lines.read(line.text) {
-      some((name, time)) => @record(@runs.size - 1, name, time, line.number)
+      some((name, time)) => @record(run, name, time, line.number)
       none => @skipped_lines.push(line.number)
     }
   }
 }
 
-fn Pasted.add_report(edit self, section: Section, cases: [junit.Case]) {
-  @runs.push(Run { name: section.title })
-  for case in cases {
-    @record(@runs.size - 1, case.name, case.time, section.lines[0].number)
+// Nothing shows where a report that's cut short ends, so any text that's outside a whole one may
+// have been meant as a timing, and is marked.
+fn Pasted.add_reports(edit self, run: Int, lines: [Line]) {
+  for part in lines.chunks_by(line => line.is_in_report()) {
+    report = texts_of(part).join("\n")
+    for case in junit.read(report) { @record(run, case.name, case.time, part[0].number) }
+    is_doubtful = junit.may_hide_another(report)
+    for line in part {
+      outside = line.text[line.report_size..]
+      if is_doubtful or not junit.is_only_tags(outside) { @skipped_lines.push(line.number) }
+    }
   }
 }
 

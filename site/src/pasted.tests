@@ -83,6 +83,7 @@ table Quote    | text: Str {
   duration     | "5.00s call t.py::ghost"
   summary      | "Time: 5 s"
   blank        | ""
+  html         | "<p><!-- cut"
   suite_start  | "<testsuite>"
   case         | `<testcase name="ghost" time="5"/>`
   skipped      | "<skipped/>"
@@ -111,7 +112,7 @@ fn DrawnCase.xml(self, name: Str) -> Text {
     :in_text => "<failure>{escaped}</failure>"
     :in_attribute => "<failure message='{escaped}'/>"
     :in_cdata => "<system-out><![CDATA[{quoted}]]></system-out>"
-    :in_comment => "<!--{quoted}-->"
+    :in_comment => "<!--{quoted.replace("--", "")}-->"
   }
 
   "<testcase name='{name}' time='{@seconds}'>{inside}</testcase>"
@@ -167,4 +168,32 @@ test "wherever a report is cut short, what follows it is read or else marked" {
   title = if heading.is_empty() { "Mon" } else { "Tue" }
   expect pasted.runs.any(run => run.name == title and run.time_of("z") == 7000)
     or pasted.skipped_lines.has(text.lines().size)
+}
+
+test "a report that's cut short ends at a heading, and its lines of text are marked" {
+  text = """
+    <testsuite>
+    <testcase name="a" time="1"/>
+    <testcase name="b" time="2"><failure>it broke
+    c 3s
+    # Tue
+    a 4s
+    """
+  expect read(text) == Pasted {
+    runs: [run_of("", [("a", 1), ("b", 2)]), run_of("Tue", [("a", 4)])],
+    skipped_lines: [3, 4],
+  }
+}
+
+test "text after a whole report needs a heading, and is marked without one" {
+  gap = each(" ", "\n")
+  expect read("<testsuite><testcase name='a' time='1'/></testsuite>{gap}Done in 5s")
+    == Pasted { runs: [run_of("", [("a", 1)])], skipped_lines: [1 + gap.count("\n")] }
+}
+
+test "a report joins the lines before it, but not a table's column" {
+  report = "<testcase name='b' time='3'/>"
+  expect read("a 1s\n{report}") == Pasted { runs: [run_of("", [("a", 1), ("b", 3)])] }
+  expect read("test,Mon,Tue\na,1,2\n{report}").runs
+    == [run_of("", [("b", 3)]), run_of("Mon", [("a", 1)]), run_of("Tue", [("a", 2)])]
 }
