@@ -197,3 +197,32 @@ test "a report joins the lines before it, but not a table's column" {
   expect read("test,Mon,Tue\na,1,2\n{report}").runs
     == [run_of("", [("b", 3)]), run_of("Mon", [("a", 1)]), run_of("Tue", [("a", 2)])]
 }
+
+test "a failed pytest run gives no tests or headings from the source that it quotes" {
+  pasted = read("""
+    # Mon
+        # check the status
+    >       assert response.status == 200
+    E       assert 500 == 200
+    20.00s call     t.py::a
+    2.00s teardown t.py::a
+    FAILED t.py::a - assert 500 == 200
+    """)
+  expect pasted.runs == [run_of("Mon", [("t.py::a", 22)])]
+  expect pasted.skipped_lines == [2, 3, 4, 7]
+}
+
+test "pytest's rule ends with its run, and an indented comment is left out of any" {
+  pasted = read("""
+    # Mon
+    5.00s call t.py::a
+    1 passed in 5.01s
+    # Tue
+    t.py::a 7
+      # wait 5
+    passed in review 3s
+    """)
+  expect pasted.runs
+    == [run_of("Mon", [("t.py::a", 5)]), run_of("Tue", [("t.py::a", 7), ("passed in review", 3)])]
+  expect pasted.skipped_lines == [3, 6]
+}

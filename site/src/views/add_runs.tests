@@ -87,3 +87,14 @@ test "a report that quotes a comment keeps all of its tests, pasted or dropped" 
   tab.press("enter")
   expect totals(tab) == ["30s", "30s"]
 }
+
+test "pytest's closing line adds nothing to the wait" {
+  closing = each("3 passed in 40.12s", "3 passed in 60.10s (0:01:00)")
+  tab = open_tab("/")
+  paste(tab, "20.00s call t.py::a\n15.00s call t.py::b\n5.00s call t.py::c\n{closing}")
+  expect tab.texts(css("dialog tbody td:first-child")) == ["t.py::a", "t.py::b", "t.py::c"]
+  expect tab.texts(css("dialog .warning"))
+    == ["1 line with no test and time will be left out. The first is line 4."]
+  tab.click("Add 1 run")
+  expect tab.texts(css(".wait"))[..2] == ["40s", "20s"]
+}
