@@ -226,3 +226,62 @@ test "pytest's rule ends with its run, and an indented comment is left out of an
     == [run_of("Mon", [("t.py::a", 5)]), run_of("Tue", [("t.py::a", 7), ("passed in review", 3)])]
   expect pasted.skipped_lines == [3, 6]
 }
+
+type Phase = setup | call | teardown
+type Name = a | b | c
+type Output = duration(Name, Phase, Seconds) | other(Text) | quoted(Quote)
+
+test "a pytest run has just the tests and times of its duration lines" (outputs: List<Output>) {
+  opening = each("=== test session starts ===", "<tests.Cart object>", "test,Mon,Tue")
+  var lines: List<Text> = [opening], skipped: List<Int> = [1], seconds = Map<Text, Int>()
+  for output in outputs + [Output.duration(:a, :call, 1), :other("3 passed in")] {
+    match output {
+      :duration(name, phase, time) => {
+        lines.push("{time}.00s {phase.name}  t.py::{name.name}[1,2]")
+        seconds.get_or_insert("t.py::{name.name}[1,2]", 0) += time
+        continue
+      }
+      :other(text) => lines.push("E {text.replace("\n", " ")} 200")
+      // These aren't strays, and closing a suite would make the lines above it a report's quotes.
+      :quoted(:heading | :bare_heading | :duration | :blank | :suite_end) => continue
+      :quoted(quote) => lines.push(quote.text)
+    }
+
+    skipped.push(lines.size)
+  }
+
+  pasted = read(lines.join("\n"))
+  expect pasted.runs.size == 1 and pasted.runs[0].times.size == seconds.size
+  for name, time in seconds { expect pasted.runs[0].time_of(name) == time * 1000 }
+  expect pasted.skipped_lines == skipped
+}
+
+// Puts `stray` at each place in a paste of each form, which has to read as if it were a blank line,
+// but for its mark.
+fn expect_left_out(stray: Str) {
+  lines = each(
+    "# Mon\na 1s\nb 2s",
+    "test,Mon,Tue\na,1,2",
+    "a\t1\nb\t2",
+    "1.00s call a\n2.00s call b",
+    "# Mon\n<testsuite><testcase name='a' time='1'/></testsuite>",
+  ).lines()
+  at = each(0..=lines.size)
+  (above, below) = (lines[..at].map(line => "{line}\n").join(""), lines[at..].join("\n"))
+  expect read("{above}{stray}\n{below}")
+    == Pasted { ..read("{above}\n{below}"), skipped_lines: [at + 1] }
+}
+
+table Word    | text: Str {
+  name        | "wait"
+  number      | "5"
+  time        | "18.2 s"
+  cell        | "x,5"
+  tabbed_cell | "x\t5"
+}
+
+type Words = List<Word> where it.size <= 4
+
+test "an indented comment is left out, wherever it is" (words: Words) {
+  expect_left_out("{each(" ", "\t")}#{words.map(word => " {word.text}").join("")}")
+}
