@@ -10,6 +10,13 @@ const name_ends = ascii_set(" \t\r\n/>")
 
 pub fn is_report(text: Str) -> Bool { text.trim().starts_with("<") and text.contains("<test") }
 
+// Unlike is_report, this is false of a scrap from the middle of one, or of "<tests.Cart object>".
+pub fn opens_report(text: Str) -> Bool {
+  var rest = text.trim_start()
+  while after_remark(rest) is some(after) { rest = after.trim_start() }
+  root_name(rest) is not none
+}
+
 pub fn read(report: Str) -> List<Case> {
   var cases = List<Case>(), rest = report
   while next_tag(rest) is some(markup) {
@@ -75,10 +82,14 @@ fn next_tag(text: Str) -> Str? {
   }
 }
 
+fn root_name(text: Str) -> Str? {
+  name = (try text.strip_prefix("<")).cut_in(name_ends).0
+  if name is "testsuites" | "testsuite" | "testcase" { name } else { none }
+}
+
 // The text after the suites, suite or case that `text` opens with, if that's ever closed.
 fn after_report(text: Str) -> Str? {
-  root = (try text.strip_prefix("<")).cut_in(name_ends).0
-  if root is not "testsuites" | "testsuite" | "testcase" { return none }
+  root = try root_name(text)
   var rest = text, depth = 0
   loop {
     rest = try next_tag(rest)

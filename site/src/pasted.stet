@@ -18,6 +18,13 @@ data Line { number: Int, text: Text, report_size: Int }
 
 fn Line.is_in_report(self) -> Bool { @report_size > 0 }
 
+// An indented comment is never a test, and has no say in which form a run is taken to have.
+fn Line.is_aside(self) -> Bool {
+  not @is_in_report() and @text.words_n(2).first() == "#" and not @text.starts_with("#")
+}
+
+fn Line.is_pytest_duration(self) -> Bool { timing_lines.pytest_time(@text) is not none }
+
 fn texts_of(lines: [Line]) -> List<Text> { lines.map(line => line.text) }
 
 // The lines under one heading, such as "# Monday", apart from the blank ones.
@@ -26,7 +33,9 @@ data Section { title: Text, lines: List<Line> = [] }
 // `title` names a run that has no heading.
 pub fn read(text: Str, title: Str = "") -> Pasted {
   var pasted = Pasted {}
-  for section in sections(text.replace("\u{FEFF}", ""), title) { pasted.add_section(section) }
+  var lines = lines_of(text.replace("\u{FEFF}", ""))
+  pasted.leave_out(edit lines, line => line.is_aside())
+  for section in sections(lines, title) { pasted.add_section(section) }
   pasted.skipped_lines = Set.of(pasted.skipped_lines).into_list().sorted()
   pasted.runs.retain(run => not run.times.is_empty())
   pasted
@@ -68,9 +77,9 @@ fn lines_of(text: Str) -> List<Line> {
   lines
 }
 
-fn sections(text: Str, title: Str) -> List<Section> {
+fn sections(lines: [Line], title: Str) -> List<Section> {
   var found = List<Section>(), section = Section { title }
-  for line in lines_of(text) {
+  for line in lines {
     (first_word, rest) = line.text.trim().cut(' ')
     if first_word == "#" and not line.is_in_report() {
       found.push(replace(edit section, Section { title: (rest else "").trim() }))
@@ -85,8 +94,14 @@ fn sections(text: Str, title: Str) -> List<Section> {
 fn Pasted.add_section(edit self, section: Section) {
   run = @runs.size
   @runs.push(Run { name: section.title })
-  if junit.is_report(texts_of(section.lines).join("\n")) { return @add_reports(run, section.lines) }
+  text = texts_of(section.lines).join("\n")
+  if is_from_pytest(section.lines, text) {
+    var lines = copy section.lines
+    @leave_out(edit lines, line => not line.is_pytest_duration())
+    return @add_lines(run, lines)
+  }
 
+  if junit.is_report(text) { return @add_reports(run, section.lines) }
   others = section.lines.filter(line => not line.is_in_report())
   match timing_tables.read(texts_of(others)) {
     some(table) => @add_table(Section { title: section.title, lines: others }, table)
@@ -94,6 +109,18 @@ fn Pasted.add_section(edit self, section: Section) {
   }
 
   @add_reports(run, section.lines.filter(line => line.is_in_report()))
+}
+
+// A report may quote pytest, and pytest may print tags on both sides of its durations.
+fn is_from_pytest(lines: [Line], text: Str) -> Bool {
+  found = lines.filter(line => line.is_pytest_duration())
+  if found.is_empty() or junit.opens_report(text) { return false }
+  found.any(line => not line.is_in_report()) or junit.read(text).is_empty()
+}
+
+fn Pasted.leave_out(edit self, edit lines: List<Line>, is_unwanted: fn(Line) -> Bool) {
+  @skipped_lines.append(lines.filter(is_unwanted).map(line => line.number))
+  lines.retain(line => not is_unwanted(line))
 }
 
 fn Pasted.add_lines(edit self, run: Int, lines: [Line]) {

@@ -32,9 +32,9 @@ test "lines that aren't timings are reported by their numbers" {
 }
 
 test "a test's times in one run are added up, and that's reported" {
-  pasted = read("3s call a\n1s teardown a\nb 20h\nb 20h")
-  expect pasted.runs == [run_of("", [("a", 4), ("b", 72_000)])]
-  expect pasted.repeated.keys() == ["a"] and pasted.skipped_lines == [4]
+  pasted = read("3s call a\n1s teardown a\n# Tue\nb 20h\nb 20h")
+  expect pasted.runs == [run_of("", [("a", 4)]), run_of("Tue", [("b", 72_000)])]
+  expect pasted.repeated.keys() == ["a"] and pasted.skipped_lines == [5]
 }
 
 test "a table has a run in each column, and a blank cell isn't a zero" {
@@ -238,12 +238,14 @@ test "a pytest run has just the tests and times of its duration lines" (outputs:
     match output {
       :duration(name, phase, time) => {
         lines.push("{time}.00s {phase.name}  t.py::{name.name}[1,2]")
-        seconds.get_or_insert("t.py::{name.name}[1,2]", 0) += time
-        continue
+        edit total = seconds.get_or_insert("t.py::{name.name}[1,2]", 0)
+        if total + time <= 24 * 3600 {  // A line that takes a test past a day is left out.
+          total += time
+          continue
+        }
       }
       :other(text) => lines.push("E {text.replace("\n", " ")} 200")
-      // These aren't strays, and closing a suite would make the lines above it a report's quotes.
-      :quoted(:heading | :bare_heading | :duration | :blank | :suite_end) => continue
+      :quoted(:heading | :bare_heading | :duration | :blank) => continue  // These aren't strays.
       :quoted(quote) => lines.push(quote.text)
     }
 
@@ -282,6 +284,21 @@ table Word    | text: Str {
 
 type Words = List<Word> where it.size <= 4
 
-test "an indented comment is left out, wherever it is" (words: Words) {
-  expect_left_out("{each(" ", "\t")}#{words.map(word => " {word.text}").join("")}")
+test "an indented comment is left out, wherever it is" (has_tab: Bool, words: Words) {
+  indent = if has_tab { "\t" } else { " " }
+  expect_left_out("{indent}#{words.map(word => " {word.text}").join("")}")
+}
+
+test "of a report and pytest's lines under one heading, the first is read and the other is marked" {
+  (report, duration) = ("<testcase name='a' time='1'/>", "2.00s call b")
+  expect read("{report}\n{duration}")
+    == Pasted { runs: [run_of("", [("a", 1)])], skipped_lines: [2] }
+  expect read("{duration}\n{report}")
+    == Pasted { runs: [run_of("", [("b", 2)])], skipped_lines: [2] }
+}
+
+test "tags that pytest prints don't hide the duration lines between them" {
+  pasted = read("--- Captured stdout ---\n<testsuite>\n2.00s call b\nFAILED b - '</testsuite>'")
+  expect pasted == Pasted { runs: [run_of("", [("b", 2)])], skipped_lines: [1, 2, 4] }
+  expect read("1s call b\n<testsuite>\n1s setup b\nE </testsuite>").runs == pasted.runs
 }

@@ -12,12 +12,14 @@ const max_time_words = 3
 
 pub fn read(line: Str) -> (Text, Millis)? {
   words = line.words().map(word => "{word}")
-  if words is [first, "setup" | "call" | "teardown", _, ..]
-      and durations.read(first) is some(time) {
-    return (try read_name(words[2..]), time)  // This is a line of pytest's --durations.
-  }
-
+  if pytest_time(line) is some(time) { return (try read_name(words[2..]), time) }
   read_time_last(words) else read_time_first(words)
+}
+
+// The time on a line of pytest's --durations, such as "1.20s call test_cart.py::test_total".
+pub fn pytest_time(line: Str) -> Millis? {
+  [time, "setup" | "call" | "teardown", _, ..] = line.words().list() else return none
+  durations.read(time)
 }
 
 fn read_time_last(words: [Text]) -> (Text, Millis)? {
