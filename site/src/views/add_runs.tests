@@ -98,3 +98,14 @@ test "pytest's closing line adds nothing to the wait" {
   tab.click("Add 1 run")
   expect tab.texts(css(".wait"))[..2] == ["40s", "20s"]
 }
+
+test "a closing Time: line isn't a test, even with an estimate" {
+  tab = open_tab("/")
+  paste(tab, "PASS a.test.js (6 s)\nPASS b.test.js (12 s)\nTime:        18.2 s, estimated 20 s")
+  expect tab.texts(css("dialog tbody td"))
+    == ["b.test.js", "Unnamed", "12s", "a.test.js", "Unnamed", "6s"]
+  expect tab.texts(css("dialog .warning"))
+    == ["1 line with no test and time will be left out. The first is line 3."]
+  tab.click("Add 1 run")
+  expect tab.texts(css(".wait"))[0] == "18s"
+}
