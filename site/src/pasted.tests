@@ -289,6 +289,14 @@ test "an indented comment is left out, wherever it is" (has_tab: Bool, words: Wo
   expect_left_out("{indent}#{words.map(word => " {word.text}").join("")}")
 }
 
+test "a Time: line is left out, wherever it is and whatever follows" (
+  is_indented: Bool,
+  words: Words,
+) {
+  indent = if is_indented { "  " } else { "" }
+  expect_left_out("{indent}Time:{words.map(word => " {word.text}").join("")}")
+}
+
 test "of a report and pytest's lines under one heading, the first is read and the other is marked" {
   (report, duration) = ("<testcase name='a' time='1'/>", "2.00s call b")
   expect read("{report}\n{duration}")
