@@ -18,9 +18,11 @@ data Line { number: Int, text: Text, report_size: Int }
 
 fn Line.is_in_report(self) -> Bool { @report_size > 0 }
 
-// An indented comment is never a test, and has no say in which form a run is taken to have.
+// An indented comment or a closing "Time:" is never a test, and has no say in a run's form.
 fn Line.is_aside(self) -> Bool {
-  not @is_in_report() and @text.words_n(2).first() == "#" and not @text.starts_with("#")
+  if @is_in_report() { return false }
+  words = @text.words_n(2)
+  words is ["Time:", ..] or (words is ["#", ..] and not @text.starts_with("#"))
 }
 
 fn Line.is_pytest_duration(self) -> Bool { timing_lines.pytest_time(@text) is not none }
