@@ -79,6 +79,7 @@ fn lines_of(text: Str) -> List<Line> {
   lines
 }
 
+// The asides have gone from `lines`, so a # that starts one outside a report is at the left edge.
 fn sections(lines: [Line], title: Str) -> List<Section> {
   var found = List<Section>(), section = Section { title }
   for line in lines {
