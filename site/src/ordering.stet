@@ -26,18 +26,38 @@ pub fn depths(links: [Link]) -> Depths? {
   none
 }
 
-// Tests that are linked, directly or through others, make a group. Its leader is the one whose name
-// sorts first.
+// Two tests are linked, directly or through others, if they can't be parted without cutting a link.
+pub spec fn are_linked(links: [Link], one: Str, other: Str) -> Bool {
+  every side: List<Text> {
+    if cuts_no_link(links, side) { side.has(one) == side.has(other) }
+  }
+}
+
+pub spec fn cuts_no_link(links: [Link], side: [Text]) -> Bool {
+  every link in links { side.has(link.earlier) == side.has(link.later) }
+}
+
+pub proof fn stay_on_one_side(links: [Link], one: Str, other: Str, side: List<Text>) {
+  require are_linked(links, one, other), cuts_no_link(links, side)
+  claim side.has(one) == side.has(other)
+}
+
+// Tests that are linked make a group. Its leader is the one whose name sorts first.
 pub type Leaders { by_name: Map<Text, Text> = Map() }
 
 pub fn Leaders.of(self, name: Str) -> Text { @by_name.get(name) else name }
 
 pub fn leaders(links: [Link]) -> Leaders {
   claim every link in links { result.of(link.earlier) == result.of(link.later) }
+  claim every name: Text { are_linked(links, name, result.of(name)) }
 
   var leaders = Leaders {}
   while not links.all(link => leaders.of(link.earlier) == leaders.of(link.later)) {
+    invariant every name: Text { are_linked(links, name, leaders.of(name)) }
+
     for link in links {
+      invariant every name: Text { are_linked(links, name, leaders.of(name)) }
+
       leader = min(leaders.of(link.earlier), leaders.of(link.later))
       leaders.by_name[link.earlier] = leader
       leaders.by_name[link.later] = leader

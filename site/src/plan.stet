@@ -1,6 +1,6 @@
 // Turns a proposal into a plan. The rules are kept here, whatever was proposed, so the search for a
 // good proposal is free to be as clever as it likes.
-import ./ordering { Link }
+import ./ordering { Link, are_linked }
 import ./suite { RunnerCount }
 import ./workload { Test, Workload }
 
@@ -66,18 +66,37 @@ pub spec fn keeps_links(workload: Workload, runners: [Runner]) -> Bool {
   }
 }
 
-// A pin holds unless its runner isn't there, or its group has a pin to another runner.
+// A pin to a runner that's there gives way only to the pin of a later test that it's linked with.
 pub spec fn keeps_pins(workload: Workload, runners: [Runner]) -> Bool {
   every at, test in workload.tests {
-    if test.pin is some(pin) and pin < runners.size and not is_contested(workload.tests, test) {
-      runners[pin].tests.has(at)
+    if test.pin is some(pin) and pin < runners.size {
+      runners[pin].tests.has(at) or follows_later_pin(workload, runners, at)
     }
   }
 }
 
-pub spec fn is_contested(tests: [Test], test: Test) -> Bool {
-  any other in tests {
-    other.leader == test.leader and other.pin is not none and other.pin != test.pin
+pub spec fn follows_later_pin(workload: Workload, runners: [Runner], at: Int) -> Bool {
+  any later, other in workload.tests {
+    0 <= at < later
+      and are_linked(workload.links, workload.tests[at].name, other.name)
+      and other.pin is some(pin)
+      and pin < runners.size
+      and runners[pin].tests.has(at)
+  }
+}
+
+// Whatever else is pinned, a test that no order names is where it was pinned.
+pub proof fn lone_pin_holds(workload: Workload, runners: [Runner], at: Int, pin: Int) {
+  require keeps_pins(workload, runners), 0 <= at < workload.tests.size, 0 <= pin < runners.size
+  require workload.tests[at].pin == pin, not workload.is_linked(workload.tests[at].name)
+  claim runners[pin].tests.has(at)
+
+  alone: List<Text> = [workload.tests[at].name]
+  prove ordering.cuts_no_link(workload.links, alone)
+  prove every other in workload.tests {
+    if are_linked(workload.links, workload.tests[at].name, other.name) { alone.has(other.name) }
+  } by {
+    ordering.stay_on_one_side(workload.links, workload.tests[at].name, other.name, alone)
   }
 }
 
@@ -102,9 +121,14 @@ pub spec fn has_no_repeats(items: [Int]) -> Bool {
 
 // The runner that each pinned group goes on. If its pins disagree, the last test's holds.
 pub fn group_pins(tests: [Test], runner_count: RunnerCount) -> Map<Text, Int> {
-  claim every test in tests {
-    if test.pin is some(pin) and pin < runner_count and not is_contested(tests, test) {
-      result.get(test.leader) == pin
+  claim every at, test in tests {
+    if test.pin is some(pin) and pin < runner_count {
+      any last in at..tests.size {
+        tests[last].leader == test.leader
+          and tests[last].pin is some(held)
+          and held < runner_count
+          and result.get(test.leader) == held
+      }
     }
   }
 

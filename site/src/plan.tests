@@ -1,5 +1,5 @@
 import ./helpers { run_of }
-import ./suite { Setup, Suite }
+import ./suite { RunnerIndex, Setup, Suite }
 
 fn shop() -> Suite {
   Suite {
@@ -25,4 +25,10 @@ test "a pin overrules the proposal, unless its runner isn't there" {
 
 test "a senseless proposal still runs every test" {
   expect loads(shop(), [("db/a", -1), ("lint", 9)]) == [170, 0, 5]
+}
+
+test "of linked tests that are pinned apart, the last whose runner is there has its way" {
+  pins: Map<Text, RunnerIndex> = Map.of_pairs([("db/c", 0), ("db/b", 1), ("db/a", 3), ("lint", 2)])
+  suite = Suite { ..shop(), chains: [["db/c", "db/b", "db/a"]], pins }
+  expect loads(suite, []) == [0, 170, 5]
 }

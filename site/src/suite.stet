@@ -2,7 +2,7 @@
 import glob
 import json { Json }
 import ./durations { Millis }
-import ./ordering { Link }
+import ./ordering { Link, are_linked }
 
 pub const max_runners = 64
 
@@ -50,6 +50,12 @@ pub fn links_of(chains: [Chain]) -> List<Link> {
   claim every chain in chains {
     every at in 1..chain.size {
       result.has(Link { earlier: chain[at - 1], later: chain[at] })
+    }
+  }
+
+  claim every link in result {
+    any chain in chains {
+      any at in 1..chain.size { link == Link { earlier: chain[at - 1], later: chain[at] } }
     }
   }
 
@@ -120,6 +126,11 @@ pub fn Suite.chains_with(self, chain: Chain, replacing: Chain?) -> Chains? {
 
 // Linked tests share a runner, so this pin takes the place of any other in the test's group.
 pub fn Suite.pin(edit self, test: Str, runner: RunnerIndex) {
+  claim @pins.get(test) == runner
+  claim every other, pin in old @pins {
+    are_linked(links_of(@chains), other, test) or @pins.get(other) == pin
+  }
+
   leaders = ordering.leaders(links_of(@chains))
   @pins.retain((other, _) => leaders.of(other) != leaders.of(test))
   @pins[test] = runner

@@ -1,7 +1,7 @@
 // Gathers all that's known about each test into one list, which is what gets split.
 import ./durations { Millis }
 import ./forecast { Forecast, Medians }
-import ./ordering { Link }
+import ./ordering { Link, are_linked }
 import ./suite { RunnerIndex, Setup, Suite, links_of }
 
 pub data Test {
@@ -39,6 +39,11 @@ pub type Workload {
       if @links.has(Link { earlier: one.name, later: other.name }) {
         i < j and one.leader == other.leader
       }
+    }
+  }
+  claim every one in @tests {
+    every other in @tests {
+      if one.leader == other.leader { are_linked(@links, one.name, other.name) }
     }
   }
 
