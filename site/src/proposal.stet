@@ -19,6 +19,9 @@ pub fn Proposal.new(
 ) -> Proposal {
   claim result.plan.runners.size == runner_count and keeps_the_rules(workload, result.plan.runners)
   claim result.replays.size == workload.run_names.size
+  claim every run, replay in result.replays {
+    replay.is_of(workload, result.plan, run) and replay.is_judged_by(tolerance)
+  }
 
   plan = search.split(workload, runner_count, caution)
   replays = List.filled_by(workload.run_names.size, run => Replay(workload, plan, run, tolerance))

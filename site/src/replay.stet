@@ -17,14 +17,33 @@ pub fn is_estimated_in(test: Test, run: Int?) -> Bool {
 }
 
 pub fn setup_time(workload: Workload, runner: Runner) -> Int {
+  claim result == setup_costs(workload, runner)
+
   runner.setups.sum(setup => Int(workload.setups[setup].cost))
 }
 
 pub fn runner_time(workload: Workload, runner: Runner, run: Int?) -> Int {
+  claim if run is some(past_run) { result == would_take(workload, runner, past_run) }
+
   // A test that the run missed doesn't ride for free.
-  claim result >= setup_time(workload, runner) + runner.tests.size
+  claim result >= setup_costs(workload, runner) + runner.tests.size
 
   setup_time(workload, runner) + runner.tests.sum(test => Int(time_in(workload.tests[test], run)))
+}
+
+// A runner takes its setups' costs and its tests' times in that run.
+pub spec fn would_take(workload: Workload, runner: Runner, run: Int) -> Int {
+  setup_costs(workload, runner) + runner.tests.sum(at => recorded_time(workload, at, run))
+}
+
+pub spec fn setup_costs(workload: Workload, runner: Runner) -> Int {
+  runner.setups.sum(at => Int(workload.setups.get(at)?.cost else 0))
+}
+
+// A forecast stands in only for a time that the run lacks.
+pub spec fn recorded_time(workload: Workload, at: Int, run: Int) -> Int {
+  test = workload.tests.get(at) else return 0
+  if test.history.get(run) is some(some(time)) { time } else { test.forecast.expected }
 }
 
 // The last runner lags if it takes longer than the others' average by more than the tolerance.
@@ -56,7 +75,28 @@ pub data Lag { runner: Int, delay: Int, culprit: Culprit? }
 // `times` has each runner's, and `untimed` counts the tests whose forecasts stood in.
 pub data Replay { run_name: Text, times: List<Int>, lag: Lag?, untimed: Int }
 
+// A replay has its own run's name and times, and owns up to each time that it filled in.
+pub spec fn Replay.is_of(self, workload: Workload, plan: Plan, run: Int) -> Bool {
+  @run_name == workload.run_names[run]
+    and @untimed == workload.tests.count(test => test.history[run] is none)
+    and @times.size == plan.runners.size
+    and every at, runner in plan.runners { @times[at] == would_take(workload, runner, run) }
+}
+
+// It has a lag just when a runner is over the others' average by more than the tolerance, and then
+// blames the last.
+pub spec fn Replay.is_judged_by(self, tolerance: Tolerance) -> Bool {
+  has_lag = any time in @times {
+    time * (@times.size - 1) * 100 > (@times.sum() - time) * (100 + tolerance)
+  }
+
+  lag = @lag else return not has_lag
+  has_lag and 0 <= lag.runner < @times.size and every time in @times { time <= @times[lag.runner] }
+}
+
 pub fn Replay.new(workload: Workload, plan: Plan, run: Int, tolerance: Tolerance) -> Replay {
+  claim result.is_of(workload, plan, run) and result.is_judged_by(tolerance)
+
   times = plan.runners.map(runner => runner_time(workload, runner, run))
   lag = lagging_runner(times, tolerance).map(runner => {
     delay = times[runner] - (times.sum() - times[runner]) / (times.size - 1)

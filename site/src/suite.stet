@@ -27,7 +27,11 @@ pub fn tidy_name(name: Str) -> Text { name.words().map(word => "{word}").join(" 
 // A test that the run skipped is listed with no time.
 pub data Run { name: Text, times: Map<Text, Millis?> = Map() }
 
-pub fn Run.time_of(self, test: Str) -> Millis? { try @times.get(test) }
+pub fn Run.time_of(self, test: Str) -> Millis? {
+  claim if @times.has(test) { result == @times[test] } else { result is none }
+
+  try @times.get(test)
+}
 
 // A setup is needed by the tests that it names, and by those that fit one of its patterns.
 pub data Setup { name: Text, cost: Millis, tests: List<Text> = [], patterns: List<Text> = [] }

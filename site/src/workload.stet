@@ -31,6 +31,7 @@ pub type Workload {
   pub readonly links: List<Link>,
   pub readonly run_names: List<Text>,
 }
+  claim every test in @tests { test.history.size == @run_names.size }
   claim every i, one in @tests {
     every j, other in @tests { i == j or one.name != other.name }
   }
@@ -53,7 +54,7 @@ pub fn Workload.new(suite: Suite) -> Workload {
   }
 
   claim every test in result.tests { is_true_to(suite, test) }
-  claim result.run_names.size == suite.runs.size
+  claim result.run_names == suite.runs.map(run => run.name)
   claim result.setups == suite.setups and result.links == links_of(suite.chains)
 
   links = links_of(suite.chains)
@@ -68,8 +69,8 @@ pub fn Workload.is_linked(self, name: Str) -> Bool {
   @links.any(link => link.earlier == name or link.later == name)
 }
 
-// A test has the pin and the setups that the suite gives it, and is labeled as an estimate just
-// when no run has timed it.
+// A test has the history, the pin and the setups that the suite gives it, and is labeled as an
+// estimate just when no run has timed it.
 pub spec fn is_true_to(suite: Suite, test: Test) -> Bool {
   is_untimed = every run in suite.runs { run.time_of(test.name) is none }
   has_its_setups = every at, setup in suite.setups {
@@ -77,6 +78,7 @@ pub spec fn is_true_to(suite: Suite, test: Test) -> Bool {
   }
 
   test.pin == suite.pins.get(test.name)
+    and test.history == suite.runs.map(run => run.time_of(test.name))
     and has_its_setups
     and test.forecast.is_estimate() == is_untimed
 }
