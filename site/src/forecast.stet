@@ -24,41 +24,113 @@ pub fn Forecast.is_erratic(self) -> Bool {
   not @is_estimate() and @spread >= max(1000.0, F64(@expected) / 4.0)
 }
 
-// The typical times that estimates are taken from.
-pub type Medians { by_folder: Map<Text, Millis>, overall: Millis? }
+// A test that some run has timed.
+pub data Timed { name: Text, folder: Text, average: Millis }
 
-pub fn Medians.new(runs: [Run]) -> Medians {
-  var samples = Map<Text, List<Millis>>()
-  for run in runs {
-    for name, time in run.times {
-      if time is some(millis) { samples.get_or_insert(name, []).push(millis) }
+pub fn timed_tests(runs: [Run]) -> List<Timed> {
+  claim are_the_timed_tests(runs, result)
+
+  var timed = List<Timed>()
+  names = Set.of(runs.flat_map(run => run.times.keys()))
+  prove every run in runs {
+    every name, _ in run.times { names.has(name) }
+  }
+
+  for name in names {
+    invariant timed.all_distinct(test => test.name)
+      and every test in timed { not _rest.has(test.name) and test.is_from(runs) }
+    invariant every done in names {
+      _rest.has(done)
+        or (every run in runs { run.time_of(done) is none })
+        or any test in timed { test.name == done }
+    }
+
+    times = runs.filter_map(run => run.time_of(name))
+    if not times.is_empty() {
+      timed.push(Timed { name, folder: folder_of(name), average: average(times) })
     }
   }
 
-  var averages = Map<Text, List<Millis>>()
-  for name, times in samples {
-    averages.get_or_insert(folder_of(name), []).push(average(times))
+  timed
+}
+
+// Each timed test is there once, with its own average, however many runs timed it.
+pub spec fn are_the_timed_tests(runs: [Run], timed: [Timed]) -> Bool {
+  has_them_all = every run in runs {
+    every name, time in run.times {
+      time is none or any test in timed { test.name == name }
+    }
   }
 
-  Medians {
-    by_folder: Map.of_pairs(averages.filter_map((folder, times) => (folder, try median(times)))),
-    overall: median(averages.values().flatten()),
+  has_them_all
+    and timed.all_distinct(test => test.name)
+    and every test in timed { test.is_from(runs) }
+}
+
+pub spec fn Timed.is_from(self, runs: [Run]) -> Bool {
+  @folder == folder_of(@name) and is_average(runs.filter_map(run => run.time_of(@name)), @average)
+}
+
+// The typical times that estimates are taken from.
+pub type Medians { pub readonly timed: List<Timed>, by_folder: Map<Text, Millis>, overall: Millis? }
+  claim every test in @timed { @by_folder.has(test.folder) }
+  claim every folder, time in @by_folder {
+    is_median(@timed.filter(test => test.folder == folder), time)
   }
+  claim if @overall is some(time) { is_median(@timed, time) } else { @timed.is_empty() }
+
+pub fn Medians.new(runs: [Run]) -> Medians {
+  claim are_the_timed_tests(runs, result.timed)
+
+  timed = timed_tests(runs)
+  var by_folder = Map<Text, Millis>()
+  for folder, tests in timed.group_by(test => test.folder) { by_folder[folder] = median(tests) }
+  overall: Millis? = if timed.is_empty() { none } else { median(timed) }
+  Medians { timed, by_folder, overall }
 }
 
 // The part of a name before its last "::", or else before its last "/".
-fn folder_of(name: Str) -> Text {
-  separator = if name.contains("::") { "::" } else { "/" }
-  var parts: List<Text> = name.split_text(separator).map(part => "{part}")
-  _ = parts.pop()
-  parts.join(separator)
+pub fn folder_of(name: Str) -> Str {
+  claim if name.contains("::") {
+    name.starts_with(result + "::") and not name.bytes[result.size + 2..].contains("::")
+  } else if name.contains("/") {
+    name.starts_with(result + "/") and not name.bytes[result.size + 1..].contains("/")
+  } else {
+    result == ""
+  }
+
+  (folder, rest) = name.cut_last_text(if name.contains("::") { "::" } else { "/" })
+  if rest is none { "" } else { folder }
 }
 
-// Of two in the middle this takes the slower, since too low an estimate does more harm.
-fn median(times: [Millis]) -> Millis? { times.sorted().get(times.size / 2) }
+// At most half of the tests are quicker, and fewer than half are slower. So of two in the middle
+// it's the slower, since too low an estimate does more harm.
+pub spec fn is_median(tests: [Timed], time: Int) -> Bool {
+  tests.count(test => test.average < time) * 2 <= tests.size
+    and tests.count(test => test.average > time) * 2 < tests.size
+}
+
+fn median(tests: [Timed]) -> Millis {
+  require not tests.is_empty()
+  claim is_median(tests, result)
+
+  sorted = tests.sorted_by(test => test.average)
+  middle = sorted.size / 2
+  time = sorted[middle].average
+  prove sorted[middle..].count(test => test.average < time) == 0
+  prove sorted[..middle + 1].count(test => test.average > time) == 0
+  prove is_median(sorted, time)
+  time
+}
+
+// An average is rounded down to a whole millisecond.
+pub spec fn is_average(times: [Millis], average: Int) -> Bool {
+  times.size > 0 and average == times.sum(time => Int(time)) / times.size
+}
 
 fn average(times: [Millis]) -> Millis {
   require not times.is_empty()
+  claim is_average(times, result)
 
   times.sum(time => Int(time)) / times.size
 }
@@ -69,9 +141,40 @@ fn standard_deviation(times: [Millis]) -> F64 {
   (times.sum(time => (F64(time) - middle).pow(2.0)) / F64(times.size - 1)).sqrt()
 }
 
+// A forecast comes from the closest thing that's known, and its basis says which that was.
+pub spec fn Forecast.follows_from(
+  self,
+  history: [Millis?],
+  guess: Millis?,
+  folder: Str,
+  timed: [Timed],
+) -> Bool {
+  if any time in history { time is not none } {
+    return @basis == :measured and is_average(history.filter_map(time => time), @expected)
+  }
+
+  if guess is some(time) { return @basis == :guess and @expected == time }
+  neighbors = timed.filter(test => test.folder == folder)
+  if not neighbors.is_empty() {
+    return @basis == :neighbors and is_median(neighbors, @expected)
+  }
+
+  if not timed.is_empty() {
+    return @basis == :whole_suite and is_median(timed, @expected)
+  }
+
+  @basis == :default and @expected == 30_000
+}
+
 // `history` has the test's time in each run, or none where it wasn't timed.
 pub fn forecast(name: Str, history: [Millis?], guess: Millis?, medians: Medians) -> Forecast {
   claim (result.basis != :measured) == (every time in history { time is none })
+  claim result.follows_from(history, guess, folder_of(name), medians.timed)
+
+  // The page never supposes that a new test is quicker than every test that has been timed.
+  claim if result.is_estimate() and guess is none {
+    result.expected >= 30_000 or any test in medians.timed { test.average <= result.expected }
+  }
 
   times = history.filter_map(time => time)
   if not times.is_empty() {

@@ -20,6 +20,11 @@ test "an estimate comes from the closest thing that's known" {
   expect forecast("api/new", [], none, Medians([])) == estimate(30_000, :default)
 }
 
+test "a median counts each test once, and takes the slower of two in the middle" {
+  runs = [run_of("one", [("quick", 1), ("slow", 9)]), run_of("two", [("quick", 1)])]
+  expect forecast("new", [], none, Medians(runs)) == estimate(9000, :neighbors)
+}
+
 test "a test is erratic only if its swings are large and noticeable" {
   expect forecast("a", [10_000, 20_000], none, medians()).is_erratic()
   expect not forecast("a", [100_000, 110_000], none, medians()).is_erratic()

@@ -1,6 +1,6 @@
 // Gathers all that's known about each test into one list, which is what gets split.
 import ./durations { Millis }
-import ./forecast { Forecast, Medians }
+import ./forecast { Forecast, Medians, Timed, are_the_timed_tests, folder_of }
 import ./ordering { Link, are_linked }
 import ./suite { RunnerIndex, Setup, Suite, links_of }
 
@@ -54,6 +54,11 @@ pub fn Workload.new(suite: Suite) -> Workload {
   }
 
   claim every test in result.tests { is_true_to(suite, test) }
+  claim any timed: List<Timed> {
+    are_the_timed_tests(suite.runs, timed)
+      and every test in result.tests { is_forecast_from(suite, timed, test) }
+  }
+
   claim result.run_names == suite.runs.map(run => run.name)
   claim result.setups == suite.setups and result.links == links_of(suite.chains)
 
@@ -83,6 +88,11 @@ pub spec fn is_true_to(suite: Suite, test: Test) -> Bool {
     and test.forecast.is_estimate() == is_untimed
 }
 
+pub spec fn is_forecast_from(suite: Suite, timed: [Timed], test: Test) -> Bool {
+  guess = suite.added.get(test.name) else none
+  test.forecast.follows_from(test.history, guess, folder_of(test.name), timed)
+}
+
 // Tests are in the order of their names, except that those in a group follow one another.
 fn in_running_order(names: Set<Text>, links: [Link]) -> List<Text> {
   claim every name in names { result.has(name) }
@@ -103,6 +113,7 @@ fn in_running_order(names: Set<Text>, links: [Link]) -> List<Text> {
 
 fn describe(suite: Suite, name: Str, leader: Str, medians: Medians) -> Test {
   claim result.name == name and result.leader == leader and is_true_to(suite, result)
+  claim is_forecast_from(suite, medians.timed, result)
 
   history = suite.runs.map(run => run.time_of(name))
   var setups = List<Int>()
