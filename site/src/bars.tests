@@ -1,4 +1,5 @@
-import ./helpers { run_of }
+import ./helpers { Few, Step, run_of, suite_after }
+import ./search
 import ./suite { Setup, Suite }
 
 test "a bar has its setups and then its tests, with the short ones together" {
@@ -17,4 +18,31 @@ test "a bar has its setups and then its tests, with the short ones together" {
 test "an axis has a few round ticks, however long it is" (longest: u32) {
   expect Axis(130_000).ticks == [0, 30_000, 60_000, 90_000, 120_000]
   expect 1 <= Axis(longest).ticks.size <= max_ticks
+}
+
+test "a bar has each of its tests once, and never draws an estimate with a timed test" (
+  steps: List<Step>,
+  count: Few,
+) {
+  suite = suite_after(steps)
+  workload = Workload(suite)
+  plan = search.split(workload, count, :off)
+  shortest = each(0, 100, Int.max_value())
+  run: Int? = if each(true, false) and not suite.runs.is_empty() { 0 } else { none }
+  shown_runs = if run is none { suite.runs[..] } else { suite.runs[..1] }
+
+  var drawn = List.filled(count, List<Int>())
+  for block in blocks(workload, plan, run, shortest) {
+    tests: List<Int> = match block.content {
+      :setup(_) => continue
+      :test(at) => [at]
+      :short_tests(several) => several
+    }
+
+    timed = tests.count(at => shown_runs.any(it => it.time_of(workload.tests[at].name) is not none))
+    expect timed == 0 or timed == tests.size
+    drawn[block.runner].extend(tests)
+  }
+
+  expect drawn == plan.runners.map(runner => runner.tests)
 }

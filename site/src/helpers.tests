@@ -1,5 +1,6 @@
 import json
 import test_tabs { BrowserTab, css, open_blank_tab }
+import ./durations { Millis }
 import ./suite { Run, Setup, Suite }
 
 // A run whose times are given in seconds.
@@ -23,6 +24,36 @@ pub fn small_suite() -> Suite {
     runner_count: 2,
     caution: :off,
   }
+}
+
+pub type Letter = a | b | c | d | e | f
+pub type Few = Int where 1 <= it <= 5
+
+pub type Step =
+  | add_run(List<(Letter, Millis?)>)
+  | add_test(Letter)
+  | add_setup(Millis, List<Letter>)
+  | link(Letter, Letter)
+  | pin(Letter, Few)
+  | remove(Letter)
+
+pub fn suite_after(steps: [Step]) -> Suite {
+  var suite = Suite {}
+  for at, step in steps {
+    match step {
+      :add_run(times) =>
+        suite.add_run(Run { name: "", times: Map.of(times, ((test, time)) => (test.name, time)) })
+      :add_test(test) => suite.added[test.name] = none
+      :add_setup(cost, tests) =>
+        suite.setups.push(Setup { name: "{at}", cost, tests: tests.map(test => test.name) })
+      :link(earlier, later) =>
+        suite.chains = suite.chains_with([earlier.name, later.name], none) else continue
+      :pin(test, runner) => suite.pin(test.name, runner - 1)
+      :remove(test) => suite.remove_test(test.name)
+    }
+  }
+
+  suite
 }
 
 pub fn open_with(suite: Suite) -> BrowserTab {

@@ -1,6 +1,5 @@
-import ./helpers { run_of }
-import ./durations { Millis }
-import ./suite { Run, Setup, Suite }
+import ./helpers { Few, Step, run_of, suite_after }
+import ./suite { Setup, Suite }
 
 fn propose(suite: Suite, runner_count: RunnerCount) -> Proposal {
   Proposal(Workload(suite), runner_count, suite.caution, suite.tolerance)
@@ -39,36 +38,6 @@ test "the bottleneck counts a whole chain and its setup" {
   }
 
   expect bottleneck(Workload(suite)) == Bottleneck { first_test: "b", test_count: 2, time: 45_000 }
-}
-
-type Letter = a | b | c | d | e | f
-type Few = Int where 1 <= it <= 5
-
-type Step =
-  | add_run(List<(Letter, Millis?)>)
-  | add_test(Letter)
-  | add_setup(Millis, List<Letter>)
-  | link(Letter, Letter)
-  | pin(Letter, Few)
-  | remove(Letter)
-
-fn suite_after(steps: [Step]) -> Suite {
-  var suite = Suite {}
-  for at, step in steps {
-    match step {
-      :add_run(times) =>
-        suite.add_run(Run { name: "", times: Map.of(times, ((test, time)) => (test.name, time)) })
-      :add_test(test) => suite.added[test.name] = none
-      :add_setup(cost, tests) =>
-        suite.setups.push(Setup { name: "{at}", cost, tests: tests.map(test => test.name) })
-      :link(earlier, later) =>
-        suite.chains = suite.chains_with([earlier.name, later.name], none) else continue
-      :pin(test, runner) => suite.pin(test.name, runner - 1)
-      :remove(test) => suite.remove_test(test.name)
-    }
-  }
-
-  suite
 }
 
 test "whatever is done to a suite, each replay adds up to what its run recorded" (

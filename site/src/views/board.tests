@@ -43,3 +43,21 @@ test "room for erratic tests lightens the runner that has one" {
   tab.type("Room for erratic tests", "Plenty")
   expect totals(tab).sorted() == ["1m 00s", "2m 00s"]
 }
+
+test "an estimate is labeled in the bar, the table and the summary, even if it's too short to see" {
+  var suite = small_suite()
+  suite.runner_count = 1
+  suite.added = Map.of_pairs([("a/new", 100), ("a/newer", 200), ("e2e/new", none)])
+  suite.runs[0].times["a/old"] = 300
+  suite.runs[0].times["a/older"] = 400
+  tab = open_with(suite)
+  expect tab.texts(css(".estimate .time")) == ["est. 1m 00s", "est. 300ms"]
+  expect tab.is_visible("e2e/new · 1m 00s (estimate)")
+  expect tab.is_visible(css("[data-tip='2 short tests · 300ms (estimate)']"))
+  expect tab.is_visible(css("[data-tip='2 short tests · 700ms']"))
+  expect tab.texts(css("td:nth-child(2)")).join("|")
+    == "est. 1m 00s|1m 00s|30s|20s|20s|10s|400ms|300ms|est. 200ms|est. 100ms"
+  expect tab.texts(css("td:nth-child(4)")).join("|")
+    == "Estimate|Erratic|Steady|Steady|Steady|Steady|Timed once|Timed once|Estimate|Estimate"
+  expect tab.is_visible("for 10 tests, 3 estimated") and totals(tab) == ["4m 01s"]
+}
