@@ -1,8 +1,8 @@
 // All that the developer has told the page. Every figure that it shows is derived from a Suite.
-import glob
 import json { Json }
 import ./durations { Millis }
 import ./ordering { Link, are_linked }
+import ./patterns { fits, is_match }
 
 pub const max_runners = 64
 
@@ -36,14 +36,14 @@ pub fn Run.time_of(self, test: Str) -> Millis? {
 // A setup is needed by the tests that it names, and by those that fit one of its patterns.
 pub data Setup { name: Text, cost: Millis, tests: List<Text> = [], patterns: List<Text> = [] }
 
-pub fn Setup.is_needed_by(self, test: Str) -> Bool {
-  @tests.has(test) or @patterns.any(pattern => fits(test, pattern))
+pub spec fn Setup.covers(self, test: Str) -> Bool {
+  (any name in @tests { name == test }) or any pattern in @patterns { is_match(test, pattern) }
 }
 
-// In a pattern, * stands for any text. Nothing else is special, since names are full of
-// punctuation.
-pub fn fits(test: Str, pattern: Str) -> Bool {
-  glob.matches_wildcard(pattern.replace(`\`, `\\`).replace("?", `\?`), test)
+pub fn Setup.is_needed_by(self, test: Str) -> Bool {
+  claim result == @covers(test)
+
+  @tests.has(test) or @patterns.any(pattern => fits(test, pattern))
 }
 
 // Tests that have to run in this order. Chains may share tests.

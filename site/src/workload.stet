@@ -79,7 +79,7 @@ pub fn Workload.is_linked(self, name: Str) -> Bool {
 pub spec fn is_true_to(suite: Suite, test: Test) -> Bool {
   is_untimed = every run in suite.runs { run.time_of(test.name) is none }
   has_its_setups = every at, setup in suite.setups {
-    test.setups.has(at) == setup.is_needed_by(test.name)
+    test.setups.has(at) == setup.covers(test.name)
   }
 
   test.pin == suite.pins.get(test.name)

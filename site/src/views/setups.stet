@@ -2,8 +2,9 @@
 import widgets/combobox { MultiSelect, Option }
 import widgets/dialog
 import ../durations { show, show_exactly }
+import ../patterns { fits }
 import ../session
-import ../suite { Setup, fits }
+import ../suite { Setup }
 import ./test_options { option_for, tests_containing }
 import ./tones { tone }
 
