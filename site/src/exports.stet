@@ -1,6 +1,7 @@
 // Writes a plan out, for a CI job to follow.
 import json { Json }
-import ./plan { Plan }
+import ./ordering { Link }
+import ./plan { Plan, Runner, keeps_the_rules }
 import ./workload { Workload }
 
 pub table Format | label: Str   | file_name: Str {
@@ -9,20 +10,77 @@ pub table Format | label: Str   | file_name: Str {
 }
 
 // One runner's share, by name and in running order.
-data Share { runner: Int, setups: List<Text>, tests: List<Text> }
+pub data Share { runner: Int, setups: List<Text>, tests: List<Text> }
 Share is Json
 
 pub fn write(workload: Workload, plan: Plan, format: Format) -> Text {
-  shares = List.filled_by(plan.runners.size, index => Share {
-    runner: index + 1,
-    setups: plan.runners[index].setups.map(at => workload.setups[at].name),
-    tests: plan.runners[index].tests.map(at => workload.tests[at].name),
-  })
+  claim any shares: List<Share> {
+    are_shares_of(workload, plan, shares) and (format == :text or json.means(result, shares))
+  }
 
+  shares = shares_of(workload, plan)
   match format {
     :text => shares.map(share => share.as_list()).join("\n")
     :json => json.pretty(json.encode(shares))
   }
+}
+
+pub spec fn are_shares_of(workload: Workload, plan: Plan, shares: [Share]) -> Bool {
+  shares.size == plan.runners.size and every index, runner in plan.runners {
+    shares[index].runner == index + 1 and shares[index].is_of(workload, runner)
+  }
+}
+
+pub spec fn Share.is_of(self, workload: Workload, runner: Runner) -> Bool {
+  @tests.size == runner.tests.size
+    and @setups.size == runner.setups.size
+    and (every turn, at in runner.tests { workload.tests.get(at)?.name == @tests[turn] })
+    and every turn, at in runner.setups { workload.setups.get(at)?.name == @setups[turn] }
+}
+
+// CI goes by names alone. By those, it skips no test, repeats none, is given none that the suite
+// lacks, and never runs one before those that it depends on.
+pub proof fn is_safe_to_follow(workload: Workload, plan: Plan, shares: [Share]) {
+  require keeps_the_rules(workload, plan.runners), are_shares_of(workload, plan, shares)
+  claim every test in workload.tests {
+    any share in shares { share.tests.has(test.name) }
+  }
+
+  claim every i, one in shares {
+    every j, other in shares {
+      every turn, name in one.tests {
+        every other_turn, other_name in other.tests {
+          name != other_name or (i == j and turn == other_turn)
+        }
+      }
+    }
+  }
+
+  claim every share in shares {
+    every name in share.tests {
+      any test in workload.tests { test.name == name }
+    }
+  }
+
+  claim every share in shares {
+    every turn, later in share.tests {
+      every test in workload.tests {
+        if workload.links.has(Link { earlier: test.name, later }) {
+          share.tests[..turn].has(test.name)
+        }
+      }
+    }
+  }
+}
+
+fn shares_of(workload: Workload, plan: Plan) -> List<Share> {
+  claim are_shares_of(workload, plan, result)
+
+  List.filled_by(plan.runners.size, index => Share {
+    runner: index + 1,
+    setups: plan.runners[index].setups.map(at => workload.setups[at].name),
+    tests: plan.runners[index].tests.map(at => workload.tests[at].name),
+  })
 }
 
 fn Share.as_list(self) -> Text {

@@ -96,6 +96,12 @@ pub fn Suite.test_names(self) -> Set<Text> {
     every name in chain { result.has(name) }
   }
 
+  claim every name in result {
+    (any run in @runs { run.times.has(name) })
+      or @added.has(name)
+      or any chain in @chains { chain.has(name) }
+  }
+
   Set.of(@runs.flat_map(run => run.times.keys()) + @added.keys() + @chains.flatten())
 }
 

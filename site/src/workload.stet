@@ -53,6 +53,7 @@ pub fn Workload.new(suite: Suite) -> Workload {
     any test in result.tests { test.name == name }
   }
 
+  claim every test in result.tests { suite.test_names().has(test.name) }
   claim every test in result.tests { is_true_to(suite, test) }
   claim any timed: List<Timed> {
     are_the_timed_tests(suite.runs, timed)
