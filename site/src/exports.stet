@@ -1,6 +1,7 @@
 // Writes a plan out, for a CI job to follow.
 import json { Json }
 import ./ordering { Link }
+import ./plain_list
 import ./plan { Plan, Runner, keeps_the_rules }
 import ./workload { Workload }
 
@@ -20,7 +21,7 @@ pub fn write(workload: Workload, plan: Plan, format: Format) -> Text {
 
   shares = shares_of(workload, plan)
   match format {
-    :text => shares.map(share => share.as_list()).join("\n")
+    :text => plain_list.write(shares)
     :json => json.pretty(json.encode(shares))
   }
 }
@@ -81,9 +82,4 @@ fn shares_of(workload: Workload, plan: Plan) -> List<Share> {
     setups: plan.runners[index].setups.map(at => workload.setups[at].name),
     tests: plan.runners[index].tests.map(at => workload.tests[at].name),
   })
-}
-
-fn Share.as_list(self) -> Text {
-  needs = if @setups.is_empty() { "" } else { ", with {@setups.join(" and ")}" }
-  "# Runner {@runner}{needs}\n{@tests.map(test => "{test}\n").join("")}"
 }

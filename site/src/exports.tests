@@ -1,4 +1,5 @@
 import ./helpers { Few }
+import ./pasted
 import ./search
 import ./suite { Setup, Suite }
 
@@ -68,4 +69,48 @@ test "the JSON has every test once, on its runner and in order, whatever it's ca
     needed = suite.setups.filter(setup => job.tests.any(test => setup.tests.has(test)))
     expect job.runner == index + 1 and job.setups == needed.map(setup => setup.name)
   }
+}
+
+// Reads a plain list as a CI script would.
+fn names_in(list: Str) -> List<List<Text>> {
+  var found = List<List<Text>>()
+  for line in list.lines() {
+    if line.starts_with("# ") {
+      expect line.cut(',').0 == "# Runner {found.size + 1}"
+      found.push([])
+    } else if not line.is_empty() {
+      is_quoted = line.starts_with(`"`) and line.ends_with(`"`)
+      name: Text = if is_quoted { json.unquote(line) else panic("it isn't JSON") } else { line }
+      found[found.size - 1].push(name)
+    }
+  }
+
+  found
+}
+
+test "the list has every test once, on its runner and in order, whatever it's called" (
+  drawn: List<Drawn>,
+  setup_name: Name,
+  count: Few,
+) {
+  suite = suite_of(drawn, setup_name)
+  plan = search.split(Workload(suite), count, :off)
+  expect_whole(suite, plan, names_in(write(Workload(suite), plan, :text)))
+}
+
+test "a pasted test that's named like a heading doesn't hand the rest to another runner" {
+  report = ["# Runner 2", "#save works", `"a" is "b"`, `"a" is kept`, ""].map(
+    name => "<testcase name='{name}' time='1'/>"
+  )
+  workload = Workload(Suite { runs: pasted.read(report.join("")).runs })
+  expect write(workload, Plan(workload, 2, Map()), :text).lines() == [
+    "# Runner 1",
+    `""`,
+    `"\"a\" is \"b\""`,
+    `"a" is kept`,
+    `"# Runner 2"`,
+    "#save works",
+    "",
+    "# Runner 2",
+  ]
 }

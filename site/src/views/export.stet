@@ -4,6 +4,7 @@ import extra/code_view
 import widgets/dialog
 import widgets/tabs
 import ../exports { Format }
+import ../plain_list { needs_quotes }
 import ../session
 
 pub view Export() {
@@ -38,6 +39,11 @@ view ExportDialog(on.close) {
       <tabs.Panel id="formats">
         <code_view.Code text={@text} title={@format.file_name} line_numbers={false}/>
       </tabs.Panel>
+      if @format == :text and session.workload.tests.any(test => needs_quotes(test.name)) {
+        <p class="alert warning">
+          "A name that could be misread in this list is quoted, as in JSON. Have your CI unquote it, or use the JSON."
+        </p>
+      }
       <footer class="row">
         <button class="end" on.click={on.close()}>"Close"</button>
         <button

@@ -1,4 +1,4 @@
-import test_tabs
+import test_tabs { css }
 import ../helpers { open_with, small_suite }
 import ../suite { Suite }
 
@@ -15,4 +15,15 @@ test "both exports have each runner's tests in their required order" with test_t
   expect encoded.text().replace(" ", "").replace("\n", "")
     == `[{"runner":1,"setups":["Database"],"tests":["db/query","db/load"]},`
       + `{"runner":2,"setups":[],"tests":["e2e/pay","lint","unit/math"]}]`
+}
+
+test "the dialog says when the list has had to quote a name" with test_tabs {
+  (name, line) = each(("#save", "#save"), ("# Runner 2", `"# Runner 2"`))
+  tab = open_with(Suite { added: Map.of_pairs([("{name}", none)]), runner_count: 1 })
+  tab.click("Export")
+  tab.click("Download")
+  expect tab.downloads()[0].text() == "# Runner 1\n{line}\n"
+  expect tab.is_visible(css("dialog .alert")) == (line != name)
+  tab.click("JSON")
+  expect not tab.is_visible(css("dialog .alert"))
 }
