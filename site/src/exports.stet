@@ -16,13 +16,20 @@ Share is Json
 
 pub fn write(workload: Workload, plan: Plan, format: Format) -> Text {
   claim any shares: List<Share> {
-    are_shares_of(workload, plan, shares) and (format == :text or json.means(result, shares))
+    are_shares_of(workload, plan, shares) and reads_as(result, format, shares)
   }
 
   shares = shares_of(workload, plan)
   match format {
     :text => plain_list.write(shares)
     :json => json.pretty(json.encode(shares))
+  }
+}
+
+pub spec fn reads_as(text: Str, format: Format, shares: List<Share>) -> Bool {
+  match format {
+    :text => plain_list.lists(plain_list.sections_in(text.parts('\n')), shares)
+    :json => json.means(text, shares)
   }
 }
 

@@ -2,15 +2,77 @@
 import json
 import ./exports { Share }
 
+pub spec data Section { heading: List<u8>, names: List<List<u8>> }
+
+// How CI is to read the list. A line that starts with "# " is a heading, and every other line that
+// isn't empty is a test under the last heading.
+pub spec fn sections_in(lines: [[u8]]) -> List<Section> {
+  line = lines.last() else return []
+  above = sections_in(lines[..lines.size - 1])
+  if line.starts_with("# ") { return above + [Section { heading: line, names: [] }] }
+  if line.size == 0 { return above }
+  section = above.last() else return [Section { heading: "", names: [name_on(line)] }]
+  above[..above.size - 1] + [Section { ..section, names: section.names + [name_on(line)] }]
+}
+
+pub spec fn name_on(line: [u8]) -> [u8] {
+  if line.starts_with(`"`) and line.ends_with(`"`) { json.text_at(line, 0) else line } else { line }
+}
+
+pub spec fn is_heading_of(line: [u8], runner: Int) -> Bool {
+  line == "# Runner {runner}" or line.starts_with("# Runner {runner},")
+}
+
+pub spec fn lists(sections: [Section], shares: [Share]) -> Bool {
+  sections.size == shares.size and every at, share in shares {
+    is_heading_of(sections[at].heading, share.runner) and sections[at].names == share.tests
+  }
+}
+
 pub fn write(shares: [Share]) -> Text {
+  claim lists(sections_in(result.parts('\n')), shares)
+
+  lines = lines_for(shares)
+  proof joined_lines_split(lines)
+  lines.join("\n")
+}
+
+spec fn is_one_line(text: [u8]) -> Bool {
+  every byte in text { byte >= ' ' }
+}
+
+proof fn joined_lines_split(lines: [[u8]]) {
+  require every line in lines { is_one_line(line) }
+  claim lines.size == 0 or lines.join("\n").parts('\n') == lines
+
+  if lines.last() is some(last) {
+    joined_lines_split(lines[..lines.size - 1])
+    parts_join(lines[..lines.size - 1].join("\n"), '\n', last)
+  }
+}
+
+fn lines_for(shares: [Share]) -> List<Text> {
+  claim lists(sections_in(result), shares) and every line in result { is_one_line(line) }
+
   var lines = List<Text>()
-  for share in shares {
+  for at, share in shares {
+    invariant lists(sections_in(lines), shares[..at])
+    invariant every line in lines { is_one_line(line) }
+
+    spec above = sections_in(lines)
     lines.push(heading_for(share))
-    for test in share.tests { lines.push(line_for(test)) }
+    spec heading = lines[lines.size - 1]
+    for turn, test in share.tests {
+      invariant sections_in(lines) == above + [Section { heading, names: share.tests[..turn] }]
+      invariant every line in lines { is_one_line(line) }
+
+      lines.push(line_for(test))
+    }
+
     lines.push("")
   }
 
-  lines.join("\n")
+  lines
 }
 
 // As it stands, such a name would pass for a gap, a heading, a quoted name or several lines.
@@ -22,10 +84,15 @@ pub fn needs_quotes(name: Str) -> Bool {
 }
 
 fn line_for(name: Str) -> Text {
+  claim name_on(result) == name and is_one_line(result)
+  claim not result.is_empty() and not result.starts_with("# ")
+
   if needs_quotes(name) { json.quote(name) } else { name }
 }
 
 fn heading_for(share: Share) -> Text {
+  claim result.starts_with("# ") and is_heading_of(result, share.runner) and is_one_line(result)
+
   var heading = "# Runner {share.runner}"
   for at, setup in share.setups {
     heading.add(if at == 0 { ", with " } else { " and " })
