@@ -150,6 +150,7 @@ fn Pasted.add_reports(edit self, run: Int, lines: [Line]) {
 }
 
 fn Pasted.add_table(edit self, section: Section, table: timing_tables.Table) {
+  if table.has_doubtful_header { @skipped_lines.push(section.lines[0].number) }
   first_run = @runs.size
   for title in table.titles {
     // A lone column's title is something like "seconds", which is no name for a run.

@@ -2,12 +2,13 @@
 import csv
 import ./durations { Millis }
 import ./suite { tidy_name }
+import ./timing_lines
 
 pub data Row { name: Text, times: List<Millis?> }
 
 // There's a title for each run, which is empty if there's no header. A row that couldn't be read is
-// none.
-pub data Table { titles: List<Text>, rows: List<Row?> }
+// none. A header is doubtful if it may have been meant as a test.
+pub data Table { titles: List<Text>, rows: List<Row?>, has_doubtful_header: Bool }
 
 const name_titles: List<Text> = ["", "test", "tests", "test name", "name", "file", "spec"]
 
@@ -24,7 +25,15 @@ pub fn read(lines: [Text]) -> Table? {
   body = if has_header { lines[1..] } else { lines }
   rows = body.map(line => read_row(cells_of(line, separator), titles))
   if rows.is_empty() or rows.count(row => row is none) * 2 > rows.size { return none }
-  Table { titles, rows }
+  Table { titles, rows, has_doubtful_header: has_header and not is_surely_header(top) }
+}
+
+// A title that ends in a time may be a test's time, unless it's the number of one of several runs.
+fn is_surely_header(cells: [Text]) -> Bool {
+  name_titles.has(cells[0].lower_ascii()) and cells[1..].all(title => {
+    is_numbered = cells.size > 2 and title.words().list().last()?.to_int() is not none
+    is_numbered or timing_lines.read("test {title}") is none
+  })
 }
 
 fn cells_of(line: Str, separator: csv.Separator) -> List<Text> {
