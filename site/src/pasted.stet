@@ -9,8 +9,14 @@ pub data Pasted {
   runs: List<Run> = [],
   // The numbers of the lines that weren't understood.
   skipped_lines: List<Int> = [],
+  // The numbers of the lines that gave a test, but could have been read in another way.
+  doubtful_lines: List<Int> = [],
   // The tests that one run timed more than once, whose times were added up.
   repeated: Set<Text> = Set(),
+}
+
+pub fn Pasted.marked_lines(self) -> List<Int> {
+  Set.of(@skipped_lines + @doubtful_lines).into_list().sorted()
 }
 
 // Lines are numbered from 1. The first `report_size` bytes of one are part of a whole JUnit report.
@@ -47,6 +53,7 @@ pub fn joined(parts: [Pasted]) -> Pasted {
   Pasted {
     runs: parts.flat_map(part => part.runs),
     skipped_lines: parts.flat_map(part => part.skipped_lines),
+    doubtful_lines: parts.flat_map(part => part.doubtful_lines),
     repeated: Set.of(parts.flat_map(part => part.repeated.keys())),
   }
 }
@@ -129,7 +136,10 @@ fn Pasted.leave_out(edit self, edit lines: List<Line>, is_unwanted: fn(Line) -> 
 fn Pasted.add_lines(edit self, run: Int, lines: [Line]) {
   for line in lines {
     match timing_lines.read(line.text) {
-      some((name, time)) => @record(run, name, time, line.number)
+      some((name, time)) => {
+        @record(run, name, time, line.number)
+        if timing_lines.is_doubtful(line.text, name) { @doubtful_lines.push(line.number) }
+      }
       none => @skipped_lines.push(line.number)
     }
   }

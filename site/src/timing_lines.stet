@@ -1,5 +1,6 @@
 // Reads a line that has one test and its time, such as "PASS login.test.js (5.1 s)".
 import ./durations { Millis }
+import ./suite { tidy_name }
 
 // Test tools print these before a test's name.
 const verdicts: List<Text> = ["PASS", "FAIL", "ok"]
@@ -10,10 +11,51 @@ const summaries: List<Text> = ["time", "total", "duration"]
 // "1h 2m 30s" is as many words as a time can have.
 const max_time_words = 3
 
+// A tab parts a table's cells, and a lone carriage return parts lines in some files.
+const gaps = ascii_set("\t\r")
+const separators = ascii_set(",;|")
+
 pub fn read(line: Str) -> (Text, Millis)? {
   words = line.words().map(word => "{word}")
   if pytest_time(line) is some(time) { return (try read_name(words[2..]), time) }
   read_time_last(words) else read_time_first(words)
+}
+
+// Whether a line that was read as a time for `name` may have been about some other test.
+pub fn is_doubtful(line: Str, name: Str) -> Bool {
+  spans_a_gap = not line.contains(name)
+    and not line.split_in(gaps).list().any(part => tidy_name(part).contains(name))
+  if spans_a_gap or is_raw_cell(name) or is_time(name) { return true }
+  if pytest_time(line) is not none { return false }
+
+  words = line.words().map(word => "{word}")
+  if read_time_first(words) is not none {
+    return read_time_last(words) is not none or has_timed_cell(name)
+  }
+
+  ends_in_spaced_time(words)
+    or (has_timed_cell(name) and line.split_in(separators).list().last_items(1).all(is_time))
+}
+
+fn is_time(text: Str) -> Bool { durations.read(text) is not none }
+
+// A table would have dropped these quotes, or this separator.
+fn is_raw_cell(name: Str) -> Bool {
+  (name.starts_with(`"`) and name.ends_with(`"`)) or name.ends_with(";") or name.ends_with("|")
+}
+
+// This is what's left of a row such as "login, 4, 5" when its last cell is taken for its time.
+fn has_timed_cell(name: Str) -> Bool { name.split_in(separators).list()[1..].any(is_time) }
+
+// Of "1 min 30 s", only the last part is read as the time.
+fn ends_in_spaced_time(words: [Text]) -> Bool {
+  [3, 4].any(count => {
+    ending = words.last_items(count)
+    words.size > count
+      and ending[0].to_float() is not none
+      and read_time(ending) is none
+      and is_time(ending.join(" "))
+  })
 }
 
 // The time on a line of pytest's --durations, such as "1.20s call test_cart.py::test_total".

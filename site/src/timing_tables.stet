@@ -51,8 +51,10 @@ fn read_row(cells: [Text], titles: [Text]) -> Row? {
   Row { name: cells[0], times }
 }
 
-// A bare number is in seconds, unless its column has a title such as "duration_ms".
+// A bare number is in seconds, unless its column has a title such as "duration_ms". A title such as
+// "850 ms" is from a row that was taken for the header, and says nothing about the others.
 fn read_time(cell: Str, title: Str) -> Millis? {
   is_in_millis = [" ms", "_ms", "(ms)"].any(ending => " {title}".lower_ascii().ends_with(ending))
+    and durations.read(title) is none
   durations.read(if is_in_millis and cell.to_float() is not none { "{cell}ms" } else { cell })
 }

@@ -1,4 +1,5 @@
 import ./helpers { run_of }
+import ./junit
 import ./pasted { Pasted }
 
 test "a first line that's taken for a header is marked, if it may have been a test" {
@@ -10,7 +11,145 @@ test "a first line that's taken for a header is marked, if it may have been a te
   ).skipped_lines == [2]
 }
 
+test "a row that's taken for the header doesn't set a column's unit" {
+  expect pasted.read("a,850 ms,n/a\nb,2").runs[0].time_of("b") == 2000
+}
+
 test "a header that can only be a header isn't marked" {
   header = each("test,seconds", ",Mon,Tue", "File,4811,4812", "name,run 1,run 2")
   expect pasted.read("{header}\nb,2").skipped_lines.is_empty()
+}
+
+test "the rows of a table that's read as plain lines are marked" {
+  gap = each("\t", ", ", " | ")
+  found = pasted.read("Results\na{gap}1{gap}2\nb{gap}3{gap}4")
+  expect found.skipped_lines == [1] and found.doubtful_lines == [2, 3]
+  expect pasted.read("Results\n\"a\"{gap}1").doubtful_lines == [2]
+  expect pasted.read("Results\nok\t1\t2").doubtful_lines == [2]
+}
+
+table Word  | text: Str {
+  plain     | "login"
+  title     | "tests"
+  number    | "3"
+  time      | "5s"
+  verdict   | "ok"
+  comma     | "a,b"
+  semicolon | "a;b"
+  bar       | "a|b"
+  quoted    | `"é"`
+  tag       | "<test>"
+}
+
+table Separator | text: Str {
+  comma         | ","
+  semicolon     | ";"
+  tab           | "\t"
+  bar           | "|"
+}
+
+type Name = List<Word> where 1 <= it.size <= 3
+type Seconds = Int where 1 <= it <= 999
+type Cell = decimal(Seconds) | with_unit(Seconds) | clock(Seconds) | blank | dash | unreadable
+type Cells = List<Cell> where it.size <= 4
+type Width = Int where 1 <= it <= 3
+type Header = absent | named | numbered | unknown
+
+fn Cell.text(self) -> Text {
+  match self {
+    :decimal(seconds) => "{seconds}.0"
+    :with_unit(seconds) => "{seconds * 1000} ms"
+    :clock(seconds) => "{seconds / 60}:{(seconds % 60).zero_pad(2)}"
+    :blank => ""
+    :dash => "-"
+    :unreadable => "n/a"
+  }
+}
+
+fn Cell.time(self) -> Millis? {
+  match self {
+    :decimal(seconds) | :with_unit(seconds) | :clock(seconds) => seconds * 1000
+    else => none
+  }
+}
+
+fn named(rows: [(Name, Cells)]) -> Map<Text, Cells> {
+  Map.of(rows, ((name, cells)) => (name.map(word => "{word.text}").join(" "), cells))
+}
+
+// A name is quoted only where it has to be, as a spreadsheet would do it.
+fn line_for(name: Str, cells: [Cell], separator: Separator) -> Text {
+  is_plain = not name.contains(separator.text) and not name.has('"')
+  first: Text = if is_plain { name } else { `"` + name.replace(`"`, `""`) + `"` }
+  first + cells.map(cell => "{separator.text}{cell.text()}").join("")
+}
+
+fn Header.lines(self, width: Width, separator: Separator) -> List<Text> {
+  titles: List<Text> = match self {
+    :absent => return []
+    :named => ["Test", "Mon", "Tue", "Wed"]
+    :numbered => ["name", "4811", "run 2", "#3"]
+    :unknown => ["Suite", "Mon", "Tue", "Wed"]
+  }
+
+  [titles[..width + 1].join(separator.text)]
+}
+
+test "each row of a table gives its test with its times, or else is marked" (
+  rows: List<(Name, Cells)>,
+  header: Header,
+  width: Width,
+  separator: Separator,
+) {
+  var lines = header.lines(width, separator)
+  first_row = lines.size + 1
+  for name, cells in named(rows) { lines.push(line_for(name, cells, separator)) }
+  found = pasted.read(lines.join("\n"))
+  is_table = read(lines) is not none and not junit.is_report(lines.join("\n"))
+  for at, row in named(rows).entry_list() {
+    (number, name, cells) = (first_row + at, row.key, row.value)
+    if found.marked_lines().has(number) { continue }
+    times = cells.filter_map(cell => cell.time())
+    if not is_table {
+      expect_plain_line(found, lines[number - 1], name, times)
+      continue
+    }
+
+    // Nothing tells "tests,n/a" on the first line from a header such as "tests,Mon".
+    if number == 1 and name == "tests" and times.is_empty() { continue }
+    expect found.runs[0].times.has(name)
+    for column, cell in cells { expect found.runs[column].time_of(name) == cell.time() }
+  }
+}
+
+// With too many bad rows there's no table. Then "ok" is a verdict, "login 3" with no time in its
+// cells is about login, and a lone "<test>" is a scrap of a report.
+fn expect_plain_line(found: Pasted, line: Str, name: Str, times: [Millis]) {
+  if junit.is_only_tags(line) { return }
+  (test, time) = timing_lines.read(line) else panic("it should have been marked")
+  expect found.runs[0].time_of(test) == time or found.repeated.has(test)
+
+  var bare = name
+  while bare.strip_prefix("ok ") is some(rest) { bare = rest }
+  if bare != "ok" and not times.is_empty() { expect test == bare and times == [time] }
+}
+
+test "a table with a header and no bad cell loses no row" (
+  rows: List<(Name, Cells)>,
+  width: Width,
+  separator: Separator,
+) {
+  var lines = Header.named.lines(width, separator)
+  var runs =
+    ["Mon", "Tue", "Wed"][..width].map(title => run_of(if width > 1 { title } else { "" }, []))
+  for name, drawn in named(rows) {
+    cells =
+      (drawn.filter(cell => cell != :unreadable) + List.filled(width, Cell.blank))[..width].list()
+    lines.push(line_for(name, cells, separator))
+    for column, cell in cells { runs[column].times[name] = cell.time() }
+  }
+
+  if not rows.is_empty() {
+    expect pasted.read(lines.join(each("\n", "\r\n"))) == Pasted { runs }
+  }
 }

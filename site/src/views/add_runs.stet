@@ -112,7 +112,7 @@ pub view AddRuns() {
 view Sources() {
   live line_sizes = @text.lines().map(line => line.size)
   live marks =
-    @typed.skipped_lines.map(line => code_view.Mark { line, start: 0, end: @line_sizes[line - 1] })
+    @typed.marked_lines().map(line => code_view.Mark { line, start: 0, end: @line_sizes[line - 1] })
 
   <uploads.DropZone class="stack" on.files={for file in value { read_file(file) }}>
     <code_view.CodeField
@@ -145,6 +145,12 @@ view Warnings() {
     <p class="alert warning">
       "{@found.skipped_lines.size.with_noun("line", "lines")} with no test and time will be left out."
       if @typed.skipped_lines.first() is some(line) { " The first is line {line}." }
+    </p>
+  }
+  if not @found.doubtful_lines.is_empty() {
+    <p class="alert warning">
+      "{@found.doubtful_lines.size.with_noun("line", "lines")} could be read in more than one way, so check the names below."
+      if @typed.doubtful_lines.first() is some(line) { " The first is line {line}." }
     </p>
   }
   if not @found.repeated.is_empty() {

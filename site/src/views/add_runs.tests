@@ -38,6 +38,16 @@ test "lines that weren't understood, and times that were added up, are pointed o
   expect tab.screen().contains("several times for 1 test, such as a,")
 }
 
+test "a line that may have been misread is kept, with a warning" {
+  tab = open_with(small_suite())
+  paste(tab, "a 1s\n5s retries 3\nwhat?")
+  expect tab.texts(css("dialog tbody td:first-child")) == ["5s retries", "a"]
+  expect tab.texts(css("dialog .warning")) == [
+    "1 line with no test and time will be left out. The first is line 3.",
+    "1 line could be read in more than one way, so check the names below. The first is line 2.",
+  ]
+}
+
 test "Escape keeps a draft, and Cancel discards it" {
   tab = open_with(small_suite())
   paste(tab, "a 1s")
