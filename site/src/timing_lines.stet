@@ -29,6 +29,7 @@ pub fn is_doubtful(line: Str, name: Str) -> Bool {
   if pytest_time(line) is not none { return false }
 
   words = line.words().map(word => "{word}")
+  if starts_with_long_time(words) { return true }
   if read_time_first(words) is not none {
     return read_time_last(words) is not none or has_timed_cell(name)
   }
@@ -46,6 +47,9 @@ fn is_raw_cell(name: Str) -> Bool {
 
 // This is what's left of a row such as "login, 4, 5" when its last cell is taken for its time.
 fn has_timed_cell(name: Str) -> Bool { name.split_in(separators).list()[1..].any(is_time) }
+
+// In "1m 30s timeout", the 30s may belong to the name.
+fn starts_with_long_time(words: [Text]) -> Bool { is_time(words.first_items(2).join(" ")) }
 
 // Of "1 min 30 s", only the last part is read as the time.
 fn ends_in_spaced_time(words: [Text]) -> Bool {
@@ -76,7 +80,12 @@ fn read_time_last(words: [Text]) -> (Text, Millis)? {
 fn read_time_first(words: [Text]) -> (Text, Millis)? {
   first = try words.first()
   if first.to_float() is not none { return none }
-  (try read_name(words[1..]), try durations.read(first))
+  var time = try durations.read(first), end = 1
+  while end < min(max_time_words, words.size - 1) and read_time(words[..end + 1]) is some(longer) {
+    (time, end) = (longer, end + 1)
+  }
+
+  (try read_name(words[end..]), time)
 }
 
 fn read_time(words: [Text]) -> Millis? {
