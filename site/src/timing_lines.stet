@@ -26,19 +26,15 @@ pub fn is_doubtful(line: Str, name: Str) -> Bool {
   spans_a_gap = not line.contains(name)
     and not line.split_in(gaps).list().any(part => tidy_name(part).contains(name))
   if spans_a_gap or is_raw_cell(name) or is_time(name) { return true }
-  if pytest_time(line) is not none { return false }
-
-  words = line.words().map(word => "{word}")
-  if starts_with_long_time(words) { return true }
-  if read_time_first(words) is not none {
-    return read_time_last(words) is not none or has_timed_cell(name)
-  }
-
-  ends_in_spaced_time(words)
-    or (has_timed_cell(name) and line.split_in(separators).list().last_items(1).all(is_time))
+  (starts_doubtfully(line, name) or ends_doubtfully(line, name)) and pytest_time(line) is none
 }
 
-fn is_time(text: Str) -> Bool { durations.read(text) is not none }
+// This spares most lines a second reading.
+fn starts_with_number(text: Str) -> Bool { text.trim().bytes.first() is some('0'..='9' | '.') }
+
+fn is_time(text: Str) -> Bool {
+  starts_with_number(text) and durations.read(text) is not none
+}
 
 // A table would have dropped these quotes, or this separator.
 fn is_raw_cell(name: Str) -> Bool {
@@ -48,17 +44,26 @@ fn is_raw_cell(name: Str) -> Bool {
 // This is what's left of a row such as "login, 4, 5" when its last cell is taken for its time.
 fn has_timed_cell(name: Str) -> Bool { name.split_in(separators).list()[1..].any(is_time) }
 
-// In "1m 30s timeout", the 30s may belong to the name.
-fn starts_with_long_time(words: [Text]) -> Bool { is_time(words.first_items(2).join(" ")) }
+// In "1m 30s timeout" the 30s may belong to the name, and "5s retries 3" has a time at each end.
+fn starts_doubtfully(line: Str, name: Str) -> Bool {
+  if not starts_with_number(line) { return false }
+  words = line.words().map(word => "{word}")
+  if is_time(words.first_items(2).join(" ")) { return true }
+  read_time_first(words) is not none and (read_time_last(words) is not none or has_timed_cell(name))
+}
 
-// Of "1 min 30 s", only the last part is read as the time.
-fn ends_in_spaced_time(words: [Text]) -> Bool {
+// Of "login, 4, 5" and of "login 1 min 30 s", only the last part is read as the time.
+fn ends_doubtfully(line: Str, name: Str) -> Bool {
+  if has_timed_cell(name) and line.split_in(separators).list().last_items(1).all(is_time) {
+    return true
+  }
+
+  unit = name.cut_last(' ').1 else return false
+  if not is_time("1{unit}") { return false }
+  words = line.words().map(word => "{word}")
   [3, 4].any(count => {
     ending = words.last_items(count)
-    words.size > count
-      and ending[0].to_float() is not none
-      and read_time(ending) is none
-      and is_time(ending.join(" "))
+    words.size > count and read_time(ending) is none and is_time(ending.join(" "))
   })
 }
 

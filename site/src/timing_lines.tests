@@ -8,6 +8,7 @@ test "a line that could be about another test is marked" {
     "1m 30s login",
     "5 s retries 3",
     "login 1 min 30 s",
+    "login 1m 30 s",
     "a 1s\rb 2s",
     "1s call a\r2s call b",
   )
