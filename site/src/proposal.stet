@@ -46,6 +46,9 @@ pub fn Proposal.machine_time(self) -> Int { @plan.runners.sum(runner => runner.l
 
 // The runner counts to compare. They go a little past the chosen one, to show what more would save.
 pub fn counts_around(chosen: RunnerCount) -> List<RunnerCount> {
+  // The session finds the split to draw and to export at this position.
+  claim result.first() is some(first) and result.get(chosen - first) == chosen
+
   last = (chosen + 2).clamp(compared, max_runners)
   List.filled_by(compared, at => last - compared + 1 + at)
 }
