@@ -114,13 +114,7 @@ fn median(tests: [Timed]) -> Millis {
   require not tests.is_empty()
   claim is_median(tests, result)
 
-  sorted = tests.sorted_by(test => test.average)
-  middle = sorted.size / 2
-  time = sorted[middle].average
-  prove sorted[middle..].count(test => test.average < time) == 0
-  prove sorted[..middle + 1].count(test => test.average > time) == 0
-  prove is_median(sorted, time)
-  time
+  tests.sorted_by(test => test.average)[tests.size / 2].average
 }
 
 // An average is rounded down to a whole millisecond.

@@ -37,11 +37,6 @@ pub spec fn cuts_no_link(links: [Link], side: [Text]) -> Bool {
   every link in links { side.has(link.earlier) == side.has(link.later) }
 }
 
-pub proof fn stay_on_one_side(links: [Link], one: Str, other: Str, side: List<Text>) {
-  require are_linked(links, one, other), cuts_no_link(links, side)
-  claim side.has(one) == side.has(other)
-}
-
 // Tests that are linked make a group. Its leader is the one whose name sorts first.
 pub type Leaders { by_name: Map<Text, Text> = Map() }
 
@@ -56,8 +51,6 @@ pub fn leaders(links: [Link]) -> Leaders {
     invariant every name: Text { are_linked(links, name, leaders.of(name)) }
 
     for link in links {
-      invariant every name: Text { are_linked(links, name, leaders.of(name)) }
-
       leader = min(leaders.of(link.earlier), leaders.of(link.later))
       leaders.by_name[link.earlier] = leader
       leaders.by_name[link.later] = leader

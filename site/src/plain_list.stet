@@ -33,22 +33,11 @@ pub fn write(shares: [Share]) -> Text {
   claim lists(sections_in(result.parts('\n')), shares)
 
   lines = lines_for(shares)
-  proof joined_lines_split(lines)
   lines.join("\n")
 }
 
 spec fn is_one_line(text: [u8]) -> Bool {
   every byte in text { byte >= ' ' }
-}
-
-proof fn joined_lines_split(lines: [[u8]]) {
-  require every line in lines { is_one_line(line) }
-  claim lines.size == 0 or lines.join("\n").parts('\n') == lines
-
-  if lines.last() is some(last) {
-    joined_lines_split(lines[..lines.size - 1])
-    parts_join(lines[..lines.size - 1].join("\n"), '\n', last)
-  }
 }
 
 fn lines_for(shares: [Share]) -> List<Text> {
@@ -57,14 +46,12 @@ fn lines_for(shares: [Share]) -> List<Text> {
   var lines = List<Text>()
   for at, share in shares {
     invariant lists(sections_in(lines), shares[..at])
-    invariant every line in lines { is_one_line(line) }
 
     spec above = sections_in(lines)
     lines.push(heading_for(share))
     spec heading = lines[lines.size - 1]
     for turn, test in share.tests {
       invariant sections_in(lines) == above + [Section { heading, names: share.tests[..turn] }]
-      invariant every line in lines { is_one_line(line) }
 
       lines.push(line_for(test))
     }

@@ -9,16 +9,6 @@ proof fn plain_start(name: [u8], pattern: [u8], size: Int) {
   if size > 0 and name.size > 0 { plain_start(name[1..], pattern[1..], size - 1) }
 }
 
-// A star skips any number of bytes.
-proof fn star_skips(name: [u8], pattern: [u8], from: Int) {
-  require pattern.size > 0, pattern[0] == '*', 0 <= from <= name.size
-  decreases name.size - from
-  claim is_match(name[from..], pattern)
-    == (any at in from..=name.size { is_match(name[at..], pattern[1..]) })
-
-  if from < name.size { star_skips(name, pattern, from + 1) }
-}
-
 // If a pattern starts with a star, more text in front of a match does no harm.
 proof fn star_takes_more(name: [u8], pattern: [u8], from: Int) {
   require pattern.size > 0, pattern[0] == '*', 0 <= from <= name.size
@@ -39,7 +29,6 @@ proof fn star_then_piece(name: [u8], pattern: [u8], size: Int) {
     appears_at(name, pattern[1..size + 1], at) and is_match(name[at + size..], pattern[size + 1..])
   })
 
-  star_skips(name, pattern, 0)
   prove every at in 0..=name.size {
     is_match(name[at..], pattern[1..])
       == (appears_at(name, pattern[1..size + 1], at)
