@@ -167,7 +167,7 @@ pub fn forecast(name: Str, history: [Millis?], guess: Millis?, medians: Medians)
 
   // The page never supposes that a new test is quicker than every test that has been timed.
   claim if result.is_estimate() and guess is none {
-    result.expected >= 30_000 or any test in medians.timed { test.average <= result.expected }
+    medians.timed.is_empty() or any test in medians.timed { test.average <= result.expected }
   }
 
   times = history.filter_map(time => time)
