@@ -45,6 +45,18 @@ test "removing a test closes up its chains" {
   expect suite.pins.is_empty() and not suite.test_names().has("b")
 }
 
+test "removing a test keeps the order that ran through it from one chain to another" {
+  var suite = Suite { chains: [["create", "rename"], ["rename", "delete"]] }
+  suite.remove_test("rename")
+  expect suite.chains == [["create", "delete"]]
+}
+
+test "removing a test keeps the other in its chain, even if no run has that one" {
+  var suite = Suite { chains: [["a", "b"]] }
+  suite.remove_test("a")
+  expect suite.test_names().keys() == ["b"]
+}
+
 test "a skipped test is still there after saving" {
   suite = Suite { runs: [Run { name: "one", times: Map.of_pairs([("skipped", none)]) }] }
   expect json.try_decode<Suite>(json.encode(suite)) == suite
