@@ -1,4 +1,4 @@
-import ./helpers { run_of }
+import ./helpers { Letter, Step, run_of, suite_after }
 
 test "a test is listed once, wherever it was named" {
   suite = Suite {
@@ -55,6 +55,39 @@ test "removing a test keeps the other in its chain, even if no run has that one"
   var suite = Suite { chains: [["a", "b"]] }
   suite.remove_test("a")
   expect suite.test_names().keys() == ["b"]
+}
+
+// Each two tests of which one has to run before the other, directly or through others.
+fn required_orders(suite: Suite) -> Set<Link> {
+  var found = Set.of(links_of(suite.chains))
+  for middle in suite.test_names() {
+    links = found.keys()
+    for first in links.filter(link => link.later == middle) {
+      for second in links.filter(link => link.earlier == middle) {
+        found.add(Link { earlier: first.earlier, later: second.later })
+      }
+    }
+  }
+
+  found
+}
+
+test "removing a test leaves the others, and what has to run before what, as they were" (
+  steps: List<Step>,
+  chains: List<List<Letter>>,
+  removed: Letter,
+) {
+  var suite = suite_after(steps)
+  for chain in chains {
+    suite.chains = suite.chains_with(Set.of(chain).keys().map(it => it.name), none) else continue
+  }
+
+  others = suite.test_names().keys().filter(name => name != removed.name)
+  orders =
+    required_orders(suite).keys().filter(it => others.has(it.earlier) and others.has(it.later))
+  suite.remove_test(removed.name)
+  expect suite.test_names() == Set.of(others)
+  expect required_orders(suite) == Set.of(orders)
 }
 
 test "a skipped test is still there after saving" {
