@@ -148,10 +148,30 @@ pub fn Suite.pin(edit self, test: Str, runner: RunnerIndex) {
 
 // Forgets a test altogether, as when it has been deleted since those runs.
 pub fn Suite.remove_test(edit self, test: Str) {
+  others = @test_names().keys().filter(other => other != test)
   for edit run in @runs { run.times.swap_remove(test) }
   for edit setup in @setups { setup.tests.retain(other => other != test) }
   @added.swap_remove(test)
   @pins.swap_remove(test)
-  shortened = @chains.map(chain => chain.filter(other => other != test))
-  @chains = Set.of(shortened.filter(chain => chain.size > 1)).into_list()
+  @chains = chains_without(@chains, test)
+
+  // A chain that has gone may have been all that named another test.
+  still_named = @test_names()
+  for other in others {
+    if not still_named.has(other) { @added[other] = none }
+  }
+}
+
+// What ran before `test` still runs before what ran after it, even if that's in another chain.
+fn chains_without(chains: [Chain], test: Str) -> List<Chain> {
+  var kept = chains.map(chain => chain.filter(other => other != test))
+  links = links_of(chains)
+  for before in links.filter(link => link.later == test) {
+    for after in links.filter(link => link.earlier == test) {
+      bridge = Link { earlier: before.earlier, later: after.later }
+      if not links_of(kept).has(bridge) { kept.push([bridge.earlier, bridge.later]) }
+    }
+  }
+
+  Set.of(kept.filter(chain => chain.size > 1)).into_list()
 }
