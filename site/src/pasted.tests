@@ -310,3 +310,12 @@ test "tags that pytest prints don't hide the duration lines between them" {
   expect pasted == Pasted { runs: [run_of("", [("b", 2)])], skipped_lines: [1, 2, 4] }
   expect read("1s call b\n<testsuite>\n1s setup b\nE </testsuite>").runs == pasted.runs
 }
+
+test "two tests whose names differ only in their spaces are two tests, under their own names" {
+  text = each(
+    "<testcase name='trims[ ]' time='1'/><testcase name='trims[  ]' time='2'/>",
+    "1.00s call     trims[ ]\n2.00s call     trims[  ]",
+    "test,seconds\ntrims[ ],1\ntrims[  ],2",
+  )
+  expect read(text) == Pasted { runs: [run_of("", [("trims[ ]", 1), ("trims[  ]", 2)])] }
+}
