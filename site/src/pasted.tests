@@ -319,3 +319,25 @@ test "two tests whose names differ only in their spaces are two tests, under the
   )
   expect read(text) == Pasted { runs: [run_of("", [("trims[ ]", 1), ("trims[  ]", 2)])] }
 }
+
+table Piece | text: Str {
+  letter    | "é"
+  space     | " "
+  tab       | "\t"
+  verdict   | "ok"
+  comma     | ","
+  colon     | ":"
+}
+
+test "a report, a pytest run and a table give each name just as it's spelled" (
+  drawn: List<List<Piece>>,
+) {
+  spelled = drawn.map(pieces => "{pieces.map(piece => "{piece.text}").join("").trim()}")
+  names = Set.of(spelled.filter(name => not name.is_empty()) + ["plain"]).keys()
+  lines = each(
+    names.map(name => "<testcase name='{name.replace("\t", "&#9;")}' time='1'/>"),
+    names.map(name => "1.00s call     {name} "),
+    ["test;seconds"] + names.map(name => " {name} ;1"),
+  )
+  expect read(lines.join("\n")).runs.map(run => run.times.keys()) == [names]
+}
