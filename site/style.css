@@ -39,6 +39,7 @@ body {
 .test-name {
   font-family: var(--font-mono, ui-monospace, monospace);
   font-size: 0.92em;
+  white-space: pre-wrap;
   overflow-wrap: anywhere;
 }
 

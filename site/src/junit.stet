@@ -1,7 +1,6 @@
 // Finds the test cases in a JUnit report, which nearly every test tool can write. This reads only
 // as much of XML as that takes.
 import ./durations { Millis }
-import ./suite { tidy_name }
 
 // A case that was skipped has no time, though reports give it one of zero.
 pub data Case { name: Text, time: Millis? }
@@ -147,15 +146,17 @@ fn attributes(tag: Str) -> Map<Text, Text> {
     quote = if after.first_bytes(8).trim().starts_with("'") { "'" } else { "\"" }
     (_, some(inside)) = after.cut_text(quote) else break
     (value, some(following)) = inside.cut_text(quote) else break
-    found[name.trim()] = tidy_name(unescape(value))
+    found[name.trim()] = unescape(value).trim()
     rest = following
   }
 
   found
 }
 
+// In XML, a line break or a tab in a value is a space, unless it's escaped.
 fn unescape(value: Str) -> Text {
-  pieces = value.split('&').list()
+  spaced = value.replace("\n", " ").replace("\t", " ")
+  pieces = spaced.split('&').list()
   var text = "{pieces[0]}"
   for piece in pieces[1..] {
     if piece.cut(';') is (entity, some(rest)) and character(entity) is some(found) {

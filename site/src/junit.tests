@@ -30,3 +30,7 @@ test "a report that's cut short gives what it has" {
   cases = read(report.first_bytes(each(29..57)))
   expect cases.filter(case => case.time is not none) == [Case { name: "a", time: 2000 }]
 }
+
+test "a line break in a name is a space, unless it's escaped" {
+  expect read("<testcase name='a\nb&#10;c' time='1'/>") == [Case { name: "a b\nc", time: 1000 }]
+}

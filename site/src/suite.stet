@@ -21,9 +21,6 @@ pub table Caution | label: Str | deviations: F64 {
   high            | "Plenty"   | 2.0
 }
 
-// A test is known by its name, so names from every source have their spacing made the same.
-pub fn tidy_name(name: Str) -> Text { name.words().map(word => "{word}").join(" ") }
-
 // A test that the run skipped is listed with no time.
 pub data Run { name: Text, times: Map<Text, Millis?> = Map() }
 

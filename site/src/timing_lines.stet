@@ -1,6 +1,5 @@
 // Reads a line that has one test and its time, such as "PASS login.test.js (5.1 s)".
 import ./durations { Millis }
-import ./suite { tidy_name }
 
 // Test tools print these before a test's name.
 const verdicts: List<Text> = ["PASS", "FAIL", "ok"]
@@ -16,17 +15,22 @@ const gaps = ascii_set("\t\r")
 const separators = ascii_set(",;|")
 
 pub fn read(line: Str) -> (Text, Millis)? {
+  if pytest_time(line) is some(time) { return (line.words_n(3)[2], time) }
+
+  // Other lines are often padded into columns, so their spacing isn't part of a name.
   words = line.words().map(word => "{word}")
-  if pytest_time(line) is some(time) { return (try read_name(words[2..]), time) }
   read_time_last(words) else read_time_first(words)
 }
 
 // Whether a line that was read as a time for `name` may have been about some other test.
 pub fn is_doubtful(line: Str, name: Str) -> Bool {
-  spans_a_gap = not line.contains(name)
-    and not line.split_in(gaps).list().any(part => tidy_name(part).contains(name))
-  if spans_a_gap or is_raw_cell(name) or is_time(name) { return true }
+  if spans_a_gap(line, name) or is_raw_cell(name) or is_time(name) { return true }
   (starts_doubtfully(line, name) or ends_doubtfully(line, name)) and pytest_time(line) is none
+}
+
+fn spans_a_gap(line: Str, name: Str) -> Bool {
+  if line.contains(name) { return name.bytes.find_in(gaps) is not none }
+  not line.split_in(gaps).list().any(part => part.words().list().join(" ").contains(name))
 }
 
 // This spares most lines a second reading.

@@ -1,7 +1,6 @@
 // Reads a CSV file, or cells from a spreadsheet, with a test on each row and a run in each column.
 import csv
 import ./durations { Millis }
-import ./suite { tidy_name }
 import ./timing_lines
 
 pub data Row { name: Text, times: List<Millis?> }
@@ -38,7 +37,7 @@ fn is_surely_header(cells: [Text]) -> Bool {
 
 fn cells_of(line: Str, separator: csv.Separator) -> List<Text> {
   rows = csv.rows(line, separator) catch _ { return [] }
-  rows.flatten().map(cell => tidy_name(cell))
+  rows.flatten().map(cell => "{cell.trim()}")
 }
 
 fn read_row(cells: [Text], titles: [Text]) -> Row? {

@@ -31,10 +31,13 @@ test "a test can be added to an empty suite, but only once" {
   tab.click("Add test")
   expect tab.has_text(css(".about"), "estimated at 30s. That's a default")
   tab.click("Done")
-  tab.type("A test with no history", "new test")
+  tab.type("A test with no history", "new  test")
   tab.click("Add test")
   expect tab.is_visible("new test is already in the suite.")
   expect totals(tab) == ["30s"] and tab.is_visible("for 1 test, 1 estimated")
+  tab.click("Export")
+  tab.click("Download")
+  expect tab.downloads()[0].text() == "# Runner 1\nnew  test\n"
 }
 
 test "removing a run takes it out of the averages and the replays" {

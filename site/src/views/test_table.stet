@@ -4,7 +4,7 @@ import extra/data_table { DataTable }
 import widgets/toasts
 import ../durations { show }
 import ../session
-import ../suite { RunnerIndex, tidy_name }
+import ../suite { RunnerIndex }
 import ../workload { Test }
 import ./focus
 import ./pins { PinSelect }
@@ -92,7 +92,7 @@ view AddTest() {
   var typed = ""
 
   fn add() {
-    name = tidy_name(@typed)
+    name: Text = @typed.trim()
     if session.suite.test_names().has(name) {
       return toasts.show("{name} is already in the suite.")
     }
