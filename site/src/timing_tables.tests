@@ -28,6 +28,16 @@ test "the rows of a table that's read as plain lines are marked" {
   expect pasted.read("Results\nok\t1\t2").doubtful_lines == [2]
 }
 
+test "a table's total isn't a test" {
+  expect pasted.read("a\t10\nb\t20\nTotal\t30")
+    == Pasted { runs: [run_of("", [("a", 10), ("b", 20)])], skipped_lines: [3] }
+}
+
+test "a first line that could be a header or a test is marked, whichever it's taken for" {
+  first = each("Suite,4811,4812", "spec,12,13", "spec,,")
+  expect pasted.read("{first}\nb,2,3").doubtful_lines == [1]
+}
+
 table Word  | text: Str {
   plain     | "login"
   title     | "tests"
