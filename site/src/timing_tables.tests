@@ -163,3 +163,29 @@ test "a table with a header and no bad cell loses no row" (
     expect pasted.read(lines.join(each("\n", "\r\n"))) == Pasted { runs }
   }
 }
+
+type Extra = repeated_header | total
+
+test "a table gives no test but those of its rows, unless that line is marked" (
+  rows: List<(Seconds, Extra?)>,
+  width: Width,
+  separator: Separator,
+) {
+  title = each("Test", "Suite")
+  runs = each(["Mon", "Tue", "Wed", "Thu"], ["1", "2", "3", "4"], ["#1", "#2", "#3", "#4"])
+  header = title + runs[..width + 1].map(run => "{separator.text}{run}").join("")
+  var lines: List<Text> = [header], tests = List<Text>()
+  for (seconds, extra) in rows {
+    cells = List.filled(width + 1, Cell.decimal(seconds))
+    name = "t{tests.size}"
+    tests.push(name)
+    lines.push(line_for(name, cells, separator))
+    if extra == :repeated_header { lines.push(header) }
+    if extra == :total { lines.push(line_for("Total", cells, separator)) }
+  }
+
+  found = pasted.read(lines.join("\n"))
+  doubted = found.doubtful_lines.map(number => "{lines[number - 1].cut_text(separator.text).0}")
+  names = Set.of(found.runs.flat_map(run => run.times.keys())).keys()
+  if not rows.is_empty() { expect names.filter(name => not doubted.has(name)) == tests }
+}
