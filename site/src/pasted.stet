@@ -9,7 +9,7 @@ pub data Pasted {
   runs: List<Run> = [],
   // The numbers of the lines that weren't understood.
   skipped_lines: List<Int> = [],
-  // The numbers of the lines that gave a test, but could have been read in another way.
+  // The numbers of the lines that were read, but could have been read in another way.
   doubtful_lines: List<Int> = [],
   // The tests that one run timed more than once, whose times were added up.
   repeated: Set<Text> = Set(),
@@ -160,7 +160,8 @@ fn Pasted.add_reports(edit self, run: Int, lines: [Line]) {
 }
 
 fn Pasted.add_table(edit self, section: Section, table: timing_tables.Table) {
-  if table.has_doubtful_header { @skipped_lines.push(section.lines[0].number) }
+  if table.header == :unfamiliar { @skipped_lines.push(section.lines[0].number) }
+  if table.header == :ambiguous { @doubtful_lines.push(section.lines[0].number) }
   first_run = @runs.size
   for title in table.titles {
     // A lone column's title is something like "seconds", which is no name for a run.
@@ -170,8 +171,9 @@ fn Pasted.add_table(edit self, section: Section, table: timing_tables.Table) {
 
   for at, line in section.lines.last_items(table.rows.size) {
     match table.rows[at] {
-      some(row) => for column, time in row.times {
-        @record(first_run + column, row.name, time, line.number)
+      some(row) => {
+        for column, time in row.times { @record(first_run + column, row.name, time, line.number) }
+        if row.is_doubtful { @doubtful_lines.push(line.number) }
       }
       none => @skipped_lines.push(line.number)
     }

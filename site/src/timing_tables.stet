@@ -3,13 +3,19 @@ import csv
 import ./durations { Millis }
 import ./timing_lines
 
-pub data Row { name: Text, times: List<Millis?> }
+// A row is doubtful if it could have been read in another way.
+pub data Row { name: Text, times: List<Millis?>, is_doubtful: Bool = false }
 
-// There's a title for each run, which is empty if there's no header. A row that couldn't be read is
-// none. A header is doubtful if it may have been meant as a test.
-pub data Table { titles: List<Text>, rows: List<Row?>, has_doubtful_header: Bool }
+// A header is unfamiliar if it may be a row with a bad cell, and ambiguous if it's as good a row as
+// any.
+pub type HeaderKind = absent | clear | unfamiliar | ambiguous
+
+// There's a title for each run, which is empty if there's no header. A row that gives no test is
+// none.
+pub data Table { titles: List<Text>, rows: List<Row?>, header: HeaderKind }
 
 const name_titles: List<Text> = ["", "test", "tests", "test name", "name", "file", "spec"]
+const total_titles: List<Text> = ["total", "total:", "totals", "grand total"]
 
 // Returns none unless at least half of the lines are rows of such a table.
 pub fn read(lines: [Text]) -> Table? {
@@ -18,17 +24,36 @@ pub fn read(lines: [Text]) -> Table? {
   if top.size < 2 { return none }
 
   // Runs are often titled by their numbers, so a header can look like a row of times.
-  has_header =
-    name_titles.has(top[0].lower_ascii()) or read_row(top, List.filled(top.size - 1, "")) is none
+  has_header = name_titles.has(top[0].lower_ascii()) or not reads_as_row(top)
   titles: List<Text> = top[1..].map(title => if has_header { title } else { "" })
   body = if has_header { lines[1..] } else { lines }
-  rows = body.map(line => read_row(cells_of(line, separator), titles))
+  var rows = body.map(line => read_row(cells_of(line, separator), titles))
   if rows.is_empty() or rows.count(row => row is none) * 2 > rows.size { return none }
-  Table { titles, rows, has_doubtful_header: has_header and not is_surely_header(top) }
+
+  for at, line in body {
+    name = copy (rows[at]?.name else continue)
+    if total_titles.has(name.lower_ascii()) or (has_header and line == lines[0]) { rows[at] = none }
+  }
+
+  if not has_header and edit rows[0] is some(first) { first.is_doubtful = may_number_runs(top) }
+  Table { titles, rows, header: if has_header { header_kind(top) } else { :absent } }
+}
+
+fn may_number_runs(cells: [Text]) -> Bool {
+  cells.size > 2 and cells[1..].all(cell => cell.to_int() is not none)
+}
+
+fn reads_as_row(cells: [Text]) -> Bool {
+  read_row(cells, List.filled(cells.size - 1, "")) is not none
+}
+
+fn header_kind(cells: [Text]) -> HeaderKind {
+  if not is_familiar_header(cells) { return :unfamiliar }
+  if reads_as_row(cells) { :ambiguous } else { :clear }
 }
 
 // A title that ends in a time may be a test's time, unless it's the number of one of several runs.
-fn is_surely_header(cells: [Text]) -> Bool {
+fn is_familiar_header(cells: [Text]) -> Bool {
   name_titles.has(cells[0].lower_ascii()) and cells[1..].all(title => {
     is_numbered = cells.size > 2 and title.words().list().last()?.to_int() is not none
     is_numbered or timing_lines.read("test {title}") is none
