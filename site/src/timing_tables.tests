@@ -38,6 +38,15 @@ test "a first line that could be a header or a test is marked, whichever it's ta
   expect pasted.read("{first}\nb,2,3").doubtful_lines == [1]
 }
 
+test "a separator at the end of each line doesn't add a run" {
+  expect pasted.read("test,Mon,Tue,\na,1,2,")
+    == Pasted { runs: [run_of("Mon", [("a", 1)]), run_of("Tue", [("a", 2)])] }
+}
+
+test "plain lines that end in tabs aren't a table" {
+  expect pasted.read("a 5s\t\nb 6s\t") == Pasted { runs: [run_of("", [("a", 5), ("b", 6)])] }
+}
+
 table Word  | text: Str {
   plain     | "login"
   title     | "tests"
