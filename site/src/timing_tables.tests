@@ -198,3 +198,18 @@ test "a table gives no test but those of its rows, unless that line is marked" (
   names = Set.of(found.runs.flat_map(run => run.times.keys())).keys()
   if not rows.is_empty() { expect names.filter(name => not doubted.has(name)) == tests }
 }
+
+test "a column with no title and no time changes nothing, wherever it is" (
+  drawn: List<(Seconds, Seconds)>,
+  has_header: Bool,
+  separator: Separator,
+) {
+  var rows: List<List<Text>> = if has_header { [["Test", "Mon", "Tue"]] } else { [] }
+  for at, (monday, tuesday) in drawn + [(1, 2)] { rows.push(["t{at}", "{monday}s", "{tuesday}s"]) }
+  expected = pasted.read(rows.map(cells => cells.join(separator.text)).join("\n"))
+  expect expected.runs.size == 2
+
+  column = each(1..=3)
+  for edit cells in rows { cells.insert(column, "") }
+  expect pasted.read(rows.map(cells => cells.join(separator.text)).join("\n")) == expected
+}
