@@ -36,8 +36,27 @@ pub fn read(lines: [Text]) -> Table? {
   }
 
   if not has_header and edit rows[0] is some(first) { first.is_doubtful = may_number_runs(top) }
-  Table { titles, rows, header: if has_header { header_kind(top) } else { :absent } }
+  header: HeaderKind = if has_header { header_kind(top) } else { :absent }
+  Table { titles, rows, header }.without_empty_columns()
 }
+
+// A column with no title and no time is no run, and with no run there's no table.
+fn Table.without_empty_columns(self) -> Table? {
+  var columns = List<Int>()
+  for column, title in @titles {
+    if not title.is_empty()
+        or @rows.any(row => row is some(it) and it.time_in(column) is not none) {
+      columns.push(column)
+    }
+  }
+
+  if columns.is_empty() { return none }
+  rows = @rows.map(row => row.map(it => Row { ..it, times: columns.map(at => it.time_in(at)) }))
+  Table { titles: columns.map(at => @titles[at]), rows, header: @header }
+}
+
+// A row may leave off its last cells.
+fn Row.time_in(self, column: Int) -> Millis? { try @times.get(column) }
 
 fn may_number_runs(cells: [Text]) -> Bool {
   cells.size > 2 and cells[1..].all(cell => cell.to_int() is not none)

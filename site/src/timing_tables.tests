@@ -125,6 +125,7 @@ test "each row of a table gives its test with its times, or else is marked" (
   for name, cells in named(rows) { lines.push(line_for(name, cells, separator)) }
   found = pasted.read(lines.join("\n"))
   is_table = read(lines) is not none and not junit.is_report(lines.join("\n"))
+  columns = run_columns(named(rows), header, width, found)
   for at, row in named(rows).entry_list() {
     (number, name, cells) = (first_row + at, row.key, row.value)
     if found.marked_lines().has(number) { continue }
@@ -137,8 +138,22 @@ test "each row of a table gives its test with its times, or else is marked" (
     // Nothing tells "tests,n/a" on the first line from a header such as "tests,Mon".
     if number == 1 and name == "tests" and times.is_empty() { continue }
     expect found.runs[0].times.has(name)
-    for column, cell in cells { expect found.runs[column].time_of(name) == cell.time() }
+    expect found.runs.map(run => run.time_of(name)) == columns.map(column => time_in(cells, column))
   }
+}
+
+fn time_in(cells: [Cell], column: Int) -> Millis? { (try cells.get(column)).time() }
+
+// The columns that have a title, or a time in a row that was read.
+fn run_columns(rows: Map<Text, Cells>, header: Header, width: Width, found: Pasted) -> List<Int> {
+  if header != :absent { return List.filled_by(width, column => column) }
+  cells = rows.values()
+  top = cells.first() else return []
+  is_titled = rows.key_at(0) == "tests" or top.has(:unreadable)
+  kept = List.filled_by(cells.size, at => at).filter(at => not found.skipped_lines.has(at + 1))
+  List.filled_by(top.size, column => column).filter(column => {
+    (is_titled and top[column] != :blank) or kept.any(at => time_in(cells[at], column) is not none)
+  })
 }
 
 // With too many bad rows there's no table. Then "ok" is a verdict, "login 3" with no time in its
