@@ -47,6 +47,12 @@ test "plain lines that end in tabs aren't a table" {
   expect pasted.read("a 5s\t\nb 6s\t") == Pasted { runs: [run_of("", [("a", 5), ("b", 6)])] }
 }
 
+test "plain lines that make a table are marked, if that changes their names" {
+  text =
+    each("login 1,204 ms\nlogout 2,350 ms", "login 1,5s\nlogout 2,25s", "PASS a\t5s\nFAIL b\t6s")
+  expect pasted.read(text).doubtful_lines == [1, 2]
+}
+
 table Word  | text: Str {
   plain     | "login"
   title     | "tests"
