@@ -125,3 +125,16 @@ test "a run with ordinary names and one layout is read whole" (runs: List<(Layou
 
   expect pasted.read(lines.join(each("\n", "\r\n"))) == expected
 }
+
+test "a line gives its test or is marked, whatever its verdict, gap and commas" (
+  drawn: List<Seconds>,
+) {
+  (verdict, gap) = (each("", "PASS ", "FAIL ", "ok "), each(" ", ": ", "\t", ", "))
+  ending = each("s", ",000 ms", ",0s", ",00")
+  lines = List.filled_by(drawn.size, at => "{verdict}t{at}{gap}{drawn[at]}{ending}")
+  found = pasted.read(lines.join("\n"))
+  for at, seconds in drawn {
+    expect found.marked_lines().has(at + 1)
+      or found.runs.map(run => run.time_of("t{at}")) == [seconds * 1000]
+  }
+}
