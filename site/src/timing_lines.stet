@@ -28,6 +28,17 @@ pub fn is_doubtful(line: Str, name: Str) -> Bool {
   (starts_doubtfully(line, name) or ends_doubtfully(line, name)) and pytest_time(line) is none
 }
 
+// As a table's row, such a line keeps its verdict, or has a number such as 1,204 cut in two.
+pub fn is_doubtful_as_row(line: Str) -> Bool {
+  words = line.words().map(word => "{word}")
+  words.first_items(1).any(word => verdicts.has(word)) or words.any(has_comma_in_number)
+}
+
+fn has_comma_in_number(word: Str) -> Bool {
+  (whole, some(rest)) = word.cut(',') else return false
+  whole.to_int() is not none and starts_with_number(rest)
+}
+
 fn spans_a_gap(line: Str, name: Str) -> Bool {
   if line.contains(name) { return name.bytes.find_in(gaps) is not none }
   not line.split_in(gaps).list().any(part => part.words().list().join(" ").contains(name))

@@ -31,11 +31,15 @@ pub fn read(lines: [Text]) -> Table? {
   if rows.is_empty() or rows.count(row => row is none) * 2 > rows.size { return none }
 
   for at, line in body {
-    name = copy (rows[at]?.name else continue)
-    if total_titles.has(name.lower_ascii()) or (has_header and line == lines[0]) { rows[at] = none }
+    row = copy (rows[at] else continue)
+    if total_titles.has(row.name.lower_ascii()) or (has_header and line == lines[0]) {
+      rows[at] = none
+    } else if not has_header {
+      is_doubtful = (at == 0 and may_number_runs(top)) or timing_lines.is_doubtful_as_row(line)
+      rows[at] = Row { ..row, is_doubtful }
+    }
   }
 
-  if not has_header and edit rows[0] is some(first) { first.is_doubtful = may_number_runs(top) }
   header: HeaderKind = if has_header { header_kind(top) } else { :absent }
   Table { titles, rows, header }.without_empty_columns()
 }
