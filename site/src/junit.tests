@@ -34,3 +34,17 @@ test "a report that's cut short gives what it has" {
 test "a line break in a name is a space, unless it's escaped" {
   expect read("<testcase name='a\nb&#10;c' time='1'/>") == [Case { name: "a b\nc", time: 1000 }]
 }
+
+test "a case that GoogleTest or CTest didn't run has no time" {
+  status = each("notrun", "disabled")
+  expect read("<testcase name='a' status='{status}' time='0'/>") == [Case { name: "a", time: none }]
+}
+
+test "a skip takes no time from the case before it" {
+  after = each("<testsuite><skipped/></testsuite>", "<testcase classname='B'><skipped/></testcase>")
+  expect read("<testcase name='a' time='5'/>{after}")[0] == Case { name: "a", time: 5000 }
+}
+
+test "a case that has only a class is named by that" {
+  expect read("<testcase classname='Cart' time='5'/>") == [Case { name: "Cart", time: 5000 }]
+}
