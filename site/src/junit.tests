@@ -48,3 +48,36 @@ test "a skip takes no time from the case before it" {
 test "a case that has only a class is named by that" {
   expect read("<testcase classname='Cart' time='5'/>") == [Case { name: "Cart", time: 5000 }]
 }
+
+table Outcome | ending: Str                           | has_run: Bool {
+  passed      | "/>"                                  | true
+  failed      | " status='run'><failure/></testcase>" | true
+  skipped     | "><skipped/></testcase>"              | false
+  explained   | "><properties/><skipped>soon</skipped></testcase >" | false
+  not_run     | " status='notrun'/>"                  | false
+}
+
+// Each of these may come between two cases.
+table Stray | text: Str {
+  skip      | "<testsuite><skipped/></testsuite>"
+  list      | "<testcases name='all' time='9'/>"
+  nameless  | "<testcase><skipped/></testcase>"
+}
+
+test "each case has its own time, or none if it wasn't run, whatever is around it" (
+  drawn: List<(Outcome, Bool, List<Stray>)>,
+) {
+  var report = "", expected = List<Case>()
+  for at, (outcome, has_name, strays) in drawn {
+    attribute = if has_name { "name" } else { "classname" }
+    report.add("<testcase {attribute}='t{at}' time='{at + 1}'{outcome.ending}")
+    expected.push(Case {
+      name: "t{at}",
+      time: if outcome.has_run { (at + 1) * 1000 } else { none },
+    })
+
+    for stray in strays { report.add(stray.text) }
+  }
+
+  expect read(report) == expected
+}
