@@ -17,15 +17,18 @@ pub fn opens_report(text: Str) -> Bool {
 }
 
 pub fn read(report: Str) -> List<Case> {
-  var cases = List<Case>(), rest = report
+  var cases = List<Case>(), rest = report, is_in_case = false
   while next_tag(rest) is some(markup) {
-    if markup.strip_prefix("testcase") is some(tag) and read_case(tag) is some(case) {
-      cases.push(case)
-    } else if markup.starts_with("skipped") and edit cases.last() is some(case) {
-      case.time = none
-    }
-
     rest = markup
+    match markup.cut_in(name_ends).0 {
+      "testcase" => {
+        is_in_case = false
+        cases.push(read_case(markup.trim_prefix("testcase")) else continue)
+        is_in_case = not markup[..(tag_size(markup) else 0)].ends_with("/>")
+      }
+      "skipped" if is_in_case => cases[cases.size - 1].time = none
+      else => if markup.starts_with("/testcase") { is_in_case = false }
+    }
   }
 
   cases
@@ -125,11 +128,15 @@ fn tag_size(markup: Str) -> Int? {
 
 fn read_case(tag: Str) -> Case? {
   found = attributes(tag)
-  (name, class) = (try found.get("name"), found.get("classname") else "")
+
+  // A class stands in for a missing name, unless that's only missing because the tag was cut short.
+  if not found.has("name") and tag_size(tag) is none { return none }
+  (name, class) = (try (found.get("name") else found.get("classname")), found.get("classname") else "")
+  is_skipped = (found.get("status") else "") is "notrun" | "disabled"
   is_whole = class.is_empty() or class == name
   Case {
     name: if is_whole { name } else { "{class}::{name}" },
-    time: read_seconds(found.get("time") else ""),
+    time: if is_skipped { none } else { read_seconds(found.get("time") else "") },
   }
 }
 

@@ -47,6 +47,7 @@ test "a skip takes no time from the case before it" {
 
 test "a case that has only a class is named by that" {
   expect read("<testcase classname='Cart' time='5'/>") == [Case { name: "Cart", time: 5000 }]
+  expect read("<testcase classname='Cart' name='ad").is_empty()
 }
 
 table Outcome | ending: Str                           | has_run: Bool {
