@@ -1,4 +1,5 @@
 // The dialog that takes in past runs, and shows how it read them before they're added.
+import charset
 import fields
 import uploads
 import extra/code_view
@@ -38,7 +39,11 @@ action read_file(file: File) {
   queue if running
 
   name = Files.name(file)
-  contents = await Files.read_text(file) else ""
+  bytes =
+    await Files.read_bytes(file) else return toasts.show("Couldn't read {name}.", kind: :error)
+
+  // A test's captured output can put stray bytes in a file that's otherwise UTF-8.
+  contents = charset.decode_text_file(bytes).map(decoded => decoded.0) else bytes.utf8_lossy()
   timings = pasted.read(contents, title: name.cut_last('.').0)
   if timings.runs.is_empty() {
     return toasts.show("There are no timings in {name}.", kind: :error)

@@ -124,8 +124,9 @@ test "a file that isn't in UTF-8 is read too" {
   report = `<testcase name="café" time="10"/>`
   latin_1 = report.to_utf16().map(unit => u8(unit))
   utf_16 = [u8(0xff), 0xfe] + latin_1.flat_map(byte => [byte, 0])
+  damaged = concat([report, "<!--", [0, 0xff], "-->"])
   tab = open_with(small_suite())
-  tab.add_file("mon.xml", "text/xml", if each(true, false) { latin_1 } else { utf_16 })
+  tab.add_file("mon.xml", "text/xml", each(latin_1, utf_16, damaged))
   tab.click("Add runs")
   tab.drop_files(css(".drop-zone"), ["mon.xml"])
   expect tab.texts(css("dialog tbody td")) == ["café", "mon", "10s"]
