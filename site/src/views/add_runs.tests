@@ -131,3 +131,12 @@ test "a file that isn't in UTF-8 is read too" {
   tab.drop_files(css(".drop-zone"), ["mon.xml"])
   expect tab.texts(css("dialog tbody td")) == ["café", "mon", "10s"]
 }
+
+test "a line that's left out of a dropped file can be found" {
+  tab = open_with(small_suite())
+  tab.add_file("mon.txt", "text/plain", "a 1s\nPASS b".bytes)
+  tab.click("Add runs")
+  tab.drop_files(css(".drop-zone"), ["mon.txt"])
+  expect tab.texts(css("dialog .warning"))
+    == ["1 line with no test and time will be left out. The first is line 2 of mon.txt."]
+}
