@@ -140,3 +140,18 @@ test "a line that's left out of a dropped file can be found" {
   expect tab.texts(css("dialog .warning"))
     == ["1 line with no test and time will be left out. The first is line 2 of mon.txt."]
 }
+
+test "each warning points to its first line, whichever sources have such lines" {
+  set_time_limit(120s)
+  first = each(0..3)
+  sources =
+    List.filled_by(3, at => "t{at} 1s{if at >= first { "\nwhat?\n5s retries 3" } else { "" }}")
+  tab = open_with(small_suite())
+  tab.add_file("mon.txt", "text/plain", sources[1].bytes)
+  tab.add_file("tue.txt", "text/plain", sources[2].bytes)
+  paste(tab, sources[0])
+  tab.drop_files(css(".drop-zone"), ["mon.txt", "tue.txt"])
+  place = ["", " of mon.txt", " of tue.txt"][first]
+  expect tab.texts(css("dialog .warning")).map(text => "{text.cut_text(". ").1 else ""}")
+    == ["The first is line 2{place}.", "The first is line 3{place}."]
+}
