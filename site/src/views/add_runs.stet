@@ -145,17 +145,28 @@ view Sources() {
   </uploads.DropZone>
 }
 
+fn first_place(first_line: fn(Pasted) -> Int?) -> Text? {
+  if first_line(@typed) is some(line) { return "line {line}" }
+  for name, part in @files {
+    if first_line(part) is some(line) { return "line {line} of {name}" }
+  }
+
+  none
+}
+
 view Warnings() {
   if not @found.skipped_lines.is_empty() {
     <p class="alert warning">
       "{@found.skipped_lines.size.with_noun("line", "lines")} with no test and time will be left out."
-      if @typed.skipped_lines.first() is some(line) { " The first is line {line}." }
+      if first_place(part => part.skipped_lines.first()) is some(place) { " The first is {place}." }
     </p>
   }
   if not @found.doubtful_lines.is_empty() {
     <p class="alert warning">
       "{@found.doubtful_lines.size.with_noun("line", "lines")} could be read in more than one way, so check the names below."
-      if @typed.doubtful_lines.first() is some(line) { " The first is line {line}." }
+      if first_place(part => part.doubtful_lines.first()) is some(place) {
+        " The first is {place}."
+      }
     </p>
   }
   if not @found.repeated.is_empty() {
