@@ -18,6 +18,17 @@ test "pasted runs take the example's place" {
   expect tab.texts(css(".run-name")) == ["Mon", "Tue"]
 }
 
+test "a test that was added to the example outlasts it" {
+  tab = open_tab("/")
+  tab.type("A test with no history", "mine")
+  tab.click("Add test")
+  tab.type("Your own guess", "7s")
+  tab.click("Done")
+  paste(tab, "a 10s")
+  tab.click("Add 1 run")
+  expect totals(tab).sorted() == ["10s", "7s", "idle", "idle"]
+}
+
 test "once the example has been kept, it isn't offered up again" {
   tab = open_tab("/")
   paste(tab, "a 10s")
