@@ -22,4 +22,7 @@ pub fn web_shop() -> Suite {
   }
 }
 
+// What's left of `suite` when the developer's first runs replace the example.
+pub fn without_example(_suite: Suite) -> Suite { Suite {} }
+
 expect web_shop().runs.size == 8 and web_shop().test_names().size == 36

@@ -37,8 +37,8 @@ pub type Step =
   | pin(Letter, Few)
   | remove(Letter)
 
-pub fn suite_after(steps: [Step]) -> Suite {
-  var suite = Suite {}
+pub fn suite_after(steps: [Step], take start: Suite = Suite {}) -> Suite {
+  var suite = start
   for at, step in steps {
     match step {
       :add_run(times) =>

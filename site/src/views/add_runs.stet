@@ -7,9 +7,10 @@ import extra/data_table
 import widgets/dialog
 import widgets/toasts
 import ../durations { show }
+import ../example { without_example }
 import ../pasted { Pasted }
 import ../session
-import ../suite { Run, Suite }
+import ../suite { Run }
 
 const placeholder = """
   # Monday
@@ -65,7 +66,7 @@ fn add() {
   if runs.is_empty() { return }
   starts_over = session.suite.is_example and @replaces_example
   session.change(it => {
-    if starts_over { it = Suite {} }
+    if starts_over { it = without_example(it) }
     it.is_example = false
     for run in runs { it.add_run(run) }
   })
