@@ -23,6 +23,13 @@ pub fn web_shop() -> Suite {
 }
 
 // What's left of `suite` when the developer's first runs replace the example.
-pub fn without_example(_suite: Suite) -> Suite { Suite {} }
+pub fn without_example(suite: Suite) -> Suite {
+  shop = web_shop()
+  var own = Suite { ..suite, runs: [], is_example: false }
+  own.setups.retain(setup => not shop.setups.has(setup))
+  for test in shop.test_names() { own.remove_test(test) }
+  if own.runner_count == shop.runner_count { own.runner_count = Suite {}.runner_count }
+  own
+}
 
 expect web_shop().runs.size == 8 and web_shop().test_names().size == 36
