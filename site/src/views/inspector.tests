@@ -1,5 +1,6 @@
 import test_tabs { css }
 import ../helpers { block, open_with, small_suite, style_of, totals }
+import ../suite { Suite }
 
 with test_tabs
 
@@ -37,6 +38,14 @@ test "an estimate is labeled and counted, and can be replaced by a guess" {
     expect totals(tab) == [total]
     expect tab.is_visible("Give a time such as 45s or 1m 30s.") == (guess == "soon")
   }
+}
+
+test "a guess is kept when Escape closes its dialog" {
+  tab = open_with(Suite { added: Map.of_pairs([("new", none)]), runner_count: 1 })
+  tab.click(block("new"))
+  tab.type("Your own guess", "15s")
+  tab.press("escape")
+  expect totals(tab) == ["15s"] and tab.count(css("dialog")) == 0
 }
 
 test "a removed test is gone until that's undone" {
