@@ -40,11 +40,20 @@ test "an estimate is labeled and counted, and can be replaced by a guess" {
   }
 }
 
-test "a guess is kept when Escape closes its dialog" {
+test "a guess is kept however its dialog is closed" {
   tab = open_with(Suite { added: Map.of_pairs([("new", none)]), runner_count: 1 })
   tab.click(block("new"))
   tab.type("Your own guess", "15s")
-  tab.press("escape")
+  match each("Escape", "Done", "a click outside") {
+    "Escape" => tab.press("escape")
+    "Done" => tab.click("Done")
+    else => {
+      tab.point_at(css("dialog"), -30.0, -30.0)
+      tab.pointer_down()
+      tab.pointer_up()
+    }
+  }
+
   expect totals(tab) == ["15s"] and tab.count(css("dialog")) == 0
 }
 
