@@ -68,7 +68,13 @@ view Estimate(test: Test) {
   </p>
   <label>
     "Your own guess"
-    <input placeholder="45s" aria-invalid={@is_refused} value={edit @guess} on.change={save()}/>
+    <input
+      placeholder="45s"
+      aria-invalid={@is_refused}
+      value={edit @guess}
+      on.change={save()}
+      on.keydown.escape={save()}
+    />
   </label>
   if @is_refused {
     <p class="danger" role="alert">"Give a time such as 45s or 1m 30s."</p>
