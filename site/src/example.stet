@@ -23,7 +23,7 @@ pub fn web_shop() -> Suite {
 }
 
 // What's left of `suite` when the developer's first runs replace the example.
-pub fn without_example(suite: Suite) -> Suite {
+pub fn without_example(take suite: Suite) -> Suite {
   shop = web_shop()
   var own = Suite { ..suite, runs: [], is_example: false }
   own.setups.retain(setup => not shop.setups.has(setup))
