@@ -1,4 +1,4 @@
-import test_tabs { css }
+import test_tabs { css, role, wait }
 import ../helpers { bar, open_with, small_suite, style_of, totals }
 
 with test_tabs
@@ -60,4 +60,12 @@ test "an estimate is labeled in the bar, the table and the summary, even if it's
   expect tab.texts(css("td:nth-child(4)")).join("|")
     == "Estimate|Erratic|Steady|Steady|Steady|Steady|Timed once|Timed once|Estimate|Estimate"
   expect tab.is_visible("for 10 tests, 3 estimated") and totals(tab) == ["4m 01s"]
+}
+
+test "a runner's swing can be found out with the keyboard" {
+  tab = open_with(small_suite())
+  tab.focus("One runner more")
+  tab.press("tab")
+  wait(1s)
+  expect tab.texts(role(:tooltip)) == ["This runner typically swings by 30s"]
 }
