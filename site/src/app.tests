@@ -56,3 +56,12 @@ test "nothing that's clicked or typed at random breaks the page" {
   set_time_limit(120s)
   open_with(small_suite()).run_random_steps(80)
 }
+
+test "the keyboard can reach everything that has a tooltip" {
+  var suite = small_suite()
+  suite.runner_count = 1
+  suite.added = Map.of_pairs([("a/new", 100), ("a/newer", 200)])
+  tab = open_with(suite)
+  expect [".swing", ".setup", ".many"].all(kind => tab.count(css("{kind}[data-tip]")) == 1)
+  expect tab.count(css("[data-tip]:not(button, [tabindex='0'])")) == 0
+}
