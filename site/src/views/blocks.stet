@@ -31,8 +31,9 @@ pub view BlockView(block: Block, axis: Axis) {
 
 view SetupBlock(at: Int, time: Int) {
   live name = session.workload.setups[at].name
+  live summary = "Setup: {@name} · {show(time)}"
 
-  <div class="block setup {tone(at)}" data-tip="Setup: {@name} · {show(time)}">
+  <div class="block setup {tone(at)}" role="img" tabindex="0" aria-label={@summary} data-tip={@summary}>
     <span class="title">{@name}</span>
     <span class="detail time">{show(time)}</span>
   </div>
@@ -67,11 +68,15 @@ view TestBlock(test: Test, time: Int) {
 // These tests all have the same setups, and either all or none of them are estimates.
 view ShortTests(first: Test, count: Int, time: Int) {
   live is_estimate = is_estimated_in(first, focus.run)
+  live summary = "{count} short tests · {show(time)}{if @is_estimate { " (estimate)" } else { "" }}"
 
   <div
     class="block many {tone(first.setups.first())}"
     class.estimate={@is_estimate}
-    data-tip="{count} short tests · {show(time)}{if @is_estimate { " (estimate)" } else { "" }}"
+    role="img"
+    tabindex="0"
+    aria-label={@summary}
+    data-tip={@summary}
   >
     <span class="title">"{count} tests"</span>
     <span class="detail time">

@@ -56,6 +56,9 @@ view Lane(index: Int, runner: Runner, axis: Axis) {
           class="swing"
           style.left="{axis.percent(runner.load)}%"
           style.width="{axis.percent(@swing)}%"
+          role="img"
+          tabindex="0"
+          aria-label="Runner {index + 1} typically swings by {show(@swing)}"
           data-tip="This runner typically swings by {show(@swing)}"
         ></div>
       }
