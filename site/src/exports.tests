@@ -114,3 +114,9 @@ test "a pasted test that's named like a heading doesn't hand the rest to another
     "# Runner 2",
   ]
 }
+
+test "a script that takes every # line for a comment skips no test" {
+  workload = Workload(Suite { added: Map.of_pairs([("#save works", none)]) })
+  lines = write(workload, Plan(workload, 1, Map()), :text).lines()
+  expect lines.filter(line => not line.starts_with("#")) == [`"#save works"`]
+}
