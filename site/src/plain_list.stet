@@ -4,12 +4,12 @@ import ./exports { Share }
 
 pub spec data Section { heading: List<u8>, names: List<List<u8>> }
 
-// How CI is to read the list. A line that starts with "# " is a heading, and every other line that
+// How CI is to read the list. A line that starts with "#" is a heading, and every other line that
 // isn't empty is a test under the last heading.
 pub spec fn sections_in(lines: [[u8]]) -> List<Section> {
   line = lines.last() else return []
   above = sections_in(lines[..lines.size - 1])
-  if line.starts_with("# ") { return above + [Section { heading: line, names: [] }] }
+  if line.starts_with("#") { return above + [Section { heading: line, names: [] }] }
   if line.size == 0 { return above }
   section = above.last() else return [Section { heading: "", names: [name_on(line)] }]
   above[..above.size - 1] + [Section { ..section, names: section.names + [name_on(line)] }]
@@ -72,7 +72,7 @@ pub fn needs_quotes(name: Str) -> Bool {
 
 fn line_for(name: Str) -> Text {
   claim name_on(result) == name and is_one_line(result)
-  claim not result.is_empty() and not result.starts_with("# ")
+  claim not result.is_empty() and not result.starts_with("#")
 
   if needs_quotes(name) { json.quote(name) } else { name }
 }
