@@ -75,7 +75,7 @@ test "the JSON has every test once, on its runner and in order, whatever it's ca
 fn names_in(list: Str) -> List<List<Text>> {
   var found = List<List<Text>>()
   for line in list.lines() {
-    if line.starts_with("# ") {
+    if line.starts_with("#") {
       expect line.cut(',').0 == "# Runner {found.size + 1}"
       found.push([])
     } else if not line.is_empty() {
@@ -109,7 +109,7 @@ test "a pasted test that's named like a heading doesn't hand the rest to another
     `"\"a\" is \"b\""`,
     `"a" is kept`,
     `"# Runner 2"`,
-    "#save works",
+    `"#save works"`,
     "",
     "# Runner 2",
   ]

@@ -65,7 +65,7 @@ fn lines_for(shares: [Share]) -> List<Text> {
 // As it stands, such a name would pass for a gap, a heading, a quoted name or several lines.
 pub fn needs_quotes(name: Str) -> Bool {
   name.is_empty()
-    or name.starts_with("# ")
+    or name.starts_with("#")
     or (name.starts_with(`"`) and name.ends_with(`"`))
     or name.bytes.any(byte => byte < ' ')
 }

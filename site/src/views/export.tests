@@ -18,7 +18,8 @@ test "both exports have each runner's tests in their required order" with test_t
 }
 
 test "the dialog says when the list has had to quote a name" with test_tabs {
-  (name, line) = each(("#save", "#save"), ("# Runner 2", `"# Runner 2"`))
+  (name, line) =
+    each(("Cart#save", "Cart#save"), ("#save", `"#save"`), ("# Runner 2", `"# Runner 2"`))
   tab = open_with(Suite { added: Map.of_pairs([("{name}", none)]), runner_count: 1 })
   tab.click("Export")
   tab.click("Download")
