@@ -55,6 +55,19 @@ test "caution leaves room beside an erratic test" {
   expect loads(Suite { runs, runner_count: 2, caution: :normal }) == [40, 80]
 }
 
+test "new tests aren't heaped on one runner because most old ones took no time" {
+  var suite = Suite { runs: [run_of("one", [("e2e/a", 60), ("e2e/b", 61)])] }
+  for number in 0..20 {
+    suite.runs[0].times["unit/{number}"] = 1
+    suite.added["new/{number}"] = none
+  }
+
+  workload = Workload(suite)
+  for runner in split(workload, 2, :off).runners {
+    expect 9 <= runner.tests.count(at => workload.tests[at].forecast.is_estimate()) <= 11
+  }
+}
+
 test "the other tests are balanced around the pinned ones" {
   run = run_of("one", [("a", 40), ("b", 30), ("c", 20), ("d", 20), ("e", 10)])
   suite = Suite { runs: [run], runner_count: 2, pins: Map.of_pairs([("a", 1), ("b", 1)]) }

@@ -32,11 +32,11 @@ test "an estimate is labeled and counted, and can be replaced by a guess" {
   tab.click(block("e2e/new"))
   expect tab.has_text(css(".about"), "the median of the timed tests in its folder")
 
-  for (guess, total) in [("15s", "3m 15s"), ("soon", "3m 15s"), ("", "4m 00s")] {
+  for (guess, total) in [("15s", "3m 15s"), ("soon", "3m 15s"), ("0", "3m 15s"), ("", "4m 00s")] {
     tab.type("Your own guess", guess)
     tab.press("enter")
     expect totals(tab) == [total]
-    expect tab.is_visible("Give a time such as 45s or 1m 30s.") == (guess == "soon")
+    expect tab.is_visible("Give a time such as 45s or 1m 30s.") == (guess is "soon" | "0")
   }
 }
 
