@@ -170,6 +170,11 @@ pub fn forecast(name: Str, history: [Millis?], guess: Millis?, medians: Medians)
     medians.timed.is_empty() or any test in medians.timed { test.average <= result.expected }
   }
 
+  // Nor is it as good as free. It counts for a second, or else for its share of the suite's time.
+  claim if result.is_estimate() and guess is none and result.expected < 1000 {
+    (result.expected + 1) * medians.timed.size > medians.timed.sum(test => Int(test.average))
+  }
+
   times = history.filter_map(time => time)
   if not times.is_empty() {
     return Forecast {
