@@ -33,7 +33,13 @@ view SetupBlock(at: Int, time: Int) {
   live name = session.workload.setups[at].name
   live summary = "Setup: {@name} · {show(time)}"
 
-  <div class="block setup {tone(at)}" role="img" tabindex="0" aria-label={@summary} data-tip={@summary}>
+  <div
+    class="block setup {tone(at)}"
+    role="img"
+    tabindex="0"
+    aria-label={@summary}
+    data-tip={@summary}
+  >
     <span class="title">{@name}</span>
     <span class="detail time">{show(time)}</span>
   </div>
