@@ -5,12 +5,17 @@ import ./suite { Run }
 // The estimate for a test in a suite where nothing at all has been timed.
 const default_estimate: Millis = 30_000
 
+// Many tests take next to no time, so a median can be as good as free. It's raised to this, or to
+// the suite's average test if that's less.
+const highest_floor: Millis = 1000
+
 // Where a forecast comes from. All but the first are estimates.
 pub table Basis | explanation: Str {
   measured      | "the average of its runs"
   guess         | "your own guess"
   neighbors     | "the median of the timed tests in its folder or file"
   whole_suite   | "the median of all the timed tests"
+  floor         | "the least that this suite allows, since the median is lower"
   default       | "a default, since nothing has been timed"
 }
 
@@ -72,12 +77,18 @@ pub spec fn Timed.is_from(self, runs: [Run]) -> Bool {
 }
 
 // The typical times that estimates are taken from.
-pub type Medians { pub readonly timed: List<Timed>, by_folder: Map<Text, Millis>, overall: Millis? }
+pub type Medians {
+  pub readonly timed: List<Timed>,
+  by_folder: Map<Text, Millis>,
+  overall: Millis?,
+  floor: Millis,
+}
   claim every test in @timed { @by_folder.has(test.folder) }
   claim every folder, time in @by_folder {
     is_median(@timed.filter(test => test.folder == folder), time)
   }
   claim if @overall is some(time) { is_median(@timed, time) } else { @timed.is_empty() }
+  claim @timed.is_empty() or @floor == floor_for(@timed)
 
 pub fn Medians.new(runs: [Run]) -> Medians {
   claim are_the_timed_tests(runs, result.timed)
@@ -85,8 +96,16 @@ pub fn Medians.new(runs: [Run]) -> Medians {
   timed = timed_tests(runs)
   var by_folder = Map<Text, Millis>()
   for folder, tests in timed.group_by(test => test.folder) { by_folder[folder] = median(tests) }
-  overall: Millis? = if timed.is_empty() { none } else { median(timed) }
-  Medians { timed, by_folder, overall }
+  if timed.is_empty() {
+    return Medians { timed, by_folder, overall: none, floor: highest_floor }
+  }
+
+  floor = min(Int(highest_floor), timed.sum(test => Int(test.average)) / timed.size)
+  Medians { timed, by_folder, overall: median(timed), floor }
+}
+
+pub spec fn floor_for(timed: [Timed]) -> Int {
+  min(1000, timed.sum(test => Int(test.average)) / max(1, timed.size))
 }
 
 // The part of a name before its last "::", or else before its last "/".
@@ -150,14 +169,20 @@ pub spec fn Forecast.follows_from(
   if guess is some(time) { return @basis == :guess and @expected == time }
   neighbors = timed.filter(test => test.folder == folder)
   if not neighbors.is_empty() {
-    return @basis == :neighbors and is_median(neighbors, @expected)
+    return @is_typical_of(neighbors, :neighbors, floor_for(timed))
   }
 
-  if not timed.is_empty() {
-    return @basis == :whole_suite and is_median(timed, @expected)
-  }
-
+  if not timed.is_empty() { return @is_typical_of(timed, :whole_suite, floor_for(timed)) }
   @basis == :default and @expected == 30_000
+}
+
+// It's these tests' median, unless that's below the floor.
+pub spec fn Forecast.is_typical_of(self, tests: [Timed], source: Basis, floor: Int) -> Bool {
+  if @basis == :floor {
+    @expected == floor and any median in 0..floor { is_median(tests, median) }
+  } else {
+    @basis == source and @expected >= floor and is_median(tests, @expected)
+  }
 }
 
 // `history` has the test's time in each run, or none where it wasn't timed.
@@ -185,9 +210,16 @@ pub fn forecast(name: Str, history: [Millis?], guess: Millis?, medians: Medians)
   }
 
   if guess is some(time) { return estimate(time, :guess) }
-  if medians.by_folder.get(folder_of(name)) is some(time) { return estimate(time, :neighbors) }
-  if medians.overall is some(time) { return estimate(time, :whole_suite) }
+  if medians.by_folder.get(folder_of(name)) is some(time) {
+    return medians.floored(time, :neighbors)
+  }
+
+  if medians.overall is some(time) { return medians.floored(time, :whole_suite) }
   estimate(default_estimate, :default)
+}
+
+fn Medians.floored(self, time: Millis, basis: Basis) -> Forecast {
+  if time < @floor { estimate(@floor, :floor) } else { estimate(time, basis) }
 }
 
 // An estimate could easily be off by half, so a split leaves room for that.

@@ -25,6 +25,13 @@ test "a median counts each test once, and takes the slower of two in the middle"
   expect forecast("new", [], none, Medians(runs)) == estimate(9000, :neighbors)
 }
 
+test "a low median is raised to a second, or to the average test if that's less" {
+  (slow, floor) = each((60_000, 1000), (298, 100))
+  run = Run { name: "one", times: Map.of_pairs([("a", 1), ("b", 1), ("c", slow)]) }
+  expect forecast(each("new", "api/new"), [], none, Medians([run])) == estimate(floor, :floor)
+  expect forecast("new", [], 5, Medians([run])) == estimate(5, :guess)
+}
+
 test "a test is erratic only if its swings are large and noticeable" {
   expect forecast("a", [10_000, 20_000], none, medians()).is_erratic()
   expect not forecast("a", [100_000, 110_000], none, medians()).is_erratic()

@@ -58,7 +58,8 @@ view Estimate(test: Test) {
 
   fn save() {
     time = durations.read(@guess)
-    @is_refused = time is none and not @guess.is_blank()
+    is_free = time == 1  // That's what a zero is read as.
+    @is_refused = is_free or (time is none and not @guess.is_blank())
     if not @is_refused { session.change(it => it.added[test.name] = time) }
   }
 
