@@ -23,6 +23,14 @@ pub fn Plan.new(workload: Workload, runner_count: RunnerCount, proposal: Map<Tex
 
 // Each test's runner.
 pub fn Plan.places(self) -> Map<Int, Int> {
+  claim every runner in @runners {
+    every test in runner.tests { result.has(test) }
+  }
+
+  claim every test, index in result {
+    0 <= index < @runners.size and @runners[index].tests.has(test)
+  }
+
   var places = Map<Int, Int>()
   for index, runner in @runners {
     for test in runner.tests { places[test] = index }
@@ -88,7 +96,11 @@ pub spec fn follows_later_pin(workload: Workload, runners: [Runner], at: Int) ->
 // Whatever else is pinned, a test that no order names is where it was pinned.
 pub proof fn lone_pin_holds(workload: Workload, runners: [Runner], at: Int, pin: Int) {
   require keeps_pins(workload, runners), 0 <= at < workload.tests.size, 0 <= pin < runners.size
-  require workload.tests[at].pin == pin, not workload.is_linked(workload.tests[at].name)
+  require workload.tests[at].pin == pin
+  require every link in workload.links {
+    link.earlier != workload.tests[at].name and link.later != workload.tests[at].name
+  }
+
   claim runners[pin].tests.has(at)
 
   // Such a test can be parted from all the others, so it's linked with none of them.

@@ -1,4 +1,4 @@
-import ./helpers { run_of }
+import ./helpers { Few, Letter, Step, run_of, suite_after }
 import ./suite { RunnerIndex, Setup, Suite }
 
 fn shop() -> Suite {
@@ -31,4 +31,10 @@ test "of linked tests that are pinned apart, the last whose runner is there has 
   pins: Map<Text, RunnerIndex> = Map.of_pairs([("db/c", 0), ("db/b", 1), ("db/a", 3), ("lint", 2)])
   suite = Suite { ..shop(), chains: [["db/c", "db/b", "db/a"]], pins }
   expect loads(suite, []) == [0, 170, 5]
+}
+
+test "the newest pin always holds" (steps: List<Step>, pinned: Letter, runner: Few) {
+  workload = Workload(suite_after(steps + [Step.add_test(pinned), :pin(pinned, runner)]))
+  tests = Plan(workload, 5, Map()).runners[runner - 1].tests
+  expect tests.any(at => workload.tests[at].name == pinned.name)
 }

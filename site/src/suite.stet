@@ -138,6 +138,14 @@ pub fn Suite.pin(edit self, test: Str, runner: RunnerIndex) {
     are_linked(links_of(@chains), other, test) or @pins.get(other) == pin
   }
 
+  // It pins nothing else, and no test that's next to it in a chain keeps a pin.
+  claim every other, pin in @pins { other == test or (old @pins).get(other) == pin }
+  claim every link in links_of(@chains) {
+    if link.earlier != link.later and (link.earlier == test or link.later == test) {
+      not (@pins.has(link.earlier) and @pins.has(link.later))
+    }
+  }
+
   leaders = ordering.leaders(links_of(@chains))
   @pins.retain((other, _) => leaders.of(other) != leaders.of(test))
   @pins[test] = runner
