@@ -21,6 +21,18 @@ test "with no runs, the wait comes from the estimates" {
   expect proposal.typical_wait() == 30_000 and proposal.machine_time() == 35_000
 }
 
+test "tests that slow down together aren't gathered on the same runners" {
+  var suite = Suite {}
+  for factor in [3, 1, 1, 1] {
+    var run = run_of("", [])
+    for at in 0..60 { run.times["e2e/{at}"] = (8000 + at * 7919 % 9000) * factor }
+    for at in 0..400 { run.times["unit/{at}"] = 500 + at * 7919 % 6000 }
+    suite.add_run(run)
+  }
+
+  expect propose(suite, 4).lag_count() == 0
+}
+
 test "the compared counts always include the chosen one" (chosen: RunnerCount) {
   expect counts_around(chosen).has(chosen)
 }
