@@ -1,3 +1,4 @@
+import random
 import ./helpers { Few, Step, run_of, suite_after }
 import ./suite { Setup, Suite }
 
@@ -31,6 +32,32 @@ test "tests that slow down together aren't gathered on the same runners" {
   }
 
   expect propose(suite, 4).lag_count() == 0
+}
+
+// Each folder's tests are quicker than the last's, and they share their bad days.
+fn suite_with_bad_days(seed: Int) -> Suite {
+  var rng = random.new(u64(seed)), runs = List.filled_by(5, at => run_of("{at}", []))
+  for folder, usual in [20_000, 5000, 1000] {
+    factors = List.filled_by(runs.size, _ => if rng.below(4) == 0 { 2 + rng.below(3) } else { 1 })
+    for number in 0..(20 + rng.below(40)) * (folder + 1) {
+      time = usual + rng.below(usual)
+      for at in 0..runs.size { runs[at].times["{folder}/{number}"] = time * factors[at] }
+    }
+  }
+
+  Suite { runs }
+}
+
+test "a split's typical wait is within 5% of dealing the tests out in turn, or better" {
+  set_time_limit(120s)
+  workload = Workload(suite_with_bad_days(each(0..20)))
+  count: RunnerCount = each(2, 4, 7)
+  by_time = workload.tests.sorted_by(test => test.forecast.expected)
+  turns = List.filled_by(by_time.size, at => (by_time[at].name, at % count))
+  plan = Plan(workload, count, Map.of_pairs(turns))
+  dealt = Proposal { plan, replays: List.filled_by(5, run => Replay(workload, plan, run, 20)) }
+  found = Proposal(workload, count, each(Caution.normal, Caution.high), 20)
+  expect found.typical_wait() * 100 <= dealt.typical_wait() * 105
 }
 
 test "the compared counts always include the chosen one" (chosen: RunnerCount) {
