@@ -1,25 +1,30 @@
 // A split in progress, which can say quickly what moving a group of tests would do.
+import ./replay { time_in }
 import ./suite { Caution }
 import ./workload { Workload }
 
-// A group of tests, which is only ever moved as a whole. Most are a single test.
-pub data Bundle { leader: Text, time: F64, variance: F64, setups: List<Int> }
+// A group of tests, which is only ever moved as a whole. Most are a single test. `history` has its
+// time in each past run.
+pub data Bundle { leader: Text, time: F64, variance: F64, history: List<F64>, setups: List<Int> }
 
 // What has to be packed. Bundles and setups are known by their positions here.
-pub data Problem { bundles: List<Bundle>, setup_costs: List<F64>, deviations: F64 }
+pub data Problem { bundles: List<Bundle>, setup_costs: List<F64>, deviations: F64, run_count: Int }
 
 pub fn Problem.new(workload: Workload, caution: Caution) -> Problem {
+  run_count = workload.run_names.size
   var bundles = Map<Text, Bundle>()
   for test in workload.tests {
     edit bundle = bundles.get_or_insert(test.leader, Bundle {
       leader: test.leader,
       time: 0.0,
       variance: 0.0,
+      history: List.filled(run_count, 0.0),
       setups: [],
     })
 
     bundle.time += F64(test.forecast.expected)
     bundle.variance += test.forecast.spread.pow(2.0)
+    for run in 0..run_count { bundle.history[run] += F64(time_in(test, run)) }
     for setup in test.setups {
       if not bundle.setups.has(setup) { bundle.setups.push(setup) }
     }
@@ -29,6 +34,7 @@ pub fn Problem.new(workload: Workload, caution: Caution) -> Problem {
     bundles: bundles.values().sorted_by(bundle => -bundle.time),
     setup_costs: workload.setups.map(setup => F64(setup.cost)),
     deviations: caution.deviations,
+    run_count,
   }
 }
 
@@ -105,4 +111,17 @@ fn Problem.with_margin(self, time: F64, variance: F64) -> F64 {
 
 pub fn tallest(problem: Problem, bins: [Bin]) -> F64 {
   bins.map(bin => bin.height(problem)).max() else 0.0
+}
+
+// The waits for the last bin in all the past runs, added up.
+pub fn past_waits(problem: Problem, bins: [Bin]) -> F64 {
+  var waits = List.filled(problem.run_count, 0.0)
+  for bin in bins {
+    for run in 0..waits.size {
+      overrun = bin.members.sum(at => problem.bundles[at].history[run] - problem.bundles[at].time)
+      waits[run] = max(waits[run], bin.time + overrun)
+    }
+  }
+
+  waits.sum()
 }

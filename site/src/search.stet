@@ -1,7 +1,7 @@
 // Looks for the split whose slowest runner is quickest. Finding the very best is NP-hard, so this
 // starts from greedy packings and improves on them. The same suite always gets the same answer.
 import random
-import ./packing { Bin, Problem, tallest }
+import ./packing { Bin, Problem, past_waits, tallest }
 import ./plan { Plan, group_pins }
 import ./suite { Caution, RunnerCount }
 import ./workload { Workload }
@@ -15,6 +15,9 @@ const bundles_to_repack = 1600
 
 // A split that leaves most tests where they were is kept even if it's slower by this much.
 const price_of_steadiness = 1.02
+
+// A few runs say little, so they overrule the search only if its split was slower by this much.
+const clearly_slower = 1.02
 
 pub fn split(workload: Workload, runner_count: RunnerCount, caution: Caution) -> Plan {
   problem = Problem(workload, caution)
@@ -47,8 +50,32 @@ fn pack(problem: Problem, runner_count: RunnerCount, pins: [Int?]) -> List<Bin> 
 // `pins` has the runner that each bundle is held to, if any.
 type Search { problem: read Problem, pins: [Int?] }
 
+// Starts from the better of dealing the bundles out, longest first, and of keeping each setup's
+// tests together.
 fn Search.solve(self, runner_count: RunnerCount) -> List<Bin> {
-  var best = @best_start(runner_count)
+  var dealt = List.filled(runner_count, Bin(@problem)), loose = List<Int>()
+  for bundle, pin in @pins {
+    if pin is some(runner) { dealt[runner].add(@problem, bundle) } else { loose.push(bundle) }
+  }
+
+  only_pinned = copy dealt
+  @fill(edit dealt, loose, 0.0)
+  loose.sort_by(bundle => (-@problem.setup_time(bundle), @problem.bundles[bundle].setups[..]))
+  var gathered = @fill_tightly(only_pinned, loose, tallest(@problem, dealt))
+
+  @even_out(edit dealt)
+  @even_out(edit gathered)
+  best = @improved(if @heights(dealt) < @heights(gathered) { dealt } else { gathered })
+
+  // Heights suppose that tests vary independently. But like tests often slow down together, and
+  // dealing spreads those out.
+  is_cautious = @problem.deviations > 0.0
+  is_beaten = past_waits(@problem, best) > past_waits(@problem, dealt) * clearly_slower
+  if is_cautious and is_beaten { dealt } else { best }
+}
+
+fn Search.improved(self, take start: List<Bin>) -> List<Bin> {
+  var best = start
   var rng = random.new(1)
   for _ in 0..min(max_repacks, bundles_to_repack / max(1, @pins.size)) {
     // Moving one test at a time can't free a runner of a setup, but repacking a few runners can.
@@ -63,23 +90,6 @@ fn Search.solve(self, runner_count: RunnerCount) -> List<Bin> {
   }
 
   best
-}
-
-// The better of dealing the bundles out, longest first, and of keeping each setup's tests together.
-fn Search.best_start(self, runner_count: RunnerCount) -> List<Bin> {
-  var dealt = List.filled(runner_count, Bin(@problem)), loose = List<Int>()
-  for bundle, pin in @pins {
-    if pin is some(runner) { dealt[runner].add(@problem, bundle) } else { loose.push(bundle) }
-  }
-
-  only_pinned = copy dealt
-  @fill(edit dealt, loose, 0.0)
-  loose.sort_by(bundle => (-@problem.setup_time(bundle), @problem.bundles[bundle].setups[..]))
-  var gathered = @fill_tightly(only_pinned, loose, tallest(@problem, dealt))
-
-  @even_out(edit dealt)
-  @even_out(edit gathered)
-  if @heights(dealt) < @heights(gathered) { dealt } else { gathered }
 }
 
 // Fills the bins up to the lowest limit at which everything fits, which it finds by bisection.
