@@ -131,8 +131,8 @@ fn read_case(tag: Str) -> Case? {
 
   // A class stands in for a missing name, unless that's only missing because the tag was cut short.
   if not found.has("name") and tag_size(tag) is none { return none }
-  (name, class) =
-    (try (found.get("name") else found.get("classname")), found.get("classname") else "")
+  name = try (found.get("name") else found.get("classname"))
+  class = found.get("classname") else ""
   is_skipped = (found.get("status") else "") is "notrun" | "disabled"
   is_whole = class.is_empty() or class == name
   Case {
