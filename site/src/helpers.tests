@@ -1,5 +1,5 @@
 import json
-import test_tabs { BrowserTab, css, open_blank_tab }
+import test_tabs { BrowserTab, css, open_blank_tab, open_tab }
 import ./durations { Millis }
 import ./suite { Run, Setup, Suite }
 
@@ -62,6 +62,20 @@ pub fn open_with(suite: Suite) -> BrowserTab {
   tab.visit("/")
   tab
 }
+
+// Pastes `text` into Add runs, in place of the example.
+pub fn open_pasted(text: Str, runner_count: Int) -> BrowserTab {
+  tab = open_tab("/")
+  tab.click("Add runs")
+  tab.type("Timings", text)
+  tab.click(css("dialog .primary"))
+  tab.type("Runners", "{runner_count}")
+  tab.press("enter")
+  tab
+}
+
+// The typical wait, the longest wait and the lag count.
+pub fn figures(tab: BrowserTab) -> List<Text> { tab.texts(css(".figure"))[..3] }
 
 pub fn totals(tab: BrowserTab) -> List<Text> { tab.texts(css(".lane-total")) }
 

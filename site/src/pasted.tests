@@ -1,4 +1,6 @@
 import ./helpers { run_of }
+import ./suite { Suite }
+import ./workload { Workload }
 
 test "a line may be spelled in many ways" {
   line = each(
@@ -340,4 +342,17 @@ test "a report, a pytest run and a table give each name just as it's spelled" (
     ["test;seconds"] + names.map(name => " {name} ;1"),
   )
   expect read(lines.join("\n")).runs.map(run => run.times.keys()) == [names]
+}
+
+test "a pytest test with no call isn't timed, unless its other lines come to a second" {
+  pasted = read("""
+    30.00s setup t.py::a
+    0.60s setup t.py::b
+    0.40s teardown t.py::b
+    0.99s setup t.py::c
+    0.00s call t.py::d
+    """)
+  tests = Workload(Suite { runs: pasted.runs }).tests
+  expect tests.map(test => test.history[0]) == [30_000, 1000, none, 1]
+  expect tests[2].forecast.is_estimate() and tests[2].forecast.expected == 1000
 }

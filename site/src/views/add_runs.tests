@@ -1,5 +1,5 @@
 import test_tabs { BrowserTab, css, open_tab }
-import ../helpers { open_with, small_suite, totals }
+import ../helpers { figures, open_pasted, open_with, small_suite, totals }
 
 with test_tabs
 
@@ -165,4 +165,25 @@ test "each warning points to its first line, whichever sources have such lines" 
   place = ["", " of mon.txt", " of tue.txt"][first]
   expect tab.texts(css("dialog .warning")).map(text => "{text.cut_text(". ").1 else ""}")
     == ["The first is line 2{place}.", "The first is line 3{place}."]
+}
+
+test "a test that pytest skipped is a labeled estimate, or keeps its time from other runs" {
+  output = """
+    # Mon
+    0.10s setup t.py::a
+    59.80s call t.py::a
+    0.10s teardown t.py::a
+    20.00s call t.py::b
+    # Tue
+    0.00s setup t.py::a
+    0.00s teardown t.py::a
+    20.00s call t.py::b
+    0.00s setup t.py::c
+    0.00s teardown t.py::c
+    """
+  tab = open_pasted(output, 1)
+  expect tab.texts(css("td:nth-child(1)")) == ["t.py::a", "t.py::c", "t.py::b"]
+  expect tab.texts(css("td:nth-child(2)")) == ["1m 00s", "est. 1m 00s", "20s"]
+  expect tab.texts(css("td:nth-child(4)")) == ["Timed once", "Estimate", "Steady"]
+  expect totals(tab) == ["2m 20s"] and figures(tab) == ["2m 20s", "2m 20s", "0 of 2"]
 }
