@@ -356,3 +356,40 @@ test "a pytest test with no call isn't timed, unless its other lines come to a s
   expect tests.map(test => test.history[0]) == [30_000, 1000, none, 1]
   expect tests[2].forecast.is_estimate() and tests[2].forecast.expected == 1000
 }
+
+table Brief | text: Str | millis: Int {
+  nothing   | "0.00s"   | 0
+  trace     | "0.01s"   | 10
+  lesser    | "0.29s"   | 290
+  greater   | "0.71s"   | 710
+  most      | "0.99s"   | 990
+  nearly    | "0.999s"  | 999
+  second    | "1.00s"   | 1000
+}
+
+type BriefLines = List<(Name, Phase, Brief)> where 1 <= it.size <= 8
+
+test "each pytest run lists all of its tests, and times those that it called or spent a second on" (
+  runs: List<BriefLines>,
+) {
+  var text = ""
+  for lines in runs {
+    text.add("#\n")
+    for (name, phase, time) in lines { text.add("{time.text} {phase.name} {name.name}\n") }
+  }
+
+  pasted = read(text)
+  expect pasted.runs.size == runs.size and pasted.marked_lines().is_empty()
+  for name in Name.all {
+    var was_added_up = false
+    for at, run in pasted.runs {
+      own = runs[at].filter(line => line.0 == name)
+      has_run = own.any(line => line.1 == :call) or own.sum(line => line.2.millis) >= 1000
+      expect run.times.has(name.name) == not own.is_empty()
+      expect (run.time_of(name.name) is not none) == has_run
+      if has_run and own.size > 1 { was_added_up = true }
+    }
+
+    expect pasted.repeated.has(name.name) == was_added_up
+  }
+}
