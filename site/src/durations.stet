@@ -21,11 +21,15 @@ const unit_bytes = ascii_set_where(c => c is 'a'..='z' | ' ')
 
 // Reads "850ms", "12.5s", "1m 30s", "1:30", or a bare number of seconds.
 pub fn read(text: Str) -> Millis? {
+  // Test tools print 0.00 for a very quick test, which still has to be run.
+  Millis.of(max(1, try read_unbounded(text)))
+}
+
+// Like `read`, but the time may be zero, or over a day.
+pub fn read_unbounded(text: Str) -> Int? {
   spelled = text.trim().lower_ascii()
   exact = try (read_clock(spelled) else read_units(spelled))
-
-  // Test tools print 0.00 for a very quick test, which still has to be run.
-  Millis.of(max(1, try exact.round().to_int()))
+  exact.round().to_int()
 }
 
 fn read_number(text: [u8]) -> F64? {

@@ -105,12 +105,7 @@ fn Pasted.add_section(edit self, section: Section) {
   run = @runs.size
   @runs.push(Run { name: section.title })
   text = texts_of(section.lines).join("\n")
-  if is_from_pytest(section.lines, text) {
-    var lines = copy section.lines
-    @leave_out(edit lines, line => not line.is_pytest_duration())
-    return @add_lines(run, lines)
-  }
-
+  if is_from_pytest(section.lines, text) { return @add_pytest(run, section.lines) }
   if junit.is_report(text) { return @add_reports(run, section.lines) }
   others = section.lines.filter(line => not line.is_in_report())
   match timing_tables.read(texts_of(others)) {
@@ -133,11 +128,16 @@ fn Pasted.leave_out(edit self, edit lines: List<Line>, is_unwanted: fn(Line) -> 
   lines.retain(line => not is_unwanted(line))
 }
 
-fn Pasted.add_lines(edit self, run: Int, lines: [Line]) {
+fn Pasted.add_pytest(edit self, run: Int, take lines: List<Line>) {
+  @leave_out(edit lines, line => not line.is_pytest_duration())
+  @add_lines(run, lines, untimed: timing_lines.skipped_by_pytest(texts_of(lines)))
+}
+
+fn Pasted.add_lines(edit self, run: Int, lines: [Line], untimed: Set<Text> = Set()) {
   for line in lines {
     match timing_lines.read(line.text) {
       some((name, time)) => {
-        @record(run, name, time, line.number)
+        @record(run, name, if untimed.has(name) { none } else { time }, line.number)
         if timing_lines.is_doubtful(line.text, name) { @doubtful_lines.push(line.number) }
       }
       none => @skipped_lines.push(line.number)

@@ -10,6 +10,9 @@ const summaries: List<Text> = ["time", "total", "duration"]
 // "1h 2m 30s" is as many words as a time can have.
 const max_time_words = 3
 
+// A pytest test that spends this long outside its call wasn't merely skipped.
+const slow_setup: Millis = 1000
+
 // A tab parts a table's cells, and a lone carriage return parts lines in some files.
 const gaps = ascii_set("\t\r")
 const separators = ascii_set(",;|")
@@ -86,6 +89,23 @@ fn ends_doubtfully(line: Str, name: Str) -> Bool {
 pub fn pytest_time(line: Str) -> Millis? {
   [time, "setup" | "call" | "teardown", _, ..] = line.words().list() else return none
   durations.read(time)
+}
+
+// A test that pytest skipped is set up and torn down in next to no time, and is never called. One
+// whose slow setup failed isn't called either, but that time was really spent.
+pub fn skipped_by_pytest(duration_lines: [Text]) -> Set<Text> {
+  var called = Set<Text>(), overheads = Map<Text, Int>()
+  for line in duration_lines {
+    [time, phase, name] = line.words_n(3) else panic("a duration line has three parts")
+    if phase == "call" {
+      called.add(name)
+    } else {
+      millis = durations.read_unbounded(time) else panic("a duration line starts with a time")
+      overheads.get_or_insert(name, 0) += millis
+    }
+  }
+
+  Set.of(overheads.keys().filter(name => not called.has(name) and overheads[name] < slow_setup))
 }
 
 fn read_time_last(words: [Text]) -> (Text, Millis)? {
