@@ -1,5 +1,5 @@
 import test_tabs { css }
-import ../helpers { open_with, small_suite, style_of, totals }
+import ../helpers { figures, open_pasted, open_with, small_suite, style_of, totals }
 
 with test_tabs
 
@@ -42,4 +42,27 @@ test "a replay says when it had to fill in a time" {
   expect tab.is_visible(css("[data-tip='lint · 10s (estimate)']"))
   tab.click("Back to averages")
   expect tab.is_visible(css("[data-tip='lint · 10s']"))
+}
+
+test "a retry of one test is replayed, but isn't counted until the fuller runs have gone" {
+  set_time_limit(120s)
+  (seconds, finish, average) = each((60, "1m 00s", "1m 00s"), (180, "3m 00s", "1m 40s"))
+  tab = open_pasted("test,Mon,Tue,Retry\na,90,30,-\nb,60,60,{seconds}\nc,60,60,-", 3)
+  expect figures(tab) == ["1m 15s", "1m 30s", "2 of 2"]
+  expect tab.texts(css(".wait"))[0] == "3m 00s"
+  expect tab.texts(css(".lags")).count(lags => lags.ends_with(" of 2")) == 12
+  expect tab.texts(css(".finish")) == ["1m 30s", "1m 00s", finish]
+  expect tab.texts(css(".replay")).map(row => row.contains("partial, so it isn't counted"))
+    == [false, false, true]
+  expect tab.is_visible(css("[data-tip='b · {average}']"))
+
+  // The axis has room for the retry, though it's longer than the longest wait.
+  tab.click(css(".run-name", text: "Retry"))
+  expect totals(tab).sorted() == ["1m 00s", "1m 00s", finish]
+  if seconds == 180 { expect tab.texts(css(".tick")).last() == "3m" }
+
+  tab.click("Past runs (3)")
+  tab.click("Remove Mon")
+  tab.click("Remove Tue")
+  expect figures(tab) == [finish, finish, "0 of 1"] and not tab.screen().contains("partial")
 }
