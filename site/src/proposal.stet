@@ -23,9 +23,29 @@ pub fn Proposal.new(
     replay.is_of(workload, result.plan, run) and replay.is_judged_by(tolerance)
   }
 
+  claim result.replays.is_empty() or result.sums_up(full_replays(workload, result.replays))
+
   plan = search.split(workload, runner_count, caution)
   replays = List.filled_by(workload.run_names.size, run => Replay(workload, plan, run, tolerance))
   Proposal { plan, replays }
+}
+
+// A run is partial if some other run timed over twice as many tests.
+pub spec fn full_replays(workload: Workload, replays: [Replay]) -> [Replay] {
+  size = workload.tests.size
+  replays.filter(replay => every other in replays {
+    size - other.untimed <= (size - replay.untimed) * 2
+  })
+}
+
+// The typical wait, the longest wait and the lag count come from just these replays.
+pub spec fn Proposal.sums_up(self, replays: [Replay]) -> Bool {
+  not replays.is_empty()
+    and @typical_wait() == replays.sum(replay => replay.finish()) / replays.size
+    and @lag_count() == replays.count(replay => replay.lag is not none)
+    and @worst_replay() is some(worst)
+    and replays.has(worst)
+    and every replay in replays { replay.finish() <= worst.finish() }
 }
 
 pub fn Proposal.runner_count(self) -> Int { @plan.runners.size }

@@ -98,3 +98,24 @@ test "whatever is done to a suite, each replay adds up to what its run recorded"
   floor = bottleneck(workload)?.time else 0
   expect proposal.plan.runners.any(runner => runner.load >= floor)
 }
+
+test "whatever is done to a suite, its figures come from the runs that timed half as many as any" (
+  steps: List<Step>,
+  count: Few,
+) {
+  suite = suite_after(steps + [Step.add_run([(:a, none)])])
+  proposal = propose(suite, count)
+  expect proposal.replays.size == suite.runs.size
+
+  timed = suite.runs.map(run => run.times.count((_, time) => time is not none))
+  var waits = List<Int>(), lags = 0
+  for at, replay in proposal.replays {
+    if timed.any(other => timed[at] * 2 < other) { continue }
+    waits.push(replay.times.sorted()[count - 1])
+    if replay.lag is not none { lags += 1 }
+  }
+
+  expect proposal.typical_wait() == waits.sum() / waits.size
+  expect proposal.worst_replay()?.finish() == waits.max()
+  expect proposal.lag_count() == lags
+}
