@@ -23,43 +23,49 @@ pub fn Proposal.new(
     replay.is_of(workload, result.plan, run) and replay.is_judged_by(tolerance)
   }
 
-  claim result.replays.is_empty() or result.sums_up(full_replays(workload, result.replays))
+  // There's always something to count.
+  claim result.replays.is_empty() or any replay in result.replays { not replay.is_partial }
 
   plan = search.split(workload, runner_count, caution)
   replays = List.filled_by(workload.run_names.size, run => Replay(workload, plan, run, tolerance))
+  prove if workload.fullest_run() is some(run) { not replays[run].is_partial }
   Proposal { plan, replays }
-}
-
-// A run is partial if some other run timed over twice as many tests.
-pub spec fn full_replays(workload: Workload, replays: [Replay]) -> [Replay] {
-  size = workload.tests.size
-  replays.filter(replay => every other in replays {
-    size - other.untimed <= (size - replay.untimed) * 2
-  })
-}
-
-// The typical wait, the longest wait and the lag count come from just these replays.
-pub spec fn Proposal.sums_up(self, replays: [Replay]) -> Bool {
-  not replays.is_empty()
-    and @typical_wait() == replays.sum(replay => replay.finish()) / replays.size
-    and @lag_count() == replays.count(replay => replay.lag is not none)
-    and @worst_replay() is some(worst)
-    and replays.has(worst)
-    and every replay in replays { replay.finish() <= worst.finish() }
 }
 
 pub fn Proposal.runner_count(self) -> Int { @plan.runners.size }
 
-// How long the developer waits for the last runner, on average over the replays. That's more than
-// the longest load, since in most runs some runner has bad luck.
-pub fn Proposal.typical_wait(self) -> Int {
-  if @replays.is_empty() { return @plan.runners.map(runner => runner.load).max() else 0 }
-  @replays.sum(replay => replay.finish()) / @replays.size
+// A partial run's replay is mostly filled in from averages, which would flatter any split.
+pub fn Proposal.counted_replays(self) -> List<Replay> {
+  claim result.size == @replays.count(replay => not replay.is_partial)
+
+  @replays.filter(replay => not replay.is_partial)
 }
 
-pub fn Proposal.worst_replay(self) -> read Replay? { @replays.max_by(replay => replay.finish()) }
+// How long the developer waits for the last runner, on average over the counted replays. That's
+// more than the longest load, since in most runs some runner has bad luck.
+pub fn Proposal.typical_wait(self) -> Int {
+  spec full = @replays.filter(replay => not replay.is_partial)
+  claim full.is_empty() or result == full.sum(replay => replay.finish()) / full.size
 
-pub fn Proposal.lag_count(self) -> Int { @replays.count(replay => replay.lag is not none) }
+  if @replays.is_empty() { return @plan.runners.map(runner => runner.load).max() else 0 }
+  counted = @counted_replays()
+  counted.sum(replay => replay.finish()) / counted.size
+}
+
+pub fn Proposal.worst_replay(self) -> Replay? {
+  claim if result is some(worst) { @replays.has(worst) and not worst.is_partial }
+  claim every replay in @replays {
+    replay.is_partial or (result is some(worst) and replay.finish() <= worst.finish())
+  }
+
+  @counted_replays().max_by(replay => replay.finish())
+}
+
+pub fn Proposal.lag_count(self) -> Int {
+  claim result == @replays.count(replay => not replay.is_partial and replay.lag is not none)
+
+  @counted_replays().count(replay => replay.lag is not none)
+}
 
 // The time of all the runners together, which is what a CI service charges for.
 pub fn Proposal.machine_time(self) -> Int { @plan.runners.sum(runner => runner.load) }

@@ -110,12 +110,13 @@ test "whatever is done to a suite, its figures come from the runs that timed hal
   timed = suite.runs.map(run => run.times.count((_, time) => time is not none))
   var waits = List<Int>(), lags = 0
   for at, replay in proposal.replays {
-    if timed.any(other => timed[at] * 2 < other) { continue }
+    expect replay.is_partial == timed.any(other => timed[at] * 2 < other)
+    if replay.is_partial { continue }
     waits.push(replay.times.sorted()[count - 1])
     if replay.lag is not none { lags += 1 }
   }
 
   expect proposal.typical_wait() == waits.sum() / waits.size
   expect proposal.worst_replay()?.finish() == waits.max()
-  expect proposal.lag_count() == lags
+  expect proposal.lag_count() == lags and proposal.counted_replays().size == waits.size
 }

@@ -73,12 +73,13 @@ pub data Culprit { name: Text, excess: Int }
 pub data Lag { runner: Int, delay: Int, culprit: Culprit? }
 
 // `times` has each runner's, and `untimed` counts the tests whose forecasts stood in.
-pub data Replay { run_name: Text, times: List<Int>, lag: Lag?, untimed: Int }
+pub data Replay { run_name: Text, times: List<Int>, lag: Lag?, untimed: Int, is_partial: Bool }
 
 // A replay has its own run's name and times, and owns up to each time that it filled in.
 pub spec fn Replay.is_of(self, workload: Workload, plan: Plan, run: Int) -> Bool {
   @run_name == workload.run_names[run]
     and @untimed == workload.tests.count(test => test.history[run] is none)
+    and @is_partial == workload.timed_under_half(run)
     and @times.size == plan.runners.size
     and every at, runner in plan.runners { @times[at] == would_take(workload, runner, run) }
 }
@@ -104,10 +105,15 @@ pub fn Replay.new(workload: Workload, plan: Plan, run: Int, tolerance: Tolerance
   })
 
   untimed = workload.tests.count(test => test.history[run] is none)
-  Replay { run_name: workload.run_names[run], times, lag, untimed }
+  is_partial = workload.is_partial(run)
+  Replay { run_name: workload.run_names[run], times, lag, untimed, is_partial }
 }
 
-pub fn Replay.finish(self) -> Int { @times.max() else 0 }
+pub fn Replay.finish(self) -> Int {
+  claim @times.is_empty() or (@times.has(result) and every time in @times { time <= result })
+
+  @times.max() else 0
+}
 
 // The test that overran most, as long as that explains a quarter of the delay.
 fn culprit(workload: Workload, runner: Runner, run: Int, delay: Int) -> Culprit? {

@@ -7,7 +7,7 @@ fn replay_of(run: Int) -> Replay {
     runs: [
       run_of("calm", [("a", 10), ("b", 20), ("c", 40)]),
       run_of("stormy", [("a", 12), ("b", 80), ("c", 50)]),
-      run_of("partial", [("a", 8), ("c", 30)]),
+      run_of("patchy", [("a", 8), ("c", 30)]),
     ],
     setups: [Setup { name: "Database", cost: 10_000, tests: ["a", "b"] }],
   })
@@ -16,7 +16,13 @@ fn replay_of(run: Int) -> Replay {
 }
 
 test "a replay uses that run's own times, and pays for the setup once" {
-  expect replay_of(0) == Replay { run_name: "calm", times: [40_000, 40_000], lag: none, untimed: 0 }
+  expect replay_of(0) == Replay {
+    run_name: "calm",
+    times: [40_000, 40_000],
+    lag: none,
+    untimed: 0,
+    is_partial: false,
+  }
 }
 
 test "a lag is traced to the test that overran" {

@@ -30,7 +30,12 @@ pub type Workload {
   pub readonly setups: List<Setup>,
   pub readonly links: List<Link>,
   pub readonly run_names: List<Text>,
+  timed_counts: List<Int>,
 }
+  claim @timed_counts.size == @run_names.size
+  claim every run, count in @timed_counts {
+    count == @tests.count(test => test.history.get(run) is some(some(_)))
+  }
   claim every test in @tests { test.history.size == @run_names.size }
   claim every i, one in @tests {
     every j, other in @tests { i == j or one.name != other.name }
@@ -68,8 +73,29 @@ pub fn Workload.new(suite: Suite) -> Workload {
   medians = Medians(suite.runs)
   tests = in_running_order(suite.test_names(), links)
     .map(name => describe(suite, name, leaders.of(name), medians))
-  Workload { tests, setups: suite.setups, links, run_names: suite.runs.map(run => run.name) }
+  run_names = suite.runs.map(run => run.name)
+  timed_counts =
+    List.filled_by(run_names.size, run => tests.count(test => test.history[run] is not none))
+  Workload { tests, setups: suite.setups, links, run_names, timed_counts }
 }
+
+// A partial run, such as a retry, timed fewer than half as many tests as the run that timed the
+// most.
+pub fn Workload.is_partial(self, run: Int) -> Bool {
+  claim result == @timed_under_half(run)
+
+  @timed_counts.any(count => @timed_counts[run] * 2 < count)
+}
+
+pub spec fn Workload.timed_under_half(self, run: Int) -> Bool {
+  any other in 0..@run_names.size { @timed_in(run) * 2 < @timed_in(other) }
+}
+
+pub spec fn Workload.timed_in(self, run: Int) -> Int {
+  @tests.count(test => test.history.get(run) is some(some(_)))
+}
+
+pub spec fn Workload.fullest_run(self) -> Int? { @timed_counts.find_max_by(count => count) }
 
 pub fn Workload.is_linked(self, name: Str) -> Bool {
   @links.any(link => link.earlier == name or link.later == name)

@@ -12,7 +12,8 @@ pub view Chart() {
 
   // The axis has room for every replay, so that it holds still from one to the next.
   live reaches = @runners.map(runner => runner.load + bars.swing(session.workload, runner))
-  live axis = Axis(max(@reaches.max() else 0, session.chosen.worst_replay()?.finish() else 0))
+  live finishes = session.chosen.replays.map(replay => replay.finish())
+  live axis = Axis((@reaches + @finishes).max() else 0)
 
   // A test gets a block of its own if that would be a few pixels wide, and there aren't too many.
   live shortest = max(@axis.end / 150, session.chosen.machine_time() / 600)

@@ -62,6 +62,9 @@ view ReplayRow(replay: Replay, earliest: Int, latest: Int) {
       }
     </span>
     <span class="finish">{show(replay.finish())}</span>
+    if replay.is_partial {
+      <span class="verdict">"This run is partial, so it isn't counted."</span>
+    }
     if replay.lag is some(lag) {
       <span class="verdict">
         <b>"Runner {lag.runner + 1} lagged by {show(lag.delay)}."</b>

@@ -61,7 +61,9 @@ view Option(proposal: Proposal, previous_wait: Int?, longest: Int) {
       {describe_saving(@saved)}
     </span>
     if not proposal.replays.is_empty() {
-      <small class="lags">"lags in {proposal.lag_count()} of {proposal.replays.size}"</small>
+      <small class="lags">
+        "lags in {proposal.lag_count()} of {proposal.counted_replays().size}"
+      </small>
     }
     <small class="machine">"{show(proposal.machine_time())} billed"</small>
   </button>

@@ -26,7 +26,7 @@ pub view Summary() {
       <div>
         <dt>"A runner lags in"</dt>
         <dd class="figure" class.danger={@chosen.lag_count() > 0}>
-          "{@chosen.lag_count()} of {@chosen.replays.size}"
+          "{@chosen.lag_count()} of {@chosen.counted_replays().size}"
         </dd>
         <dd>"past runs"</dd>
       </div>
