@@ -393,3 +393,8 @@ test "each pytest run lists all of its tests, and times those that it called or 
     expect pasted.repeated.has(name.name) == was_added_up
   }
 }
+
+test "go test without -v gives its packages, and not its failed tests too" {
+  expect read("ok shop/cart 12.0s\n--- FAIL: TestPay (20.00s)\nFAIL shop/pay 21.0s")
+    == Pasted { runs: [run_of("", [("shop/cart", 12), ("shop/pay", 21)])], skipped_lines: [2] }
+}

@@ -1,5 +1,5 @@
 import test_tabs { BrowserTab, css, open_tab }
-import ../helpers { figures, open_pasted, open_with, small_suite, totals }
+import ../helpers { figures, open_pasted, open_with, run_of, small_suite, totals }
 
 with test_tabs
 
@@ -186,4 +186,34 @@ test "a test that pytest skipped is a labeled estimate, or keeps its time from o
   expect tab.texts(css("td:nth-child(2)")) == ["1m 00s", "est. 1m 00s", "20s"]
   expect tab.texts(css("td:nth-child(4)")) == ["Timed once", "Estimate", "Steady"]
   expect totals(tab) == ["2m 20s"] and figures(tab) == ["2m 20s", "2m 20s", "0 of 2"]
+}
+
+test "go test -v gives its tests, and no subtest, message or package" {
+  output = """
+    === RUN   TestCart
+    --- PASS: TestCart (10.00s)
+        --- PASS: TestCart/empty (4.00s)
+        --- PASS: TestCart/full (6.00s)
+        a_test.go:4: want 3, got 500
+    --- FAIL: TestPay (20.00s)
+    --- SKIP: TestMail (0.00s)
+    --- PASS: TestPar (0.00s)
+        --- PASS: TestPar/x (5.00s)
+        --- PASS: TestPar/y (3.00s)
+    FAIL shop 35.008s
+    """
+  expect pasted.read(output).marked_lines() == [1, 5, 11]
+  tab = open_pasted(output, 1)
+  expect tab.texts(css("td:nth-child(1)")) == ["TestPay", "TestCart", "TestMail", "TestPar"]
+  expect tab.texts(css("td:nth-child(2)")) == ["20s", "10s", "est. 10s", "5s"]
+  expect totals(tab) == ["45s"]
+
+  report = """
+    <testsuite><testcase name="a" time="1"><system-out>
+    {output}
+    </system-out></testcase><testcase name="b" time="2"/></testsuite>
+    """
+  runs = [run_of("", [("a", 1), ("b", 2)])]
+  expect pasted.read(report) == Pasted { runs }
+  expect pasted.read("$ cat report.xml\n{report}") == Pasted { runs, skipped_lines: [1] }
 }
