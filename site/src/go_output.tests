@@ -1,0 +1,81 @@
+import ./pasted { Pasted }
+import ./suite { Run }
+
+table Verdict | text: Str {
+  passed      | "PASS"
+  failed      | "FAIL"
+  skipped     | "SKIP"
+}
+
+// Among plain lines, most of these would mean something.
+table Stray | text: Str {
+  start     | "=== RUN   TestA/3"
+  message   | "    a_test.go:4: want 3, got 500"
+  package   | "ok  \tshop\t35.008s"
+  timing    | "ghost 5s"
+  row       | "ghost,1,2"
+  case      | `<testcase name="ghost" time="5"/>`
+  orphan    | "    --- PASS: TestGhost/x (900.00s)"
+  indented  | "    --- PASS: TestA (900.00s)"
+  timeless  | "--- FAIL: TestA/f(3)"
+  nameless  | "--- FAIL: (3.00s)"
+}
+
+table Name | text: Str {
+  short    | "TestA"
+  longer   | "TestAB"
+  example  | "Example_é"
+}
+
+table Subtest | indent: Str | path: Str {
+  plain       | "    "      | "x"
+  nested      | "        "  | "x/y"
+  punctuated  | "\t"        | "f_(1,2s)"
+}
+
+type Seconds = Int where 0 <= it <= 99
+type Subtests = List<(Subtest, Verdict, Seconds)> where it.size <= 4
+type Strays = List<Stray> where it.size <= 3
+data Drawn { name: Name, verdict: Verdict, seconds: Seconds, subtests: Subtests, strays: Strays }
+type Tests = List<Drawn> where 1 <= it.size <= 12
+
+test "a verbose run has just its tests, each time as slow as its slowest subtest" (tests: Tests) {
+  var lines: List<Text> = ["=== RUN   TestA"], run = Run { name: "" }
+  var expected = Pasted { skipped_lines: [1] }
+  for test in tests {
+    name = test.name.text
+    lines.push("--- {test.verdict.text}: {name} ({test.seconds}.00s)")
+    for stray in test.strays {
+      lines.push(stray.text)
+      expected.skipped_lines.push(lines.size)
+    }
+
+    var time = max(1, test.seconds * 1000)
+    for (subtest, verdict, seconds) in test.subtests {
+      lines.push("{subtest.indent}--- {verdict.text}: {name}/{subtest.path} ({seconds}.00s)")
+      time = max(time, seconds * 1000)
+    }
+
+    earlier = run.time_of(name)
+    run.times[name] = earlier
+    if test.verdict == :skipped { continue }
+    run.times[name] = time + Int(earlier else 0)
+    if earlier is not none { expected.repeated.add(name) }
+  }
+
+  expect pasted.read(lines.join(each("\n", " \r\n"))) == Pasted { ..expected, runs: [run] }
+}
+
+test "among plain lines, a result line is left out, wherever it is" {
+  result = each(
+    "--- FAIL: TestA (2.00s)",
+    "--- SKIP: TestA (0.00 seconds)",
+    "    --- FAIL: TestA/a,b (2.00s)",
+    "\t--- PASS: TestA/x (2.00s)",
+  )
+  var lines: List<Text> = ["ok  \tshop\t12.0s", "a 5s"]
+  without = pasted.read(lines.join("\n"))
+  at = each(0..=2)
+  lines.insert(at, result)
+  expect pasted.read(lines.join("\n")) == Pasted { ..without, skipped_lines: [at + 1] }
+}
