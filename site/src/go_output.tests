@@ -1,3 +1,4 @@
+import ./helpers { run_of }
 import ./pasted { Pasted }
 import ./suite { Run }
 
@@ -78,4 +79,34 @@ test "among plain lines, a result line is left out, wherever it is" {
   at = each(0..=2)
   lines.insert(at, result)
   expect pasted.read(lines.join("\n")) == Pasted { ..without, skipped_lines: [at + 1] }
+}
+
+test "a passed test is enough to make a run verbose, and that ends with the run" {
+  expect pasted.read("# Mon\n--- PASS: TestA (1.00s)\nok shop 1s\n# Tue\nok shop 2s") == Pasted {
+    runs: [run_of("Mon", [("TestA", 1)]), run_of("Tue", [("shop", 2)])],
+    skipped_lines: [3],
+  }
+}
+
+test "a subtest may come before its test" {
+  expect pasted.read("    --- PASS: TestA/x (5.00s)\n--- PASS: TestA (0.00s)")
+    == Pasted { runs: [run_of("", [("TestA", 5)])] }
+}
+
+test "pytest's rule wins over Go's" {
+  expect pasted.read("--- PASS: TestA (1.00s)\n2.00s call b")
+    == Pasted { runs: [run_of("", [("b", 2)])], skipped_lines: [1] }
+}
+
+test "of a report and Go's lines under one heading, the first is read and the other is marked" {
+  (report, result) = ("<testcase name='a' time='1'/>", "--- PASS: TestB (2.00s)")
+  expect pasted.read("{report}\n{result}")
+    == Pasted { runs: [run_of("", [("a", 1)])], skipped_lines: [2] }
+  expect pasted.read("{result}\n{report}")
+    == Pasted { runs: [run_of("", [("TestB", 2)])], skipped_lines: [2] }
+}
+
+test "tags that Go's tests print don't hide the result lines between them" {
+  expect pasted.read("$ go test -v\n<testsuite>\n--- PASS: TestB (2.00s)\n</testsuite>")
+    == Pasted { runs: [run_of("", [("TestB", 2)])], skipped_lines: [1, 2, 4] }
 }

@@ -1,5 +1,6 @@
 // Reads the timings that a developer pastes in, in whichever form her tools gave them.
 import ./durations { Millis }
+import ./go_output
 import ./junit
 import ./suite { Run }
 import ./timing_lines
@@ -105,7 +106,14 @@ fn Pasted.add_section(edit self, section: Section) {
   run = @runs.size
   @runs.push(Run { name: section.title })
   text = texts_of(section.lines).join("\n")
-  if is_from_pytest(section.lines, text) { return @add_pytest(run, section.lines) }
+  if is_from_tool(section.lines, text, line => line.is_pytest_duration()) {
+    return @add_pytest(run, section.lines)
+  }
+
+  if is_from_tool(section.lines, text, line => go_output.is_verbose(line.text)) {
+    return @add_go(run, section.lines)
+  }
+
   if junit.is_report(text) { return @add_reports(run, section.lines) }
   others = section.lines.filter(line => not line.is_in_report())
   match timing_tables.read(texts_of(others)) {
@@ -116,9 +124,9 @@ fn Pasted.add_section(edit self, section: Section) {
   @add_reports(run, section.lines.filter(line => line.is_in_report()))
 }
 
-// A report may quote pytest, and pytest may print tags on both sides of its durations.
-fn is_from_pytest(lines: [Line], text: Str) -> Bool {
-  found = lines.filter(line => line.is_pytest_duration())
+// A report may quote a tool's telltale lines, and the tool may print tags on both sides of them.
+fn is_from_tool(lines: [Line], text: Str, is_telltale: fn(Line) -> Bool) -> Bool {
+  found = lines.filter(is_telltale)
   if found.is_empty() or junit.opens_report(text) { return false }
   found.any(line => not line.is_in_report()) or junit.read(text).is_empty()
 }
@@ -131,6 +139,12 @@ fn Pasted.leave_out(edit self, edit lines: List<Line>, is_unwanted: fn(Line) -> 
 fn Pasted.add_pytest(edit self, run: Int, take lines: List<Line>) {
   @leave_out(edit lines, line => not line.is_pytest_duration())
   @add_lines(run, lines, untimed: timing_lines.skipped_by_pytest(texts_of(lines)))
+}
+
+fn Pasted.add_go(edit self, run: Int, lines: [Line]) {
+  output = go_output.read(texts_of(lines))
+  for at, test in output.tests { @record(run, test.name, test.time, lines[at].number) }
+  @skipped_lines.append(output.left_out.map(at => lines[at].number))
 }
 
 fn Pasted.add_lines(edit self, run: Int, lines: [Line], untimed: Set<Text> = Set()) {

@@ -83,6 +83,8 @@ table Quote    | text: Str {
   timing       | "ghost 5s"
   row          | "ghost,1,2"
   duration     | "5.00s call t.py::ghost"
+  go_start     | "=== RUN   TestGhost"
+  go_result    | "--- PASS: TestGhost (5.00s)"
   summary      | "Time: 5 s"
   blank        | ""
   html         | "<p><!-- cut"

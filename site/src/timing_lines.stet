@@ -1,5 +1,6 @@
 // Reads a line that has one test and its time, such as "PASS login.test.js (5.1 s)".
 import ./durations { Millis }
+import ./go_output
 
 // Test tools print these before a test's name.
 const verdicts: List<Text> = ["PASS", "FAIL", "ok"]
@@ -19,6 +20,9 @@ const separators = ascii_set(",;|")
 
 pub fn read(line: Str) -> (Text, Millis)? {
   if pytest_time(line) is some(time) { return (line.words_n(3)[2], time) }
+
+  // This time is part of its package's, which has a line of its own.
+  if go_output.is_result(line) { return none }
 
   // Other lines are often padded into columns, so their spacing isn't part of a name.
   words = line.words().map(word => "{word}")
