@@ -234,3 +234,14 @@ test "a column with no title and no time changes nothing, wherever it is" (
   for edit cells in rows { cells.insert(column, "") }
   expect pasted.read(rows.map(cells => cells.join(separator.text)).join("\n")) == expected
 }
+
+test "columns may be titled in milliseconds or minutes" {
+  found = pasted.read("""
+    test,Milliseconds,Time [ms],Time (min),wall_minutes,min
+    a,1500,800,1.5,30s,2
+    b,2000,900,2,3,4
+    """)
+  expect found.runs.map(run => run.time_of("a")) == [1500, 800, 90_000, 30_000, 2000]
+  expect found.runs.map(run => run.time_of("b")) == [2000, 900, 120_000, 180_000, 4000]
+  expect found.marked_lines().is_empty()
+}
