@@ -245,3 +245,38 @@ test "columns may be titled in milliseconds or minutes" {
   expect found.runs.map(run => run.time_of("b")) == [2000, 900, 120_000, 180_000, 4000]
   expect found.marked_lines().is_empty()
 }
+
+table Ending   | text: Str      | unit: Int {
+  ms           | "ms"           | 1
+  round_ms     | "(ms)"         | 1
+  square_ms    | "[ms]"         | 1
+  millis       | "millis"       | 1
+  milliseconds | "Milliseconds" | 1
+  mins         | "mins"         | 60_000
+  minutes      | "minutes"      | 60_000
+  round_min    | "(min)"        | 60_000
+  square_min   | "[ min ]"      | 60_000
+  minimum      | "min"          | 1000
+  unclosed     | "(min"         | 1000
+  extremes     | "(max/min)"    | 1000
+  earlier_min  | "(min) min"    | 1000
+  earlier_ms   | "ms on Monday" | 1000
+  forms        | "forms"        | 1000
+  admins       | "admins"       | 1000
+  accented     | "problèms"     | 1000
+}
+
+test "a bare number is in the unit of its title's last word, and a cell's own unit wins" {
+  ending = Ending.all[each(0..Ending.all.size)]
+  title =
+    "{each("", "Time ", "wall_", "run2", "minutes/", "time–")}{ending.text}{each("", " #2", ".")}"
+  header = "test,Mon,{each(title, title.upper_ascii())}"
+  runs = pasted.read("{header}\na,3,3\nb,4s,4s\nc,0:05,0:05").runs
+  expect runs[0].times.values() == [3000, 4000, 5000]
+  expect runs[1].times.values() == [3 * ending.unit, 4000, 5000]
+}
+
+test "a title that's itself a time names no unit" {
+  title = each("850ms", "850 ms", "5 mins", "1h 5 Minutes")
+  expect pasted.read("test,{title}\na,2").runs == [run_of("", [("a", 2)])]
+}
