@@ -1,5 +1,6 @@
 // Reads a CSV file, or cells from a spreadsheet, with a test on each row and a run in each column.
 import csv
+import unicode
 import ./durations { Millis }
 import ./timing_lines
 
@@ -14,6 +15,13 @@ pub type HeaderKind = absent | clear | unfamiliar | ambiguous
 // none.
 pub data Table { titles: List<Text>, rows: List<Row?>, header: HeaderKind }
 
+// What a column's bare numbers count.
+table Unit | suffix: Str {
+  millis   | "ms"
+  seconds  | "s"
+  minutes  | "min"
+}
+
 const name_titles: List<Text> = ["", "test", "tests", "test name", "name", "file", "spec"]
 const total_titles: List<Text> = ["total", "total:", "totals", "grand total"]
 
@@ -27,9 +35,12 @@ pub fn read(lines: [Text]) -> Table? {
   has_header = name_titles.has(top[0].lower_ascii()) or not reads_as_row(top)
   titles: List<Text> = top[1..].map(title => if has_header { title } else { "" })
   body = if has_header { lines[1..] } else { lines }
-  var rows = body.map(line => read_row(cells_of(line, separator), titles))
+  units = titles.map(title => unit_of(title))
+  var rows = body.map(line => read_row(cells_of(line, separator), units))
   if rows.is_empty() or rows.count(row => row is none) * 2 > rows.size { return none }
 
+  header: HeaderKind = if has_header { header_kind(top) } else { :absent }
+  may_be_in_seconds = header == :unfamiliar and titles.any(title => has_unit_after_number(title))
   for at, line in body {
     row = copy (rows[at] else continue)
     if total_titles.has(row.name.lower_ascii()) or (has_header and line == lines[0]) {
@@ -37,10 +48,11 @@ pub fn read(lines: [Text]) -> Table? {
     } else if not has_header {
       is_doubtful = (at == 0 and may_number_runs(top)) or timing_lines.is_doubtful_as_row(line)
       rows[at] = Row { ..row, is_doubtful }
+    } else if may_be_in_seconds {
+      rows[at] = Row { ..row, is_doubtful: read_in_seconds(cells_of(line, separator)) != row }
     }
   }
 
-  header: HeaderKind = if has_header { header_kind(top) } else { :absent }
   Table { titles, rows, header }.without_empty_columns()
 }
 
@@ -66,9 +78,11 @@ fn may_number_runs(cells: [Text]) -> Bool {
   cells.size > 2 and cells[1..].all(cell => cell.to_int() is not none)
 }
 
-fn reads_as_row(cells: [Text]) -> Bool {
-  read_row(cells, List.filled(cells.size - 1, "")) is not none
+fn read_in_seconds(cells: [Text]) -> Row? {
+  read_row(cells, List.filled(cells.size - 1, Unit.seconds))
 }
+
+fn reads_as_row(cells: [Text]) -> Bool { read_in_seconds(cells) is not none }
 
 fn header_kind(cells: [Text]) -> HeaderKind {
   if not is_familiar_header(cells) { return :unfamiliar }
@@ -88,20 +102,44 @@ fn cells_of(line: Str, separator: csv.Separator) -> List<Text> {
   rows.flatten().map(cell => "{cell.trim()}")
 }
 
-fn read_row(cells: [Text], titles: [Text]) -> Row? {
-  if not (2 <= cells.size <= titles.size + 1) or cells[0].is_empty() { return none }
+fn read_row(cells: [Text], units: [Unit]) -> Row? {
+  if not (2 <= cells.size <= units.size + 1) or cells[0].is_empty() { return none }
   var times = List<Millis?>()
   for column, cell in cells[1..] {
-    times.push(if cell is "" | "-" { none } else { try read_time(cell, titles[column]) })
+    times.push(if cell is "" | "-" { none } else { try read_time(cell, units[column]) })
   }
 
   Row { name: cells[0], times }
 }
 
-// A bare number is in seconds, unless its column has a title such as "duration_ms". A title such as
-// "850 ms" is from a row that was taken for the header, and says nothing about the others.
-fn read_time(cell: Str, title: Str) -> Millis? {
-  is_in_millis = [" ms", "_ms", "(ms)"].any(ending => " {title}".lower_ascii().ends_with(ending))
-    and durations.read(title) is none
-  durations.read(if is_in_millis and cell.to_float() is not none { "{cell}ms" } else { cell })
+fn read_time(cell: Str, unit: Unit) -> Millis? {
+  durations.read(if cell.to_float() is none { cell } else { "{cell}{unit.suffix}" })
+}
+
+// A column's unit is named by its title's last word, as in "duration_ms".
+fn unit_of(title: Str) -> Unit {
+  // A title such as "850 ms" is from a row that was taken for the header, and says nothing about
+  // the others.
+  if durations.read(title) is not none { return :seconds }
+
+  (before, last_word, after) = around_last_word(title)
+  brackets = "{before.last_bytes(1)}{after.first_bytes(1)}"
+  match last_word.lower_ascii() {
+    "ms" | "millis" | "milliseconds" => :millis
+    "mins" | "minutes" => :minutes
+    "min" if brackets is "()" | "[]" => :minutes  // Without them, it may be a minimum.
+    else => :seconds
+  }
+}
+
+// Such a title may be the end of a plain line that was taken for the header, as in "adds[1,2] 5ms".
+fn has_unit_after_number(title: Str) -> Bool {
+  unit_of(title) != :seconds and around_last_word(title).0.bytes.last() is some('0'..='9')
+}
+
+// A word is a stretch of letters. The spaces on each side of it are dropped.
+fn around_last_word(text: Str) -> (Str, Str, Str) {
+  (worded, after) = unicode.split_suffix_where(text, char => not unicode.is_letter(char))
+  (before, word) = unicode.split_suffix_where(worded, unicode.is_letter)
+  (before.trim_end(), word, after.trim_start())
 }

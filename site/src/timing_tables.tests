@@ -280,3 +280,10 @@ test "a title that's itself a time names no unit" {
   title = each("850ms", "850 ms", "5 mins", "1h 5 Minutes")
   expect pasted.read("test,{title}\na,2").runs == [run_of("", [("a", 2)])]
 }
+
+test "a row is marked if its unit comes from a header that may be a plain line" {
+  found = pasted.read("{each("adds[1,2] 5ms", "PASS a, 3 (1000 ms)")}\nb, 2000\nc, 3s")
+  expect found
+    == Pasted { runs: [run_of("", [("b", 2), ("c", 3)])], skipped_lines: [1], doubtful_lines: [2] }
+  expect pasted.read("{each("Suite,Time (ms)", "test,run2_ms")}\nb,2000").doubtful_lines.is_empty()
+}

@@ -89,7 +89,7 @@ pub view AddRuns() {
       <hgroup>
         <h2>"Add past runs"</h2>
         <p>
-          "Paste a test and its time on each line, a table with a column for each run, a JUnit report, pytest's --durations, or go test -v. A bare number is in seconds, and a line like “# Monday” starts a run."
+          "Paste a test and its time on each line, a table with a column for each run, a JUnit report, pytest's --durations, or go test -v. A bare number is in seconds, unless its column's title says ms or minutes. A line like “# Monday” starts a run."
         </p>
       </hgroup>
       <Sources/>
