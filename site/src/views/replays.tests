@@ -66,3 +66,19 @@ test "a retry of one test is replayed, but isn't counted until the fuller runs h
   tab.click("Remove Tue")
   expect figures(tab) == [finish, finish, "0 of 1"] and not tab.screen().contains("partial")
 }
+
+test "an idle runner doesn't make another lag" {
+  set_time_limit(120s)
+  tab = open_pasted("a 60s\nb 60s\nc 60s", 4)
+  expect totals(tab) == ["1m 00s", "1m 00s", "1m 00s", "idle"]
+  expect figures(tab) == ["1m 00s", "1m 00s", "0 of 1"] and tab.count(css(".verdict")) == 0
+
+  for test in ["a", "b", "c"] { tab.type("Pin {test}", "Runner 1") }
+  expect totals(tab) == ["3m 00s", "idle", "idle", "idle"]
+  expect figures(tab) == ["3m 00s", "3m 00s", "0 of 1"] and tab.count(css(".verdict")) == 0
+}
+
+test "an idle runner doesn't make a lag longer" {
+  tab = open_pasted("a 90s\nb 60s\nc 60s", 4)
+  expect tab.texts(css(".verdict")) == ["Runner 1 lagged by 30s."]
+}
