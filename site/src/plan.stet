@@ -41,6 +41,7 @@ pub fn Plan.places(self) -> Map<Int, Int> {
 
 pub spec fn keeps_the_rules(workload: Workload, runners: [Runner]) -> Bool {
   runs_every_test(workload, runners)
+    and runs_nothing_else(workload, runners)
     and runs_nothing_twice(runners)
     and keeps_links(workload, runners)
     and keeps_pins(workload, runners)
@@ -50,6 +51,12 @@ pub spec fn keeps_the_rules(workload: Workload, runners: [Runner]) -> Bool {
 pub spec fn runs_every_test(workload: Workload, runners: [Runner]) -> Bool {
   every test in 0..workload.tests.size {
     any runner in runners { runner.tests.has(test) }
+  }
+}
+
+pub spec fn runs_nothing_else(workload: Workload, runners: [Runner]) -> Bool {
+  every runner in runners {
+    every test in runner.tests { 0 <= test < workload.tests.size }
   }
 }
 

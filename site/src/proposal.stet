@@ -1,6 +1,6 @@
 // Sums up a split, and compares the splits for different numbers of runners.
 import ./plan { Plan, keeps_the_rules, runner_with }
-import ./replay { Replay }
+import ./replay { Replay, only_idle_is_free, would_take }
 import ./search
 import ./suite { Caution, RunnerCount, Tolerance, max_runners }
 import ./workload { Workload }
@@ -23,11 +23,29 @@ pub fn Proposal.new(
     replay.is_of(workload, result.plan, run) and replay.is_judged_by(tolerance)
   }
 
+  // The runners that a lag leaves out are just those with no tests.
+  claim every replay in result.replays {
+    every at, runner in result.plan.runners { (replay.times[at] > 0) != runner.tests.is_empty() }
+  }
+
+  // No runner lags when all those that have tests finish together.
+  claim every replay in result.replays {
+    if replay.is_even(result.plan) { replay.lag is none }
+  }
+
   // There's always something to count.
   claim result.replays.is_empty() or any replay in result.replays { not replay.is_partial }
 
   plan = search.split(workload, runner_count, caution)
   replays = List.filled_by(workload.run_names.size, run => Replay(workload, plan, run, tolerance))
+  prove every run in 0..replays.size {
+    every runner in plan.runners {
+      (would_take(workload, runner, run) > 0) != runner.tests.is_empty()
+    }
+  } by {
+    only_idle_is_free(workload, runner, run)
+  }
+
   prove if workload.fullest_run() is some(run) { not replays[run].is_partial }
   Proposal { plan, replays }
 }

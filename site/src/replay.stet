@@ -1,6 +1,6 @@
 // Plays a past run again, as if it had been split by a plan.
 import ./durations { Millis }
-import ./plan { Plan, Runner }
+import ./plan { Plan, Runner, is_counted_rightly }
 import ./suite { Tolerance }
 import ./workload { Test, Workload }
 
@@ -46,30 +46,49 @@ pub spec fn recorded_time(workload: Workload, at: Int, run: Int) -> Int {
   if test.history.get(run) is some(some(time)) { time } else { test.forecast.expected }
 }
 
-// The last runner lags if it takes longer than the others' average by more than the tolerance.
+pub proof fn only_idle_is_free(workload: Workload, runner: Runner, run: Int) {
+  require is_counted_rightly(workload, runner)
+  require every at in runner.tests { 0 <= at < workload.tests.size }
+
+  claim (would_take(workload, runner, run) > 0) != runner.tests.is_empty()
+
+  prove if runner.setups.first() is some(setup) { runner.setups.has(setup) }
+}
+
+// A runner is busy if it has tests, which is just when its time isn't zero.
+fn busy_count(times: [Int]) -> Int { times.count(time => time > 0) }
+
+// The last runner lags if it takes longer than the other busy ones' average by more than the
+// tolerance.
 pub fn lagging_runner(times: [Int], tolerance: Tolerance) -> Int? {
   require every time in times { time >= 0 }
 
-  claim (result is not none) == (any time in times {
-    time * (times.size - 1) * 100 > (times.sum() - time) * (100 + tolerance)
-  })
+  claim (result is not none) == has_lag(times, tolerance)
 
-  // Only the runner that everyone waits for is blamed, and nobody is if they all finish together.
+  // Only the runner that everyone waits for is blamed, and nobody is if the busy ones finish
+  // together.
   claim if result is some(runner) {
-    every time in times { time <= times[runner] }
+    (every time in times { time <= times[runner] })
+      and any time in times { 0 < time < times[runner] }
   }
-
-  claim if (every time in times { time == times[0] }) { result is none }
 
   last = try times.find_max_by(time => time)
   others = times.sum() - times[last]
-  if times[last] * (times.size - 1) * 100 > others * (100 + tolerance) { last } else { none }
+  is_late = times[last] * (busy_count(times) - 1) * 100 > others * (100 + tolerance)
+  if is_late { last } else { none }
+}
+
+pub spec fn has_lag(times: [Int], tolerance: Tolerance) -> Bool {
+  others = times.count(time => time > 0) - 1
+  any time in times {
+    time * others * 100 > (times.sum() - time) * (100 + tolerance)
+  }
 }
 
 // A test that took `excess` longer than it usually does.
 pub data Culprit { name: Text, excess: Int }
 
-// `delay` is how long the runner went on after the others' average.
+// `delay` is how long the runner went on after the other busy ones' average.
 pub data Lag { runner: Int, delay: Int, culprit: Culprit? }
 
 // `times` has each runner's, and `untimed` counts the tests whose forecasts stood in.
@@ -84,15 +103,22 @@ pub spec fn Replay.is_of(self, workload: Workload, plan: Plan, run: Int) -> Bool
     and every at, runner in plan.runners { @times[at] == would_take(workload, runner, run) }
 }
 
-// It has a lag just when a runner is over the others' average by more than the tolerance, and then
-// blames the last.
+// It has a lag just when a runner is over the other busy ones' average by more than the tolerance,
+// and then blames the last.
 pub spec fn Replay.is_judged_by(self, tolerance: Tolerance) -> Bool {
-  has_lag = any time in @times {
-    time * (@times.size - 1) * 100 > (@times.sum() - time) * (100 + tolerance)
-  }
+  lag = @lag else return not has_lag(@times, tolerance)
+  last = @times.get(lag.runner) else return false
+  has_lag(@times, tolerance)
+    and (every time in @times { time <= last })
+    and any time in @times { 0 < time < last }
+}
 
-  lag = @lag else return not has_lag
-  has_lag and 0 <= lag.runner < @times.size and every time in @times { time <= @times[lag.runner] }
+pub spec fn Replay.is_even(self, plan: Plan) -> Bool {
+  every i, one in plan.runners {
+    every j, other in plan.runners {
+      one.tests.is_empty() or other.tests.is_empty() or @times[i] == @times[j]
+    }
+  }
 }
 
 pub fn Replay.new(workload: Workload, plan: Plan, run: Int, tolerance: Tolerance) -> Replay {
@@ -100,7 +126,7 @@ pub fn Replay.new(workload: Workload, plan: Plan, run: Int, tolerance: Tolerance
 
   times = plan.runners.map(runner => runner_time(workload, runner, run))
   lag = lagging_runner(times, tolerance).map(runner => {
-    delay = times[runner] - (times.sum() - times[runner]) / (times.size - 1)
+    delay = times[runner] - (times.sum() - times[runner]) / (busy_count(times) - 1)
     Lag { runner, delay, culprit: culprit(workload, plan.runners[runner], run, delay) }
   })
 

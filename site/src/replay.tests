@@ -1,4 +1,4 @@
-import ./helpers { run_of }
+import ./helpers { Few, Step, run_of, suite_after }
 import ./suite { Setup, Suite }
 
 // Runner 0 has a, b and a setup of 10s. Runner 1 has c.
@@ -40,7 +40,24 @@ test "a test that the run missed takes its usual time, and isn't blamed" {
 test "a runner lags only beyond the tolerance" {
   expect lagging_runner([90, 120, 110], 20) is none
   expect lagging_runner([90, 121, 110], 20) == 1
-  expect lagging_runner([0, 5], 100) == 1
+  expect lagging_runner([90, 0, 120, 110], 20) is none
+  expect lagging_runner([90, 0, 121, 110], 20) == 2
+  expect lagging_runner([2, 5], 100) == 1
+  expect lagging_runner([0, 5], 100) is none
   expect lagging_runner([500], 20) is none
   expect lagging_runner([0, 0], 20) is none
+}
+
+test "whatever is done to a suite, more idle runners change no lag" (
+  steps: List<Step>,
+  extra: Few,
+  tolerance: Tolerance,
+) {
+  workload = Workload(suite_after(steps))
+  places: Map<Text, Int> = Map.of_pairs([("b", 1), ("c", 2), ("d", 4)])
+  (plan, roomier) = (Plan(workload, 5, places), Plan(workload, 5 + extra, places))
+  for run in 0..workload.run_names.size {
+    expect Replay(workload, roomier, run, tolerance).lag
+      == Replay(workload, plan, run, tolerance).lag
+  }
 }
