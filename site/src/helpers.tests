@@ -89,3 +89,22 @@ pub fn block(test: Str) -> Text { css(".block[data-tip^='{test} ·']") }
 pub fn style_of(tab: BrowserTab, selector: Str) -> Text {
   tab.attribute(css(selector), "style") else ""
 }
+
+// Cart::adds has moved to another file since Monday, and Tuesday gives no file for the others.
+pub const moved_reports = """
+  # Mon
+  <testsuite name="s" file="spec/old.rb">
+  <testcase classname="Cart" name="adds" time="10"/>
+  <testcase classname="Cart" name="pays" file="spec/pay.rb" time="20"/>
+  </testsuite>
+  # Tue
+  <testsuites>
+  <testsuite name="s" file="spec/cart.rb">
+  <testcase classname="Cart" name="adds" time="10"/>
+  </testsuite>
+  <testsuite name="t">
+  <testcase classname="Cart" name="pays" time="20"/>
+  <testcase classname="Mail" name="sends" time="5"/>
+  </testsuite>
+  </testsuites>
+  """

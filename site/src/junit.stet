@@ -3,7 +3,7 @@
 import ./durations { Millis }
 
 // A case that was skipped has no time, though reports give it one of zero.
-pub data Case { name: Text, time: Millis? }
+pub data Case { name: Text, time: Millis?, file: Text? = none }
 
 const name_ends = ascii_set(" \t\r\n/>")
 
@@ -17,21 +17,51 @@ pub fn opens_report(text: Str) -> Bool {
 }
 
 pub fn read(report: Str) -> List<Case> {
-  var cases = List<Case>(), rest = report, is_in_case = false
+  var reader = Reader {}
+  reader.read(report)
+}
+
+// A report that's cut short is read in parts, and a suite may stay open from one to the next.
+// `open_suites` has the file that each of those gives its cases, from the outermost in.
+pub type Reader { open_suites: List<Text?> = [] }
+
+pub fn Reader.new() -> Reader { Reader {} }
+
+pub fn Reader.read(edit self, part: Str) -> List<Case> {
+  var cases = List<Case>(), rest = part, is_in_case = false
   while next_tag(rest) is some(markup) {
     rest = markup
     match markup.cut_in(name_ends).0 {
       "testcase" => {
         is_in_case = false
-        cases.push(read_case(markup.trim_prefix("testcase")) else continue)
-        is_in_case = not markup[..(tag_size(markup) else 0)].ends_with("/>")
+        cases.push(read_case(markup.trim_prefix("testcase"), @suite_file()) else continue)
+        is_in_case = stays_open(markup)
       }
       "skipped" if is_in_case => cases[cases.size - 1].time = none
-      else => if markup.starts_with("/testcase") { is_in_case = false }
+      "testsuite" if stays_open(markup) =>
+        @open_suites.push(file_in(attributes(markup.trim_prefix("testsuite"))) else @suite_file())
+
+      // These two begin a report, which takes no file from one that was cut short before it.
+      "testsuites" if stays_open(markup) =>
+        @open_suites.push(file_in(attributes(markup.trim_prefix("testsuites"))))
+      "?xml" => @open_suites.clear()
+      else => {
+        if markup.starts_with("/testcase") { is_in_case = false }
+        if markup.starts_with("/testsuite") { _ = @open_suites.pop() }
+      }
     }
   }
 
   cases
+}
+
+fn Reader.suite_file(self) -> Text? { try @open_suites.last() }
+
+fn stays_open(markup: Str) -> Bool { not markup[..(tag_size(markup) else 0)].ends_with("/>") }
+
+fn file_in(found: Map<Text, Text>) -> Text? {
+  file = try found.get("file")
+  if file.is_empty() { none } else { file }
 }
 
 // How many bytes at the start of `text` are whole reports, with their declarations and comments.
@@ -126,7 +156,7 @@ fn tag_size(markup: Str) -> Int? {
   none
 }
 
-fn read_case(tag: Str) -> Case? {
+fn read_case(tag: Str, suite_file: Text?) -> Case? {
   found = attributes(tag)
 
   // A class stands in for a missing name, unless that's only missing because the tag was cut short.
@@ -138,6 +168,7 @@ fn read_case(tag: Str) -> Case? {
   Case {
     name: if is_whole { name } else { "{class}::{name}" },
     time: if is_skipped { none } else { read_seconds(found.get("time") else "") },
+    file: file_in(found) else suite_file,
   }
 }
 

@@ -82,3 +82,42 @@ test "each case has its own time, or none if it wasn't run, whatever is around i
 
   expect read(report) == expected
 }
+
+type Named = missing | empty | one | two
+type Tag = open(Named) | empty_suite(Named) | close | case(Named) | quoted_suite
+
+fn Named.attribute(self) -> Text {
+  match self {
+    :missing => ""
+    :empty => " file=' '"
+    else => " file='{@name}'"
+  }
+}
+
+test "a case's file is its own, or else that of the nearest suite around it with one" (
+  outermost: Named,
+  tags: List<Tag>,
+) {
+  var report = "<testsuites{outermost.attribute()}>", expected = List<Text?>()
+  var around: List<Named> = [outermost]
+  for tag in tags {
+    match tag {
+      :open(file) => {
+        report.add("<testsuite{file.attribute()} name='s'>")
+        around.push(file)
+      }
+      :empty_suite(file) => report.add("<testsuite{file.attribute()}/>")
+      :close => if around.size > 1 {
+        report.add("</testsuite>")
+        _ = around.pop()
+      }
+      :case(file) => {
+        report.add("<testcase name='t'{file.attribute()}/>")
+        expected.push((around + [file]).last_where(it => it is :one | :two).map(it => "{it.name}"))
+      }
+      :quoted_suite => report.add("<![CDATA[</testsuite><testsuite file='ghost'>]]>")
+    }
+  }
+
+  expect read(report).map(case => case.file) == expected
+}

@@ -64,7 +64,9 @@ pub fn Pasted.as_one_run(self) -> Pasted {
   if @runs.size < 2 { return self }
   var whole = Pasted { ..self, runs: [Run { name: "" }] }
   for run in @runs {
-    for name, time in run.times { whole.record(0, name, time, 1) }
+    for name, time in run.times {
+      whole.record_case(0, junit.Case { name, time, file: run.files.get(name) }, 1)
+    }
   }
 
   whole
@@ -162,9 +164,10 @@ fn Pasted.add_lines(edit self, run: Int, lines: [Line], untimed: Set<Text> = Set
 // Nothing shows where a report that's cut short ends, so any text that's outside a whole one may
 // have been meant as a timing, and is marked.
 fn Pasted.add_reports(edit self, run: Int, lines: [Line]) {
+  var reader = junit.Reader()
   for part in lines.chunks_by(line => line.is_in_report()) {
     report = texts_of(part).join("\n")
-    for case in junit.read(report) { @record(run, case.name, case.time, part[0].number) }
+    for case in reader.read(report) { @record_case(run, case, part[0].number) }
     is_doubtful = junit.may_hide_another(report)
     for line in part {
       outside = line.text[line.report_size..]
@@ -192,6 +195,11 @@ fn Pasted.add_table(edit self, section: Section, table: timing_tables.Table) {
       none => @skipped_lines.push(line.number)
     }
   }
+}
+
+fn Pasted.record_case(edit self, run: Int, case: junit.Case, line_number: Int) {
+  @record(run, case.name, case.time, line_number)
+  if case.file is some(file) { @runs[run].files[case.name] = file }
 }
 
 // A test's times in one run are added up, since its phases and its retries all take time.

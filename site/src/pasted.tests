@@ -400,3 +400,18 @@ test "go test without -v gives its packages, and not its failed tests too" {
   expect read("ok shop/cart 12.0s\n--- FAIL: TestPay (20.00s)\nFAIL shop/pay 21.0s")
     == Pasted { runs: [run_of("", [("shop/cart", 12), ("shop/pay", 21)])], skipped_lines: [2] }
 }
+
+test "a report that's cut short gives its suite's file to its own cases, and not to the next report's" {
+  next = each(
+    "<?xml version='1.0'?><testsuite><testcase name='c'/></testsuite>",
+    "<testsuites><testsuite><testcase name='c'/></testsuite></testsuites>",
+  )
+  run = read("<testsuite file='a.rb'>\n<testcase name='a'/>\n<testcase name='b'/>\n{next}").runs[0]
+  expect run.times.keys() == ["a", "b", "c"]
+  expect run.files == Map.of_pairs([("a", "a.rb"), ("b", "a.rb")])
+}
+
+test "the parts of one run keep their files" {
+  parts = read("<testcase name='a' file='a.rb'/>\n#\n<testcase name='b' file='b.rb'/>")
+  expect parts.as_one_run().runs[0].files == Map.of_pairs([("a", "a.rb"), ("b", "b.rb")])
+}

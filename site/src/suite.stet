@@ -21,8 +21,9 @@ pub table Caution | label: Str | deviations: F64 {
   high            | "Plenty"   | 2.0
 }
 
-// A test that the run skipped is listed with no time.
-pub data Run { name: Text, times: Map<Text, Millis?> = Map() }
+// A test that the run skipped is listed with no time. `files` has the file of each test for which
+// the run's report gave one.
+pub data Run { name: Text, times: Map<Text, Millis?> = Map(), files: Map<Text, Text> = Map() }
 
 pub fn Run.time_of(self, test: Str) -> Millis? {
   claim if @times.has(test) { result == @times[test] } else { result is none }
@@ -102,6 +103,29 @@ pub fn Suite.test_names(self) -> Set<Text> {
   Set.of(@runs.flat_map(run => run.times.keys()) + @added.keys() + @chains.flatten())
 }
 
+pub fn Suite.file_of(self, test: Str) -> Text {
+  claim every at, run in @runs {
+    if run.gives_file(test)
+        and every later in at + 1..@runs.size { not @runs[later].gives_file(test) } {
+      run.files.get(test) == result
+    }
+  }
+
+  claim (any run in @runs { run.gives_file(test) }) or result == file_by_name(test)
+
+  run = @runs.last_where(run => run.gives_file(test)) else return file_by_name(test)
+  run.files[test]
+}
+
+fn Run.gives_file(self, test: Str) -> Bool {
+  @files.get(test) is some(file) and not file.is_empty()
+}
+
+fn file_by_name(test: Str) -> Str {
+  start = test.cut_text("::").0
+  if start.is_empty() { test } else { start }
+}
+
 // A run is known by its name, so one that has none, or another run's, is numbered.
 pub fn Suite.add_run(edit self, run: Run) {
   is_unnamed = run.name.is_blank()
@@ -154,7 +178,11 @@ pub fn Suite.pin(edit self, test: Str, runner: RunnerIndex) {
 // Forgets a test altogether, as when it has been deleted since those runs.
 pub fn Suite.remove_test(edit self, test: Str) {
   others = @test_names().keys().filter(other => other != test)
-  for edit run in @runs { run.times.swap_remove(test) }
+  for edit run in @runs {
+    run.times.swap_remove(test)
+    run.files.swap_remove(test)
+  }
+
   for edit setup in @setups { setup.tests.retain(other => other != test) }
   @added.swap_remove(test)
   @pins.swap_remove(test)

@@ -99,3 +99,17 @@ test "saved text that breaks a rule isn't read" {
   text = each(`{"chains":[["a","b","a"]]}`, `{"runner_count":0}`, `{"added":{"free":0}}`)
   expect json.try_decode<Suite>(text) is none
 }
+
+test "with no report to go by, a test's file is its name up to the first ::, or else all of it" {
+  names = ["b.py::K::y", "e2e/pay.ts", "a:b", "::main", "a.py::", ""]
+  expect names.map(name => Suite {}.file_of(name))
+    == ["b.py", "e2e/pay.ts", "a:b", "::main", "a.py", ""]
+}
+
+test "a removed test's file is forgotten with it" {
+  run = Run { ..run_of("one", [("Cart::adds", 1)]), files: Map.of_pairs([("Cart::adds", "a.rb")]) }
+  var suite = Suite { runs: [run] }
+  expect suite.file_of("Cart::adds") == "a.rb"
+  suite.remove_test("Cart::adds")
+  expect suite.file_of("Cart::adds") == "Cart"
+}

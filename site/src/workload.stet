@@ -6,6 +6,7 @@ import ./suite { RunnerIndex, Setup, Suite, links_of }
 
 pub data Test {
   name: Text,
+  file: Text,
   // Its time in each past run, or none where it wasn't timed.
   history: List<Millis?>,
   forecast: Forecast,
@@ -101,15 +102,16 @@ pub fn Workload.is_linked(self, name: Str) -> Bool {
   @links.any(link => link.earlier == name or link.later == name)
 }
 
-// A test has the history, the pin and the setups that the suite gives it, and is labeled as an
-// estimate just when no run has timed it.
+// A test has the file, the history, the pin and the setups that the suite gives it, and is labeled
+// as an estimate just when no run has timed it.
 pub spec fn is_true_to(suite: Suite, test: Test) -> Bool {
   is_untimed = every run in suite.runs { run.time_of(test.name) is none }
   has_its_setups = every at, setup in suite.setups {
     test.setups.has(at) == setup.covers(test.name)
   }
 
-  test.pin == suite.pins.get(test.name)
+  test.file == suite.file_of(test.name)
+    and test.pin == suite.pins.get(test.name)
     and test.history == suite.runs.map(run => run.time_of(test.name))
     and has_its_setups
     and test.forecast.is_estimate() == is_untimed
@@ -150,6 +152,7 @@ fn describe(suite: Suite, name: Str, leader: Str, medians: Medians) -> Test {
 
   Test {
     name,
+    file: suite.file_of(name),
     history,
     forecast: forecast.forecast(name, history, suite.added.get(name) else none, medians),
     setups,

@@ -1,5 +1,5 @@
-import test_tabs { css }
-import ../helpers { bar, open_with, small_suite, style_of, totals }
+import test_tabs { css, wait }
+import ../helpers { bar, moved_reports, open_pasted, open_with, small_suite, style_of, totals }
 import ../suite { Suite }
 
 with test_tabs
@@ -46,4 +46,13 @@ test "removing a run takes it out of the averages and the replays" {
   expect tab.is_visible("5 tests timed, taking 2m 50s")
   tab.click("Remove Wed")
   expect totals(tab) == ["2m 45s"] and tab.texts(css(".run-name")) == ["Mon", "Tue"]
+}
+
+test "the table has each test's file, from the last run to give one, and can be searched by it" {
+  tab = open_pasted(moved_reports, 2)
+  expect tab.texts(css("td:nth-child(1)")) == ["Cart::pays", "Cart::adds", "Mail::sends"]
+  expect tab.texts(css("td:nth-child(8)")) == ["spec/pay.rb", "spec/cart.rb", "Mail"]
+  tab.type(css("input[type=search]"), "cart.rb")
+  wait(1s)
+  expect tab.texts(css("td:nth-child(1)")) == ["Cart::adds"]
 }

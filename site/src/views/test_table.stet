@@ -17,6 +17,7 @@ data Row {
   setups: Text,
   runner: Int,
   pin: RunnerIndex?,
+  file: Text,
 }
 
 Row is fields.Fields
@@ -30,6 +31,7 @@ fn row_for(test: Test, runner: Int) -> Row {
     setups: test.setups.map(at => session.workload.setups[at].name).join(", "),
     runner: runner + 1,
     pin: test.pin,
+    file: test.file,
   }
 }
 
@@ -58,6 +60,7 @@ pub view TestTable() {
     data_table.column("setups", "Setups", filter: true),
     data_table.column("runner", "Runner", filter: true, searchable: false),
     data_table.column("pin", "Pin", searchable: false),
+    data_table.column("file", "File", cell_class: "wrap"),
   ]
   live table = data_table.table(@rows, row => row.name, @columns, default_sort: "-time")
 
