@@ -108,3 +108,11 @@ pub const moved_reports = """
   </testsuite>
   </testsuites>
   """
+
+pub const same_named_report = """
+  <testsuite name="s">
+  <testcase classname="test" name="works" file="a.js" time="10"/>
+  <testcase classname="test" name="works" file="b.js" time="20"/>
+  <testcase classname="test" name="ends" file="b.js" time="5"/>
+  </testsuite>
+  """

@@ -1,7 +1,7 @@
 // Reads the timings that a developer pastes in, in whichever form her tools gave them.
 import ./durations { Millis }
 import ./go_output
-import ./junit
+import ./junit { Case }
 import ./suite { Run }
 import ./timing_lines
 import ./timing_tables
@@ -14,6 +14,8 @@ pub data Pasted {
   doubtful_lines: List<Int> = [],
   // The tests that one run timed more than once, whose times were added up.
   repeated: Set<Text> = Set(),
+  // The names that have had a file put in front, since a case in another file had the same one.
+  prefixed: Set<Text> = Set(),
 }
 
 pub fn Pasted.marked_lines(self) -> List<Int> {
@@ -56,6 +58,7 @@ pub fn joined(parts: [Pasted]) -> Pasted {
     skipped_lines: parts.flat_map(part => part.skipped_lines),
     doubtful_lines: parts.flat_map(part => part.doubtful_lines),
     repeated: Set.of(parts.flat_map(part => part.repeated.keys())),
+    prefixed: Set.of(parts.flat_map(part => part.prefixed.keys())),
   }
 }
 
@@ -63,13 +66,17 @@ pub fn joined(parts: [Pasted]) -> Pasted {
 pub fn Pasted.as_one_run(self) -> Pasted {
   if @runs.size < 2 { return self }
   var whole = Pasted { ..self, runs: [Run { name: "" }] }
-  for run in @runs {
-    for name, time in run.times {
-      whole.record_case(0, junit.Case { name, time, file: run.files.get(name) }, 1)
-    }
-  }
-
+  whole.record_cases(0, @runs.flat_map(run => @cases_of(run)).map(case => (case, 1)))
   whole
+}
+
+// A run's tests under the names that they were read with, which another part's may share.
+fn Pasted.cases_of(self, run: Run) -> List<Case> {
+  run.times.map((name, time) => {
+    file = run.files.get(name)
+    prefix = if @prefixed.has(name) and file is some(given) { "{given}::" } else { "" }
+    Case { name: name.trim_prefix(prefix), time, file }
+  })
 }
 
 // Leaves out the blank lines.
@@ -164,16 +171,18 @@ fn Pasted.add_lines(edit self, run: Int, lines: [Line], untimed: Set<Text> = Set
 // Nothing shows where a report that's cut short ends, so any text that's outside a whole one may
 // have been meant as a timing, and is marked.
 fn Pasted.add_reports(edit self, run: Int, lines: [Line]) {
-  var reader = junit.Reader()
+  var reader = junit.Reader(), cases = List<(Case, Int)>()
   for part in lines.chunks_by(line => line.is_in_report()) {
     report = texts_of(part).join("\n")
-    for case in reader.read(report) { @record_case(run, case, part[0].number) }
+    for case in reader.read(report) { cases.push((case, part[0].number)) }
     is_doubtful = junit.may_hide_another(report)
     for line in part {
       outside = line.text[line.report_size..]
       if is_doubtful or not junit.is_only_tags(outside) { @skipped_lines.push(line.number) }
     }
   }
+
+  @record_cases(run, cases)
 }
 
 fn Pasted.add_table(edit self, section: Section, table: timing_tables.Table) {
@@ -197,9 +206,27 @@ fn Pasted.add_table(edit self, section: Section, table: timing_tables.Table) {
   }
 }
 
-fn Pasted.record_case(edit self, run: Int, case: junit.Case, line_number: Int) {
-  @record(run, case.name, case.time, line_number)
-  if case.file is some(file) { @runs[run].files[case.name] = file }
+// Takes all of a run's cases, each with its line's number. Those that have one name in different
+// files are told apart by their files.
+fn Pasted.record_cases(edit self, run: Int, cases: [(Case, Int)]) {
+  var files_by_name = Map<Text, Set<Text>>()
+  for (case, _) in cases {
+    if case.file is some(file) { files_by_name.get_or_insert(case.name, Set()).add(file) }
+  }
+
+  for (case, line_number) in cases {
+    var name = case.name
+    if case.file is some(file) {
+      if files_by_name[name].size > 1 {
+        name = "{file}::{name}"
+        @prefixed.add(name)
+      }
+
+      @runs[run].files[name] = file
+    }
+
+    @record(run, name, case.time, line_number)
+  }
 }
 
 // A test's times in one run are added up, since its phases and its retries all take time.

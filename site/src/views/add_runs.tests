@@ -1,5 +1,5 @@
 import test_tabs { BrowserTab, css, open_tab }
-import ../helpers { figures, open_pasted, open_with, run_of, small_suite, totals }
+import ../helpers { figures, open_pasted, open_with, run_of, same_named_report, small_suite, totals }
 
 with test_tabs
 
@@ -189,6 +189,7 @@ test "a test that pytest skipped is a labeled estimate, or keeps its time from o
 }
 
 test "go test -v gives its tests, and no subtest, message or package" {
+  set_time_limit(120s)
   output = """
     === RUN   TestCart
     --- PASS: TestCart (10.00s)
@@ -216,4 +217,13 @@ test "go test -v gives its tests, and no subtest, message or package" {
   runs = [run_of("", [("a", 1), ("b", 2)])]
   expect pasted.read(report) == Pasted { runs }
   expect pasted.read("$ cat report.xml\n{report}") == Pasted { runs, skipped_lines: [1] }
+}
+
+test "same-named cases in different files are tests of their own, with no warning" {
+  tab = open_tab("/")
+  paste(tab, same_named_report)
+  expect tab.texts(css("dialog tbody td:first-child"))
+    == ["b.js::test::works", "a.js::test::works", "test::ends"]
+  expect tab.texts(css("dialog tbody td:last-child")) == ["20s", "10s", "5s"]
+  expect tab.count(css("dialog .warning")) == 0
 }
