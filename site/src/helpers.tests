@@ -1,7 +1,8 @@
 import json
 import test_tabs { BrowserTab, css, open_blank_tab, open_tab }
 import ./durations { Millis }
-import ./suite { Run, Setup, Suite }
+import ./pasted
+import ./suite { Run, Setup, Suite, links_of }
 
 // A run whose times are given in seconds.
 pub fn run_of(name: Str, seconds: [(Str, Int)]) -> Run {
@@ -54,6 +55,33 @@ pub fn suite_after(steps: [Step], take start: Suite = Suite {}) -> Suite {
   }
 
   suite
+}
+
+pub type Source = one | two | three | four
+
+// A suite that's split by file, with these tests in these files. Any other test is its own file.
+pub fn filed_suite(files: [(Letter, Source)], steps: [Step]) -> Suite {
+  run = Run {
+    name: "filed",
+    times: Map.of(files, ((test, _)) => (test.name, 1000)),
+    files: Map.of(files, ((test, file)) => (test.name, file.name)),
+  }
+
+  suite_after(steps, start: Suite { runs: [run], split_by: :file })
+}
+
+// The files that one order or more lead to from `start`, found the slow way.
+pub fn files_after(suite: Suite, start: Str, both_ways: Bool = false) -> Set<Text> {
+  var found = Set<Text>()
+  for _ in Letter.all {
+    for link in links_of(suite.chains) {
+      (from, to) = (suite.file_of(link.earlier), suite.file_of(link.later))
+      if from == start or found.has(from) { found.add(to) }
+      if both_ways and (to == start or found.has(to)) { found.add(from) }
+    }
+  }
+
+  found
 }
 
 pub fn open_with(suite: Suite) -> BrowserTab {
@@ -116,3 +144,18 @@ pub const same_named_report = """
   <testcase classname="test" name="ends" file="b.js" time="5"/>
   </testsuite>
   """
+
+// By Test, two runners have 90s each. By File, a.py has 100s, b.py has 50s and c.js has 30s.
+pub const three_files = """
+  a.py::x 60s
+  a.py::y 40s
+  b.py::x 30s
+  b.py::K::y 20s
+  c.js 30s
+  """
+
+pub fn three_file_suite() -> Suite {
+  var suite = Suite { runner_count: 2, split_by: :file }
+  suite.add_run(pasted.read(three_files).runs[0])
+  suite
+}

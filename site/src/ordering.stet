@@ -1,4 +1,5 @@
 // Works out which tests have to share a runner, and in what order.
+import graph
 
 // `later` depends on `earlier`, so it has to run after it on the same runner.
 pub data Link { earlier: Text, later: Text }
@@ -24,6 +25,47 @@ pub fn depths(links: [Link]) -> Depths? {
   }
 
   none
+}
+
+// Links between files may go round in a circle. The files that lead to each other make a knot, and
+// any other is a knot by itself. A file is tangled if it leads back to itself.
+pub type Knots { by_name: Map<Text, Text>, depths: Depths = Depths {}, tangled: Set<Text> = Set() }
+
+// A knot goes by the name of one of its files.
+pub fn Knots.of(self, name: Str) -> Text { @by_name.get(name) else name }
+
+pub fn Knots.depth_of(self, name: Str) -> Int { @depths.of(@of(name)) }
+
+pub fn Knots.is_tangled(self, name: Str) -> Bool { @tangled.has(name) }
+
+pub fn knots(links: [Link]) -> Knots {
+  claim every link in links {
+    if result.of(link.earlier) == result.of(link.later) {
+      result.is_tangled(link.earlier) and result.is_tangled(link.later)
+    } else {
+      result.depth_of(link.earlier) < result.depth_of(link.later)
+    }
+  }
+
+  var knots = Knots { by_name: Map() }
+  edges = links.map(link => (link.earlier, link.later))
+  for names in graph.strongly_connected_components(links.map(link => link.earlier), edges) {
+    for name in names { knots.by_name[name] = names[0] }
+  }
+
+  var between = List<Link>()
+  for link in links {
+    (earlier, later) = (knots.of(link.earlier), knots.of(link.later))
+    if earlier == later {
+      knots.tangled.add(link.earlier)
+      knots.tangled.add(link.later)
+    } else {
+      between.push(Link { earlier, later })
+    }
+  }
+
+  knots.depths = depths(between) else panic("every circle is inside one knot")
+  knots
 }
 
 // Two tests are linked, directly or through others, if they can't be parted without cutting a link.

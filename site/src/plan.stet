@@ -43,6 +43,7 @@ pub spec fn keeps_the_rules(workload: Workload, runners: [Runner]) -> Bool {
   runs_every_test(workload, runners)
     and runs_nothing_else(workload, runners)
     and runs_nothing_twice(runners)
+    and keeps_files_whole(workload, runners)
     and keeps_links(workload, runners)
     and keeps_pins(workload, runners)
     and every runner in runners { is_counted_rightly(workload, runner) }
@@ -68,6 +69,17 @@ pub spec fn runs_nothing_twice(runners: [Runner]) -> Bool {
   }
 }
 
+// Split by File, whichever runner has a test has all the others in its file.
+pub spec fn keeps_files_whole(workload: Workload, runners: [Runner]) -> Bool {
+  workload.split_by == :test or every runner in runners {
+    every at in runner.tests {
+      every other, test in workload.tests {
+        if test.file == workload.tests[at].file { runner.tests.has(other) }
+      }
+    }
+  }
+}
+
 // Whichever runner has a test has all that it depends on, and runs those first.
 pub spec fn keeps_links(workload: Workload, runners: [Runner]) -> Bool {
   every runner in runners {
@@ -81,7 +93,8 @@ pub spec fn keeps_links(workload: Workload, runners: [Runner]) -> Bool {
   }
 }
 
-// A pin to a runner that's there gives way only to the pin of a later test that it's linked with.
+// A pin to a runner that's there gives way only to the pin of a later test in the same unit, or in
+// one that it's linked with.
 pub spec fn keeps_pins(workload: Workload, runners: [Runner]) -> Bool {
   every at, test in workload.tests {
     if test.pin is some(pin) and pin < runners.size {
@@ -93,26 +106,30 @@ pub spec fn keeps_pins(workload: Workload, runners: [Runner]) -> Bool {
 pub spec fn follows_later_pin(workload: Workload, runners: [Runner], at: Int) -> Bool {
   any later, other in workload.tests {
     0 <= at < later
-      and are_linked(workload.links, workload.tests[at].name, other.name)
+      and are_linked(workload.unit_links, workload.tests[at].unit, other.unit)
       and other.pin is some(pin)
       and pin < runners.size
       and runners[pin].tests.has(at)
   }
 }
 
-// Whatever else is pinned, a test that no order names is where it was pinned.
+// Whatever else is pinned, a unit that no order names is where its last pinned test was pinned.
 pub proof fn lone_pin_holds(workload: Workload, runners: [Runner], at: Int, pin: Int) {
   require keeps_pins(workload, runners), 0 <= at < workload.tests.size, 0 <= pin < runners.size
   require workload.tests[at].pin == pin
-  require every link in workload.links {
-    link.earlier != workload.tests[at].name and link.later != workload.tests[at].name
+  require every link in workload.unit_links {
+    link.earlier != workload.tests[at].unit and link.later != workload.tests[at].unit
+  }
+
+  require workload.split_by == :test or every later, other in workload.tests {
+    later <= at or other.file != workload.tests[at].file or other.pin is none
   }
 
   claim runners[pin].tests.has(at)
 
-  // Such a test can be parted from all the others, so it's linked with none of them.
-  alone: List<Text> = [workload.tests[at].name]
-  prove ordering.cuts_no_link(workload.links, alone)
+  // Such a unit can be parted from all the others, so it's linked with none of them.
+  alone: List<Text> = [workload.tests[at].unit]
+  prove ordering.cuts_no_link(workload.unit_links, alone)
 }
 
 // A runner pays once for each setup that any of its tests needs, and for no other.

@@ -1,4 +1,4 @@
-import ./helpers { run_of }
+import ./helpers { Few, Letter, Step, run_of, suite_after }
 import ./plan { runner_with }
 import ./suite { Run, Setup, Suite }
 
@@ -98,4 +98,17 @@ test "thousands of tests on the most runners beat an even split that repeats eve
   testing = workload.tests.sum(test => Int(test.forecast.expected))
   even_share = testing / 64 + workload.setups.sum(setup => Int(setup.cost))
   expect split(workload, 64, :off).runners.all(runner => runner.load <= even_share)
+}
+
+test "if every test is its own file, whatever that's called, the split is the same as by Test" (
+  steps: List<Step>,
+  count: Few,
+) {
+  // These files sort the other way from their tests.
+  files = Map.of(Letter.all, test => ("{test.name}", "{9 - Int(test)}.rb"))
+  var suite = suite_after(steps)
+  suite.add_run(Run { name: "filed", files })
+  (by_test, by_file) = (Workload(suite), Workload(Suite { ..suite, split_by: :file }))
+  expect by_file.tests.map(test => test.name) == by_test.tests.map(test => test.name)
+  expect split(by_file, count, :normal) == split(by_test, count, :normal)
 }

@@ -21,6 +21,12 @@ pub table Caution | label: Str | deviations: F64 {
   high            | "Plenty"   | 2.0
 }
 
+// What's dealt out to the runners whole, which the code calls a unit.
+pub table SplitBy | label: Str {
+  test            | "Test"
+  file            | "File"
+}
+
 // A test that the run skipped is listed with no time. `files` has the file of each test for which
 // the run's report gave one.
 pub data Run { name: Text, times: Map<Text, Millis?> = Map(), files: Map<Text, Text> = Map() }
@@ -76,6 +82,7 @@ pub data Suite {
   chains: Chains = [],
   pins: Map<Text, RunnerIndex> = Map(),
   runner_count: RunnerCount = 4,
+  split_by: SplitBy = :test,
   caution: Caution = :normal,
   tolerance: Tolerance = 20,
   is_example: Bool = false,
@@ -126,6 +133,26 @@ fn file_by_name(test: Str) -> Str {
   if start.is_empty() { test } else { start }
 }
 
+pub fn Suite.unit_of(self, test: Str) -> Text {
+  if @split_by == :file { @file_of(test) } else { test }
+}
+
+// An order between two tests links their units.
+pub fn Suite.unit_links(self) -> List<Link> {
+  claim every link in links_of(@chains) {
+    result.has(Link { earlier: @unit_of(link.earlier), later: @unit_of(link.later) })
+  }
+
+  claim every found in result {
+    any link in links_of(@chains) {
+      found == Link { earlier: @unit_of(link.earlier), later: @unit_of(link.later) }
+    }
+  }
+
+  links_of(@chains)
+    .map(link => Link { earlier: @unit_of(link.earlier), later: @unit_of(link.later) })
+}
+
 // A run is known by its name, so one that has none, or another run's, is numbered.
 pub fn Suite.add_run(edit self, run: Run) {
   is_unnamed = run.name.is_blank()
@@ -155,23 +182,26 @@ pub fn Suite.chains_with(self, chain: Chain, replacing: Chain?) -> Chains? {
   Chains.of(Set.of(chains).into_list())
 }
 
-// Linked tests share a runner, so this pin takes the place of any other in the test's group.
+// Linked units share a runner, so this pin takes the place of any other in the test's group.
 pub fn Suite.pin(edit self, test: Str, runner: RunnerIndex) {
   claim @pins.get(test) == runner
   claim every other, pin in old @pins {
-    are_linked(links_of(@chains), other, test) or @pins.get(other) == pin
+    are_linked(@unit_links(), @unit_of(other), @unit_of(test)) or @pins.get(other) == pin
   }
 
-  // It pins nothing else, and no test that's next to it in a chain keeps a pin.
+  // It pins nothing else, and no test that's in its unit or next to it in a chain keeps a pin.
   claim every other, pin in @pins { other == test or (old @pins).get(other) == pin }
+  claim every other, _ in @pins { other == test or @unit_of(other) != @unit_of(test) }
   claim every link in links_of(@chains) {
     if link.earlier != link.later and (link.earlier == test or link.later == test) {
       not (@pins.has(link.earlier) and @pins.has(link.later))
     }
   }
 
-  leaders = ordering.leaders(links_of(@chains))
-  @pins.retain((other, _) => leaders.of(other) != leaders.of(test))
+  leaders = ordering.leaders(@unit_links())
+  var pins = copy @pins
+  pins.retain((other, _) => leaders.of(@unit_of(other)) != leaders.of(@unit_of(test)))
+  @pins = pins
   @pins[test] = runner
 }
 

@@ -1,12 +1,14 @@
 // Gathers all that's known about each test into one list, which is what gets split.
 import ./durations { Millis }
 import ./forecast { Forecast, Medians, Timed, are_the_timed_tests, folder_of }
-import ./ordering { Link, are_linked }
-import ./suite { RunnerIndex, Setup, Suite, links_of }
+import ./ordering { Knots, Link, are_linked }
+import ./suite { RunnerIndex, Setup, SplitBy, Suite, links_of }
 
 pub data Test {
   name: Text,
   file: Text,
+  // What it's dealt out as, which is its file or just itself.
+  unit: Text,
   // Its time in each past run, or none where it wasn't timed.
   history: List<Millis?>,
   forecast: Forecast,
@@ -30,6 +32,8 @@ pub type Workload {
   pub readonly tests: List<Test>,
   pub readonly setups: List<Setup>,
   pub readonly links: List<Link>,
+  pub readonly split_by: SplitBy,
+  pub readonly unit_links: List<Link>,
   pub readonly run_names: List<Text>,
   timed_counts: List<Int>,
 }
@@ -48,9 +52,17 @@ pub type Workload {
       }
     }
   }
+  claim every test in @tests {
+    test.unit == if @split_by == :file { test.file } else { test.name }
+  }
   claim every one in @tests {
     every other in @tests {
-      if one.leader == other.leader { are_linked(@links, one.name, other.name) }
+      if one.unit == other.unit { one.leader == other.leader }
+    }
+  }
+  claim every one in @tests {
+    every other in @tests {
+      if one.leader == other.leader { are_linked(@unit_links, one.unit, other.unit) }
     }
   }
 
@@ -68,16 +80,27 @@ pub fn Workload.new(suite: Suite) -> Workload {
 
   claim result.run_names == suite.runs.map(run => run.name)
   claim result.setups == suite.setups and result.links == links_of(suite.chains)
+  claim result.split_by == suite.split_by and result.unit_links == suite.unit_links()
 
-  links = links_of(suite.chains)
-  leaders = ordering.leaders(links)
+  (links, unit_links) = (links_of(suite.chains), suite.unit_links())
+  (leaders, knots) = (ordering.leaders(unit_links), ordering.knots(unit_links))
   medians = Medians(suite.runs)
-  tests = in_running_order(suite.test_names(), links)
-    .map(name => describe(suite, name, leaders.of(name), medians))
+  described = suite.test_names()
+    .keys()
+    .map(name => describe(suite, name, leaders.of(suite.unit_of(name)), medians))
+  tests = in_running_order(described, links, knots)
   run_names = suite.runs.map(run => run.name)
   timed_counts =
     List.filled_by(run_names.size, run => tests.count(test => test.history[run] is not none))
-  Workload { tests, setups: suite.setups, links, run_names, timed_counts }
+  Workload {
+    tests,
+    setups: suite.setups,
+    links,
+    split_by: suite.split_by,
+    unit_links,
+    run_names,
+    timed_counts,
+  }
 }
 
 // A partial run, such as a retry, timed fewer than half as many tests as the run that timed the
@@ -111,6 +134,7 @@ pub spec fn is_true_to(suite: Suite, test: Test) -> Bool {
   }
 
   test.file == suite.file_of(test.name)
+    and test.unit == suite.unit_of(test.name)
     and test.pin == suite.pins.get(test.name)
     and test.history == suite.runs.map(run => run.time_of(test.name))
     and has_its_setups
@@ -122,22 +146,26 @@ pub spec fn is_forecast_from(suite: Suite, timed: [Timed], test: Test) -> Bool {
   test.forecast.follows_from(test.history, guess, folder_of(test.name), timed)
 }
 
-// Tests are in the order of their names, except that those in a group follow one another.
-fn in_running_order(names: Set<Text>, links: [Link]) -> List<Text> {
-  claim every name in names { result.has(name) }
-  claim every i, one in result {
-    every j, other in result { i == j or one != other }
-  }
-
-  claim every i, earlier in result {
-    every j, later in result {
-      if links.has(Link { earlier, later }) { i < j }
-    }
-  }
-
-  leaders = ordering.leaders(links)
+// Tests are in the order of their names, except that those in a group follow one another, as do
+// those in a knot. A file's own name has no say, so a file with one test goes where that test
+// would.
+fn in_running_order(take tests: List<Test>, links: [Link], knots: Knots) -> List<Test> {
   depths = ordering.depths(links) else panic("a suite's chains never make a circle")
-  names.keys().sorted_by(name => (leaders.of(name), depths.of(name)))
+  var first_names = Map<Text, Text>(), arrivals = Map<Text, Int>()
+  for at, test in tests {
+    first_names[test.leader] = min(test.name, first_names.get(test.leader) else test.name)
+    _ = arrivals.get_or_insert(knots.of(test.unit), at)
+  }
+
+  tests.sorted_by(
+    test => (
+      first_names[test.leader],
+      knots.depth_of(test.unit),
+      arrivals[knots.of(test.unit)],
+      depths.of(test.name),
+      test.name,
+    )
+  )
 }
 
 fn describe(suite: Suite, name: Str, leader: Str, medians: Medians) -> Test {
@@ -153,6 +181,7 @@ fn describe(suite: Suite, name: Str, leader: Str, medians: Medians) -> Test {
   Test {
     name,
     file: suite.file_of(name),
+    unit: suite.unit_of(name),
     history,
     forecast: forecast.forecast(name, history, suite.added.get(name) else none, medians),
     setups,

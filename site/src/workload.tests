@@ -1,4 +1,4 @@
-import ./helpers { run_of }
+import ./helpers { Letter, Source, Step, filed_suite, files_after, run_of }
 
 test "tests are in the order of their names, but a chain keeps its own" {
   workload = Workload(Suite {
@@ -28,4 +28,32 @@ test "a short name drops the folder, the class and the extension" {
   names = ["Cart::adds", "GET /", "e2e/pay.spec.ts", "version 1.2"]
   workload = Workload(Suite { runs: [run_of("one", names.map(name => (name, 1)))] })
   expect workload.tests.map(test => test.short_name()) == ["adds", "GET /", "pay", "version 1.2"]
+}
+
+test "by File, a file's tests follow one another, after the files that it depends on" {
+  workload = Workload(Suite {
+    runs: [run_of("one", ["b::y", "c::y", "a::y", "b::x", "c::x"].map(name => (name, 1)))],
+    chains: [["c::y", "b::y"]],
+    split_by: :file,
+  })
+
+  expect workload.tests.map(test => test.name) == ["a::y", "c::x", "c::y", "b::x", "b::y"]
+}
+
+test "by File, just the tests of one file or of linked files are grouped, and a pin replaces just theirs" (
+  files: List<(Letter, Source)>,
+  steps: List<Step>,
+) {
+  suite = filed_suite(files, steps)
+  tests = Workload(suite).tests
+  for one in tests {
+    linked = files_after(suite, one.file, both_ways: true)
+    var pinned = copy suite
+    pinned.pin(one.name, 9)
+    for other in tests.filter(test => test.name != one.name) {
+      is_grouped = other.file == one.file or linked.has(other.file)
+      expect (one.leader == other.leader) == is_grouped
+      expect pinned.pins.get(other.name) == if is_grouped { none } else { other.pin }
+    }
+  }
 }

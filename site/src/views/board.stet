@@ -1,7 +1,7 @@
 // The panel that shows the split, with the controls that shape it.
 import icons { Icon }
 import ../session
-import ../suite { Caution, max_runners }
+import ../suite { Caution, SplitBy, max_runners }
 import ./chart { Chart }
 import ./focus
 import ./pins { Pins }
@@ -24,6 +24,15 @@ pub view Board() {
             on.change={session.change(it => it.caution = value)}
           >
             for caution in Caution.all { <option value={caution.name}>{caution.label}</option> }
+          </select>
+        </label>
+        <label class="inline">
+          "Split by"
+          <select
+            value={session.suite.split_by}
+            on.change={session.change(it => it.split_by = value)}
+          >
+            for unit in SplitBy.all { <option value={unit.name}>{unit.label}</option> }
           </select>
         </label>
         <RunnerStepper/>

@@ -1,5 +1,7 @@
-import test_tabs { css, role, wait }
-import ../helpers { bar, open_with, small_suite, style_of, totals }
+import test_tabs { css, open_tab, role, wait }
+import ../helpers {
+  bar, figures, open_pasted, open_with, small_suite, style_of, three_files, totals,
+}
 
 with test_tabs
 
@@ -68,4 +70,27 @@ test "a runner's swing can be found out with the keyboard" {
   tab.press("tab")
   wait(1s)
   expect tab.texts(role(:tooltip)) == ["This runner typically swings by 30s"]
+}
+
+test "Split by keeps each file on one runner, is remembered, and can be undone" {
+  set_time_limit(120s)
+  tab = open_pasted(three_files, 2)
+  expect tab.value("Split by") == "test" and totals(tab) == ["1m 30s", "1m 30s"]
+  tab.type("Split by", "File")
+  expect totals(tab) == ["1m 40s", "1m 20s"] and figures(tab) == ["1m 40s", "1m 40s", "1 of 1"]
+  expect tab.texts(css(".verdict")) == ["Runner 1 lagged by 20s."]
+  expect tab.texts(css(".saving"))[2] == "no saving"
+  tab.click("Undo")
+  expect tab.value("Split by") == "test" and totals(tab) == ["1m 30s", "1m 30s"]
+  tab.click("Redo")
+  tab.reload()
+  expect tab.value("Split by") == "file" and totals(tab) == ["1m 40s", "1m 20s"]
+}
+
+test "the example, whose tests are each a file, is split the same either way" {
+  tab = open_tab("/")
+  by_test = totals(tab)
+  expect by_test.size == 6 and figures(tab)[0] == "4m 46s"
+  tab.type("Split by", "File")
+  expect totals(tab) == by_test and figures(tab)[0] == "4m 46s"
 }

@@ -1,5 +1,6 @@
 import test_tabs { BrowserTab, css }
-import ../helpers { bar, block, open_with, small_suite, totals }
+import ../helpers { bar, block, open_with, small_suite, three_file_suite, totals }
+import ../suite { Suite }
 
 with test_tabs
 
@@ -39,4 +40,20 @@ test "required order outranks pins that disagree, and the page says so" {
   expect bar(tab, 2).has("lint") and tab.has_text(css(".unheld"), "lint can't go on runner 1")
   pin(tab, "unit/math", 1)
   expect bar(tab, 1).has("lint") and tab.texts(css(".pin")) == ["unit/math on runner 1"]
+}
+
+test "pins that disagree about a file are all kept, and the last test's holds" {
+  set_time_limit(120s)
+  tab = open_with(Suite { ..three_file_suite(), split_by: :test })
+  tab.type("Pin a.py::y", "Runner 2")
+  tab.type("Pin a.py::x", "Runner 1")
+  tab.type("Split by", "File")
+  expect totals(tab) == ["1m 20s", "1m 40s"]
+  expect tab.texts(css(".pin")) == [
+    "a.py::x can't go on runner 1: a test that it runs with is pinned elsewhere",
+    "a.py::y on runner 2",
+  ]
+
+  tab.type("Split by", "Test")
+  expect tab.texts(css(".pin")) == ["a.py::x on runner 1", "a.py::y on runner 2"]
 }
