@@ -1,5 +1,6 @@
 // Writes a plan out, for a CI job to follow.
 import json { Json }
+import ./entries { entries_of }
 import ./ordering { Link }
 import ./plain_list
 import ./plan { Plan, Runner, keeps_the_rules }
@@ -10,9 +11,14 @@ pub table Format | label: Str   | file_name: Str {
   json           | "JSON"       | "split.json"
 }
 
-// One runner's share, by name and in running order.
-pub data Share { runner: Int, setups: List<Text>, tests: List<Text> }
+// One runner's share, by name and in running order. It has `entries` only if the split is by file.
+pub data Share { runner: Int, setups: List<Text>, tests: List<Text>, entries: List<Text>? }
 Share is Json
+
+// The names that the plain list has under its heading.
+pub fn Share.listed(self) -> [Text] {
+  if @entries is some(entries) { entries } else { @tests }
+}
 
 pub fn write(workload: Workload, plan: Plan, format: Format) -> Text {
   claim any shares: List<Share> {
@@ -81,12 +87,17 @@ pub proof fn is_safe_to_follow(workload: Workload, plan: Plan, shares: [Share]) 
   }
 }
 
-fn shares_of(workload: Workload, plan: Plan) -> List<Share> {
+pub fn shares_of(workload: Workload, plan: Plan) -> List<Share> {
   claim are_shares_of(workload, plan, result)
 
   List.filled_by(plan.runners.size, index => Share {
     runner: index + 1,
     setups: plan.runners[index].setups.map(at => workload.setups[at].name),
     tests: plan.runners[index].tests.map(at => workload.tests[at].name),
+    entries: if workload.split_by == :file {
+      entries_of(workload, plan.runners[index])
+    } else {
+      none
+    },
   })
 }

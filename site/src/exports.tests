@@ -1,7 +1,8 @@
-import ./helpers { Few }
+import ./entries { ambiguous_tests, tangled_files }
+import ./helpers { Few, Letter, Source, Step, filed_suite, files_after }
 import ./pasted
 import ./search
-import ./suite { Setup, Suite }
+import ./suite { Setup, Suite, links_of }
 
 // Each of these means something in one form or the other.
 table Odd     | text: Str {
@@ -119,4 +120,56 @@ test "a script that takes every # line for a comment skips no test" {
   workload = Workload(Suite { added: Map.of_pairs([("#save works", none)]) })
   lines = write(workload, Plan(workload, 1, Map()), :text).lines()
   expect lines.filter(line => not line.starts_with("#")) == [`"#save works"`]
+}
+
+data FileJob is Json { tests: List<Text>, entries: List<Text> }
+
+test "following an export by File runs each test once and in order, and a file is whole if it can be" (
+  files: List<(Letter, Source)>,
+  steps: List<Step>,
+  orders: List<(Letter, Letter)>,
+  count: Few,
+) {
+  suite = filed_suite(files, steps + orders.map(((earlier, later)) => Step.link(earlier, later)))
+  workload = Workload(suite)
+  plan = search.split(workload, count, :off)
+  lists = names_in(write(workload, plan, :text))
+  jobs = json.decode<List<FileJob>>(write(workload, plan, :json))
+  expect jobs.map(job => job.entries) == lists and ambiguous_tests(workload).is_empty()
+
+  // Each test's runner, and the turn of the name that runs it. A file's tests share one turn.
+  var turns = Map<Text, (Int, Int)>()
+  names = suite.test_names().keys()
+  for runner, list in lists {
+    var followed = List<Text>()
+    for turn, entry in list {
+      tests = names.filter(name => name == entry or suite.file_of(name) == entry)
+      expect not tests.is_empty() and not tests.any(name => turns.has(name))
+      for name in tests { turns[name] = (runner, turn) }
+      followed.append(jobs[runner].tests.filter(name => tests.has(name)))
+    }
+
+    expect followed == jobs[runner].tests
+  }
+
+  expect turns.size == names.size
+  for link in links_of(suite.chains) {
+    (earlier, later) = (turns[link.earlier], turns[link.later])
+    expect earlier.0 == later.0 and earlier.1 < later.1
+  }
+
+  for name in names {
+    file = suite.file_of(name)
+    leads_back = files_after(suite, file).has(file)
+    expect lists[turns[name].0][turns[name].1] == if leads_back { name } else { file }
+    expect tangled_files(workload).has(file) == leads_back
+    expect names.all(other => suite.file_of(other) != file or turns[other].0 == turns[name].0)
+  }
+}
+
+test "a file that only lies between two circles is listed whole" {
+  chains: List<List<Text>> = [["z::2", "z::1", "m::1"], ["m::2", "b::1", "a::1", "b::2"]]
+  workload = Workload(Suite { chains, split_by: :file })
+  expect names_in(write(workload, Plan(workload, 1, Map()), :text))
+    == [["z::2", "z::1", "m", "b::1", "a::1", "b::2"]]
 }

@@ -1,11 +1,11 @@
-// The export's plain form, with a heading for each runner and a test on each line.
+// The export's plain form, with a heading for each runner and a test or a file on each line.
 import json
 import ./exports { Share }
 
 pub spec data Section { heading: List<u8>, names: List<List<u8>> }
 
 // How CI is to read the list. A line that starts with "#" is a heading, and every other line that
-// isn't empty is a test under the last heading.
+// isn't empty is a name under the last heading.
 pub spec fn sections_in(lines: [[u8]]) -> List<Section> {
   line = lines.last() else return []
   above = sections_in(lines[..lines.size - 1])
@@ -25,7 +25,7 @@ pub spec fn is_heading_of(line: [u8], runner: Int) -> Bool {
 
 pub spec fn lists(sections: [Section], shares: [Share]) -> Bool {
   sections.size == shares.size and every at, share in shares {
-    is_heading_of(sections[at].heading, share.runner) and sections[at].names == share.tests
+    is_heading_of(sections[at].heading, share.runner) and sections[at].names == share.listed()
   }
 }
 
@@ -50,10 +50,10 @@ fn lines_for(shares: [Share]) -> List<Text> {
     spec above = sections_in(lines)
     lines.push(heading_for(share))
     spec heading = lines[lines.size - 1]
-    for turn, test in share.tests {
-      invariant sections_in(lines) == above + [Section { heading, names: share.tests[..turn] }]
+    for turn, name in share.listed() {
+      invariant sections_in(lines) == above + [Section { heading, names: share.listed()[..turn] }]
 
-      lines.push(line_for(test))
+      lines.push(line_for(name))
     }
 
     lines.push("")

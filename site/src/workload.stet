@@ -1,7 +1,7 @@
 // Gathers all that's known about each test into one list, which is what gets split.
 import ./durations { Millis }
 import ./forecast { Forecast, Medians, Timed, are_the_timed_tests, folder_of }
-import ./ordering { Knots, Link, are_linked }
+import ./ordering { Knots, Leaders, Link, are_linked }
 import ./suite { RunnerIndex, Setup, SplitBy, Suite, links_of }
 
 pub data Test {
@@ -16,6 +16,8 @@ pub data Test {
   setups: List<Int>,
   // Tests with the same leader have to share a runner.
   leader: Text,
+  // Whether orders lead from its unit back to that unit, as they only can from a file.
+  is_tangled: Bool,
   pin: RunnerIndex?,
 }
 
@@ -87,7 +89,7 @@ pub fn Workload.new(suite: Suite) -> Workload {
   medians = Medians(suite.runs)
   described = suite.test_names()
     .keys()
-    .map(name => describe(suite, name, leaders.of(suite.unit_of(name)), medians))
+    .map(name => describe(suite, name, leaders, knots, medians))
   tests = in_running_order(described, links, knots)
   run_names = suite.runs.map(run => run.name)
   timed_counts =
@@ -168,10 +170,12 @@ fn in_running_order(take tests: List<Test>, links: [Link], knots: Knots) -> List
   )
 }
 
-fn describe(suite: Suite, name: Str, leader: Str, medians: Medians) -> Test {
-  claim result.name == name and result.leader == leader and is_true_to(suite, result)
+fn describe(suite: Suite, name: Str, leaders: Leaders, knots: Knots, medians: Medians) -> Test {
+  claim result.name == name and is_true_to(suite, result)
+  claim result.leader == leaders.of(result.unit) and result.is_tangled == knots.is_tangled(result.unit)
   claim is_forecast_from(suite, medians.timed, result)
 
+  unit = suite.unit_of(name)
   history = suite.runs.map(run => run.time_of(name))
   var setups = List<Int>()
   for at, setup in suite.setups {
@@ -181,11 +185,12 @@ fn describe(suite: Suite, name: Str, leader: Str, medians: Medians) -> Test {
   Test {
     name,
     file: suite.file_of(name),
-    unit: suite.unit_of(name),
+    unit,
     history,
     forecast: forecast.forecast(name, history, suite.added.get(name) else none, medians),
     setups,
-    leader,
+    leader: leaders.of(unit),
+    is_tangled: knots.is_tangled(unit),
     pin: suite.pins.get(name),
   }
 }

@@ -3,6 +3,7 @@ import icons { Icon }
 import extra/code_view
 import widgets/dialog
 import widgets/tabs
+import ../entries { ambiguous_tests, tangled_files }
 import ../exports { Format }
 import ../plain_list { needs_quotes }
 import ../session
@@ -20,12 +21,16 @@ view ExportDialog(on.close) {
   var format = Format.text
 
   live text = exports.write(session.workload, session.chosen.plan, @format)
+  live shares = exports.shares_of(session.workload, session.chosen.plan)
 
   <dialog.Dialog class="roomy" aria-label="Export the split" on.close={on.close()}>
     <div class="stack">
       <h2>"Export the split"</h2>
       <p class="muted">
-        "Each runner's tests are in running order. A test that's written later won't be here, so add it and export again."
+        match session.workload.split_by {
+          :test => "Each runner's tests are in running order. A test that's written later won't be here, so add it and export again."
+          :file => "Each runner's files are in running order. A file that's written later won't be here, so add it and export again."
+        }
       </p>
       <tabs.Tabs
         id="formats"
@@ -39,11 +44,12 @@ view ExportDialog(on.close) {
       <tabs.Panel id="formats">
         <code_view.Code text={@text} title={@format.file_name} line_numbers={false}/>
       </tabs.Panel>
-      if @format == :text and session.workload.tests.any(test => needs_quotes(test.name)) {
+      if @format == :text and @shares.any(share => share.listed().any(name => needs_quotes(name))) {
         <p class="alert warning">
           "A name that could be misread in this list is quoted, as in JSON. Have your CI unquote it, or use the JSON."
         </p>
       }
+      <TangledFiles/>
       <footer class="row">
         <button class="end" on.click={on.close()}>"Close"</button>
         <button
@@ -55,4 +61,20 @@ view ExportDialog(on.close) {
       </footer>
     </div>
   </dialog.Dialog>
+}
+
+view TangledFiles() {
+  live files = tangled_files(session.workload)
+  live ambiguous = ambiguous_tests(session.workload)
+
+  if not @files.is_empty() {
+    <p class="alert">
+      "Listed test by test: {@files.join(", ")}. A file's name alone can't keep an order between two of its own tests, or orders that lead from it through other files and back."
+    </p>
+  }
+  if not @ambiguous.is_empty() {
+    <p class="alert warning">
+      "Both a listed test and a file: {@ambiguous.join(", ")}. CI may take one for the other, and repeat or miss tests. Remove that test, or those orders, and export again."
+    </p>
+  }
 }
