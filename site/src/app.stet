@@ -11,6 +11,7 @@ import ./views/board { Board }
 import ./views/drag_to_pin { DragLayer }
 import ./views/editor { Editor }
 import ./views/export { Export }
+import ./views/file_tests { FileTests }
 import ./views/inspector { Inspector }
 import ./views/replays { Replays }
 import ./views/savings { Savings }
@@ -54,6 +55,7 @@ view Page() {
     </main>
     <DragLayer/>
     <AddRuns/>
+    <FileTests/>
     <Inspector/>
     <toasts.ToastList/>
     <tooltips.Tooltips delay={100ms}/>

@@ -4,13 +4,13 @@ import ./replay { is_estimated_in, time_in }
 import ./workload { Workload }
 
 // A block is a setup or a test, by its position in the workload, or several tests that are each too
-// short to see.
-pub type Content = setup(Int) | test(Int) | short_tests(List<Int>)
+// short to see, or all the tests of a file.
+pub type Content = setup(Int) | test(Int) | short_tests(List<Int>) | file(List<Int>)
 
 // `id` stays the same from one plan to the next, so that a block can glide to its new place.
 pub data Block { key id: Text, content: Content, runner: Int, start: Int, time: Int }
 
-// Tests that take less than `shortest` are drawn together where they follow one another.
+// By Test, those that take less than `shortest` are drawn together where they follow one another.
 pub fn blocks(workload: Workload, plan: Plan, run: Int?, shortest: Int) -> List<Block> {
   var blocks = List<Block>()
   for index, runner in plan.runners {
@@ -26,6 +26,12 @@ pub fn blocks(workload: Workload, plan: Plan, run: Int?, shortest: Int) -> List<
 }
 
 fn contents(workload: Workload, runner: Runner, run: Int?, shortest: Int) -> List<Content> {
+  setups = runner.setups.map(setup => Content.setup(setup))
+  if workload.split_by == :file {
+    files = runner.tests.group_by(at => workload.tests[at].file)
+    return setups + files.map((_, tests) => Content.file(tests))
+  }
+
   stretches = runner.tests.chunks_by(at => {
     test = workload.tests[at]
     stands_alone = time_in(test, run) >= shortest or test.pin is not none
@@ -36,14 +42,14 @@ fn contents(workload: Workload, runner: Runner, run: Int?, shortest: Int) -> Lis
     if stretch is [only] { Content.test(only) } else { Content.short_tests(stretch.list()) }
   })
 
-  runner.setups.map(setup => Content.setup(setup)) + tests
+  setups + tests
 }
 
 fn Content.time(self, workload: Workload, run: Int?) -> Int {
   match self {
     :setup(at) => workload.setups[at].cost
     :test(at) => time_in(workload.tests[at], run)
-    :short_tests(tests) => tests.sum(at => Int(time_in(workload.tests[at], run)))
+    :short_tests(tests) | :file(tests) => tests.sum(at => Int(time_in(workload.tests[at], run)))
   }
 }
 
@@ -52,6 +58,7 @@ fn Content.id(self, workload: Workload, runner: Int) -> Text {
     :setup(at) => "setup {at} on {runner}"
     :test(at) => "test {workload.tests[at].name}"
     :short_tests(tests) => "tests from {workload.tests[tests[0]].name}"
+    :file(tests) => "tests in {workload.tests[tests[0]].file}"
   }
 }
 

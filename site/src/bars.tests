@@ -1,4 +1,4 @@
-import ./helpers { Few, Step, run_of, suite_after }
+import ./helpers { Few, Letter, Source, Step, filed_suite, run_of, suite_after }
 import ./search
 import ./suite { Setup, Suite }
 
@@ -36,7 +36,7 @@ test "a bar has each of its tests once, and never draws an estimate with a timed
     tests: List<Int> = match block.content {
       :setup(_) => continue
       :test(at) => [at]
-      :short_tests(several) => several
+      :short_tests(several) | :file(several) => several
     }
 
     timed = tests.count(at => shown_runs.any(it => it.time_of(workload.tests[at].name) is not none))
@@ -45,4 +45,26 @@ test "a bar has each of its tests once, and never draws an estimate with a timed
   }
 
   expect drawn == plan.runners.map(runner => runner.tests)
+}
+
+test "by File, each file is one block with all of its tests, however short or tangled it is" (
+  files: List<(Letter, Source)>,
+  steps: List<Step>,
+  count: Few,
+) {
+  workload = Workload(filed_suite(files, steps))
+  plan = search.split(workload, count, :off)
+  var drawn = List<Text>()
+  for block in blocks(workload, plan, none, Int.max_value()) {
+    if block.content is :setup(_) { continue }
+    :file(tests) = block.content else panic("a test is drawn by itself")
+    file = workload.tests[tests[0]].file
+    own = workload.tests.filter(test => test.file == file)
+    expect tests.map(at => workload.tests[at]) == own
+    expect block.time == own.sum(test => Int(test.forecast.expected))
+    expect plan.runners[block.runner].tests.has(tests[0])
+    drawn.push(file)
+  }
+
+  expect drawn.sorted() == Set.of(workload.tests.map(test => test.file)).keys().sorted()
 }

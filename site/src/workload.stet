@@ -38,6 +38,7 @@ pub type Workload {
   pub readonly unit_links: List<Link>,
   pub readonly run_names: List<Text>,
   timed_counts: List<Int>,
+  linked_names: Set<Text>,
 }
   claim @timed_counts.size == @run_names.size
   claim every run, count in @timed_counts {
@@ -102,6 +103,7 @@ pub fn Workload.new(suite: Suite) -> Workload {
     unit_links,
     run_names,
     timed_counts,
+    linked_names: Set.of(links.flat_map(link => [link.earlier, link.later])),
   }
 }
 
@@ -123,9 +125,7 @@ pub spec fn Workload.timed_in(self, run: Int) -> Int {
 
 pub spec fn Workload.fullest_run(self) -> Int? { @timed_counts.find_max_by(count => count) }
 
-pub fn Workload.is_linked(self, name: Str) -> Bool {
-  @links.any(link => link.earlier == name or link.later == name)
-}
+pub fn Workload.is_linked(self, name: Str) -> Bool { @linked_names.has(name) }
 
 // A test has the file, the history, the pin and the setups that the suite gives it, and is labeled
 // as an estimate just when no run has timed it.

@@ -25,6 +25,7 @@ pub view BlockView(block: Block, axis: Axis) {
         count={tests.size}
         time={block.time}
       />
+      :file(tests) => <FileBlock tests={tests.map(at => session.workload.tests[at])} time={block.time}/>
     }
   </div>
 }
@@ -70,6 +71,40 @@ view TestBlock(test: Test, time: Int) {
     </span>
   </button>
 }
+
+view FileBlock(tests: [Test], time: Int) {
+  first = tests[0]
+  has_estimate = tests.any(test => is_estimated_in(test, focus.run))
+  is_pinned = tests.any(test => test.pin is not none)
+  summary = "{first.file} · {show(time)}{if has_estimate { " (holds an estimate)" } else { "" }}"
+
+  <button
+    class="plain block {tone(tests.filter_map(test => test.setups.first()).min())}"
+    class.estimate={has_estimate}
+    class.pinned={is_pinned}
+    aria-label={summary}
+    data-tip={summary}
+    class.held={drag_to_pin.held == first.name}
+    on.pointerdown={drag_to_pin.begin(first.name, event.handle)}
+    on.click={focus.show_file(first.file)}
+  >
+    <span class="title">{without_folder(first.file)}</span>
+    <span class="detail">
+      if is_pinned { <Icon name={icons.pin}/> }
+      if tests.any(test => test.forecast.is_erratic()) { <Icon name={icons.activity}/> }
+      if tests.any(test => session.workload.is_linked(test.name)) { <Icon name={icons.link}/> }
+      <span class="time">
+        if has_estimate { "est. " } {show(time)}
+      </span>
+    </span>
+  </button>
+}
+
+fn without_folder(file: Str) -> Str {
+  if file.cut_last('/').1 is some(name) and not name.is_empty() { name } else { file }
+}
+
+expect ["spec/cart.rb", "Mail", "GET /"].map(file => without_folder(file)) == ["cart.rb", "Mail", "GET /"]
 
 // These tests all have the same setups, and either all or none of them are estimates.
 view ShortTests(first: Test, count: Int, time: Int) {

@@ -53,6 +53,8 @@ view Caption() {
       }
       ". " <button class="link" on.click={focus.show_run(none)}>"Back to averages"</button>
     </p>
+  } else if session.suite.split_by == :file {
+    <p>"Click a file for its tests, or drag it to pin it."</p>
   } else {
     <p>"Click a test for its history, or drag it to pin it."</p>
   }

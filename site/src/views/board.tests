@@ -78,6 +78,7 @@ test "Split by keeps each file on one runner, is remembered, and can be undone" 
   expect tab.value("Split by") == "test" and totals(tab) == ["1m 30s", "1m 30s"]
   tab.type("Split by", "File")
   expect totals(tab) == ["1m 40s", "1m 20s"] and figures(tab) == ["1m 40s", "1m 40s", "1 of 1"]
+  expect bar(tab, 1) == ["a.py"] and bar(tab, 2) == ["b.py", "c.js"]
   expect tab.texts(css(".verdict")) == ["Runner 1 lagged by 20s."]
   expect tab.texts(css(".saving"))[2] == "no saving"
   tab.click("Undo")

@@ -14,4 +14,11 @@ var test_name: Text? = none
 // The test whose details are open, by its position in the workload.
 pub live test = session.workload.tests.find_where(it => it.name == @test_name)
 
-pub fn show_test(name: Str?) { @test_name = name }
+pub fn show_test(name: Str?) { (@test_name, @file_name) = (name, none) }
+
+var file_name: Text? = none
+
+// The tests of the file that's open, in running order.
+pub live file_tests = session.workload.tests.filter(it => it.file == @file_name)
+
+pub fn show_file(name: Str?) { @file_name = name }
