@@ -111,7 +111,13 @@ pub fn sweet_spot(proposals: [Proposal]) -> Int {
 }
 
 // The group of tests that takes longest, with its setups. No number of runners can beat its time.
-pub data Bottleneck { first_test: Text, test_count: Int, time: Int }
+pub data Bottleneck {
+  first_test: Text,
+  test_count: Int,
+  files: List<Text>,
+  setups: List<Text>,
+  time: Int,
+}
 
 pub fn bottleneck(workload: Workload) -> Bottleneck? {
   var groups = Map<Text, List<Int>>()
@@ -121,6 +127,8 @@ pub fn bottleneck(workload: Workload) -> Bottleneck? {
   Bottleneck {
     first_test: workload.tests[longest.tests[0]].name,
     test_count: longest.tests.size,
+    files: Set.of(longest.tests.map(at => workload.tests[at].file)).into_list(),
+    setups: longest.setups.map(at => workload.setups[at].name),
     time: longest.load,
   }
 }

@@ -76,7 +76,13 @@ test "the bottleneck counts a whole chain and its setup" {
     chains: [["b", "a"]],
   }
 
-  expect bottleneck(Workload(suite)) == Bottleneck { first_test: "b", test_count: 2, time: 45_000 }
+  expect bottleneck(Workload(suite)) == Bottleneck {
+    first_test: "b",
+    test_count: 2,
+    files: ["b", "a"],
+    setups: ["Database"],
+    time: 45_000,
+  }
 }
 
 test "whatever is done to a suite, each replay adds up to what its run recorded" (

@@ -1,6 +1,6 @@
 // Compares runner counts, to show what each extra runner would save.
 import ../durations { show }
-import ../proposal { Proposal, bottleneck, pays_off, sweet_spot }
+import ../proposal { Bottleneck, Proposal, bottleneck, pays_off, sweet_spot }
 import ../session
 
 pub view Savings() {
@@ -31,10 +31,25 @@ view Advice() {
     }
     if bottleneck(session.workload) is some(longest) {
       "However many you add, one has {show(longest.time)} of work: "
-      if longest.test_count > 1 { "the {longest.test_count} ordered tests that begin with " }
-      "{longest.first_test}, and any setup."
+      if session.workload.split_by == :file {
+        {describe_files(longest)}
+      } else {
+        if longest.test_count > 1 { "the {longest.test_count} ordered tests that begin with " }
+        "{longest.first_test}, and any setup."
+      }
     }
   </p>
+}
+
+fn describe_files(longest: Bottleneck) -> Text {
+  linked = if longest.files.size > 1 { "the linked files " } else { "" }
+  setups = match longest.setups {
+    [] => "no setup"
+    [only] => "the setup {only}"
+    else => "the setups {longest.setups.join(" and ")}"
+  }
+
+  "{linked}{longest.files.join(", ")}, with {setups}."
 }
 
 // `previous_wait` is the wait with one runner fewer, if that's among those compared.

@@ -1,5 +1,6 @@
 import test_tabs { css }
-import ../helpers { open_with, small_suite, style_of, totals }
+import ../helpers { open_with, small_suite, style_of, three_file_suite, totals }
+import ../suite { Setup }
 
 with test_tabs
 
@@ -26,4 +27,19 @@ test "picking a count shows its split" {
   tab.click(css(".count", text: "12 runners"))
   expect totals(tab).size == 12 and tab.value("Runners") == "12"
   expect tab.texts(css(".count")).last() == "14 runners"
+}
+
+test "by File, the advice names the longest file or linked files, with their time and setups" {
+  var suite = three_file_suite()
+  expect open_with(suite).has_text(css(".advice"), "one has 1m 40s of work: a.py, with no setup.")
+
+  suite.setups.push(Setup { name: "Database", cost: 10_000, patterns: ["*::x"] })
+  expect open_with(suite).has_text(css(".advice"), "1m 50s of work: a.py, with the setup Database.")
+
+  suite.setups.push(Setup { name: "Browser", cost: 25_000, tests: ["c.js"] })
+  suite.chains = [["c.js", "b.py::K::y"]]
+  expect open_with(suite).has_text(
+    css(".advice"),
+    "1m 55s of work: the linked files c.js, b.py, with the setups Database and Browser.",
+  )
 }
