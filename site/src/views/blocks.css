@@ -28,6 +28,14 @@
   pointer-events: auto;
 }
 
+.sliver {
+  inset: calc(var(--lane) * var(--lane-height) + 0.3rem) auto auto;
+  height: calc(var(--lane-height) - 0.6rem);
+  padding: 0;
+  border-radius: 0;
+  box-shadow: inset -0.5px 0 var(--card);
+}
+
 .setup {
   background: repeating-linear-gradient(135deg, transparent 0 5px, #ffffff18 5px 10px) var(--strong);
   color: var(--card);
@@ -42,7 +50,7 @@
 .title { overflow: hidden; font-weight: 600; text-overflow: ellipsis }
 .time { overflow: hidden; text-overflow: ellipsis }
 .detail { display: flex; flex-wrap: wrap; align-items: center; gap: 1rem 2px; height: 1.35em; overflow: hidden }
-.detail :global(svg) { flex: none; width: 0.72rem; height: 1.35em }
+.block :global(svg) { flex: none; width: 0.72rem; height: 1.35em }
 
 /* Words that don't fit are shrunk away, so that a screen reader still has them. */
 @container (width < 2.1rem) {

@@ -9,7 +9,21 @@ import ./drag_to_pin
 import ./focus
 import ./tones { tone }
 
-pub view BlockView(block: Block, axis: Axis) {
+pub view BlockView(block: Block, axis: Axis, is_crowded: Bool) {
+  // Thousands of files are slow to draw, so one that has no room for words does without a slot.
+  if is_crowded and block.content is :file(tests) and axis.percent(block.time) < 1.5 {
+    <FileBlock
+      positions={tests}
+      time={block.time}
+      is_sliver={true}
+      data-runner={block.runner + 1}
+      style.--lane={block.runner}
+      style.left="{axis.percent(block.start)}%"
+      style.width="{axis.percent(block.time)}%"
+    />
+    return
+  }
+
   <div
     class="slot"
     data-runner={block.runner + 1}
@@ -25,7 +39,7 @@ pub view BlockView(block: Block, axis: Axis) {
         count={tests.size}
         time={block.time}
       />
-      :file(tests) => <FileBlock tests={tests.map(at => session.workload.tests[at])} time={block.time}/>
+      :file(tests) => <FileBlock positions={tests} time={block.time} is_sliver={false}/>
     }
   </div>
 }
@@ -72,7 +86,8 @@ view TestBlock(test: Test, time: Int) {
   </button>
 }
 
-view FileBlock(tests: [Test], time: Int) {
+view FileBlock(positions: [Int], time: Int, is_sliver: Bool, ...button) {
+  tests = positions.map(at => session.workload.tests[at])
   first = tests[0]
   has_estimate = tests.any(test => is_estimated_in(test, focus.run))
   is_pinned = tests.any(test => test.pin is not none)
@@ -80,6 +95,7 @@ view FileBlock(tests: [Test], time: Int) {
 
   <button
     class="plain block {tone(tests.filter_map(test => test.setups.first()).min())}"
+    class.sliver={is_sliver}
     class.estimate={has_estimate}
     class.pinned={is_pinned}
     aria-label={summary}
@@ -87,17 +103,26 @@ view FileBlock(tests: [Test], time: Int) {
     class.held={drag_to_pin.held == first.name}
     on.pointerdown={drag_to_pin.begin(first.name, event.handle)}
     on.click={focus.show_file(first.file)}
+    ...
   >
-    <span class="title">{without_folder(first.file)}</span>
-    <span class="detail">
-      if is_pinned { <Icon name={icons.pin}/> }
-      if tests.any(test => test.forecast.is_erratic()) { <Icon name={icons.activity}/> }
-      if tests.any(test => session.workload.is_linked(test.name)) { <Icon name={icons.link}/> }
-      <span class="time">
-        if has_estimate { "est. " } {show(time)}
+    if is_sliver {
+      <Marks tests={tests}/>
+    } else {
+      <span class="title">{without_folder(first.file)}</span>
+      <span class="detail">
+        <Marks tests={tests}/>
+        <span class="time">
+          if has_estimate { "est. " } {show(time)}
+        </span>
       </span>
-    </span>
+    }
   </button>
+}
+
+view Marks(tests: [Test]) {
+  if tests.any(test => test.pin is not none) { <Icon name={icons.pin}/> }
+  if tests.any(test => test.forecast.is_erratic()) { <Icon name={icons.activity}/> }
+  if tests.any(test => session.workload.is_linked(test.name)) { <Icon name={icons.link}/> }
 }
 
 fn without_folder(file: Str) -> Str {
