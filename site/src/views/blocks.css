@@ -32,7 +32,6 @@
   inset: calc(var(--lane) * var(--lane-height) + 0.3rem) auto auto;
   height: calc(var(--lane-height) - 0.6rem);
   padding: 0;
-  border-radius: 0;
   box-shadow: inset -0.5px 0 var(--card);
 }
 

@@ -48,25 +48,22 @@ view Rows() {
   live rows = focus.file_tests.map(test => row_for(test))
   live columns = [
     data_table.column("name", "Test", cell_class: "wrap"),
-    data_table.column("time", focus.replay?.run_name else "Expected"),
-    data_table.column("labels", "Labels", cell_class: "wrap", has_data: false),
+    data_table.column("time", focus.replay?.run_name else "Expected", width: 128),
   ]
   live table = data_table.table(@rows, row => row.name, @columns, is_paged: false)
 
   <data_table.Table table={@table} label="Its tests" cards={false} style.max-height="60vh">
     view cell(row, field) {
       match field {
-        "name" => <button class="link test-name" on.click={focus.show_test(row.name)}>
-          {row.name}
-        </button>
-        "time" if row.is_estimate => "est. {show(row.time)}"
-        "time" => "{show(row.time)}"
-        else => <span class="labels">
+        "name" => <span class="labeled">
+          <button class="link test-name" on.click={focus.show_test(row.name)}>{row.name}</button>
           if row.is_estimate { <span class="badge primary">"Estimate"</span> }
           if row.is_erratic { <span class="badge warning">"Erratic"</span> }
           if row.is_ordered { <span class="badge">"Runs in order"</span> }
           if row.is_pinned { <span class="badge">"Pinned"</span> }
         </span>
+        "time" if row.is_estimate => "est. {show(row.time)}"
+        else => "{show(row.time)}"
       }
     }
   </data_table.Table>

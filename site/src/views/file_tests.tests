@@ -8,7 +8,8 @@ fn tips(tab: BrowserTab, tips: [Str]) -> Bool {
   tips.all(tip => tab.count(css(".block[data-tip='{tip}']")) == 1)
 }
 
-fn listed(tab: BrowserTab) -> List<Text> { tab.texts(css("dialog tbody td")) }
+// Each test's name, labels and time.
+fn listed(tab: BrowserTab) -> List<Text> { tab.texts(css(".labeled > *, dialog tbody td + td")) }
 
 test "a file that holds an estimate is labeled, and its list says which test that is" {
   set_time_limit(120s)
@@ -23,8 +24,7 @@ test "a file that holds an estimate is labeled, and its list says which test tha
   expect tab.texts(css(".figure"))[3] == "3m 50s" and tab.is_visible("with 20s of setup")
 
   tab.click(block("b.py"))
-  expect listed(tab)
-    == ["b.py::K::y", "20s", "", "b.py::new", "est. 30s", "Estimate", "b.py::x", "30s", ""]
+  expect listed(tab) == ["b.py::K::y", "20s", "b.py::new", "Estimate", "est. 30s", "b.py::x", "30s"]
   tab.click(css("dialog .link", text: "b.py::new"))
   expect tab.has_text(css(".about"), "estimated at 30s") and tab.count(css("dialog")) == 1
   tab.click("Done")
@@ -42,13 +42,12 @@ test "a file is marked if any of its tests is, and has its time in the picked ru
   expect marks == [1, 2, 1] and tab.texts(css(".pinned .title")) == ["b.py"]
   expect tips(tab, ["a.py · 2m 00s"])
   tab.click(block("b.py"))
-  expect tab.texts(css("dialog tr:has(.badge) .link")) == ["b.py::x"]
-  expect tab.texts(css("dialog .badge")) == ["Runs in order", "Pinned"]
+  expect listed(tab) == ["b.py::K::y", "20s", "b.py::x", "Runs in order", "Pinned", "30s"]
   tab.click("Done")
 
   // Tuesday didn't time a.py::x.
   tab.click(css(".run-name", text: "Tue"))
   expect tips(tab, ["a.py · 2m 20s (holds an estimate)", "b.py · 50s"])
   tab.click(block("a.py"))
-  expect listed(tab) == ["a.py::x", "est. 1m 00s", "Estimate", "a.py::y", "1m 20s", "Erratic"]
+  expect listed(tab) == ["a.py::x", "Estimate", "est. 1m 00s", "a.py::y", "Erratic", "1m 20s"]
 }
