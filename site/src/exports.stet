@@ -1,6 +1,6 @@
 // Writes a plan out, for a CI job to follow.
 import json { Json }
-import ./entries { entries_of }
+import ./entries { are_entries_of, entries_of, entry_is_safe, is_safe_entry, is_unambiguous, runs }
 import ./ordering { Link }
 import ./plain_list
 import ./plan { Plan, Runner, keeps_the_rules }
@@ -46,7 +46,13 @@ pub spec fn are_shares_of(workload: Workload, plan: Plan, shares: [Share]) -> Bo
 }
 
 pub spec fn Share.is_of(self, workload: Workload, runner: Runner) -> Bool {
-  @tests.size == runner.tests.size
+  has_its_entries = match @entries {
+    some(entries) => workload.split_by == :file and are_entries_of(workload, runner, entries)
+    none => workload.split_by == :test
+  }
+
+  has_its_entries
+    and @tests.size == runner.tests.size
     and @setups.size == runner.setups.size
     and (every turn, at in runner.tests { workload.tests.get(at)?.name == @tests[turn] })
     and every turn, at in runner.setups { workload.setups.get(at)?.name == @setups[turn] }
@@ -84,6 +90,63 @@ pub proof fn is_safe_to_follow(workload: Workload, plan: Plan, shares: [Share]) 
         }
       }
     }
+  }
+}
+
+// The same holds of the entries, whatever order a file runs its own tests in, unless the dialog has
+// warned of a name that may mean a test or a file.
+pub proof fn entries_are_safe_to_follow(workload: Workload, plan: Plan, shares: [Share]) {
+  require keeps_the_rules(workload, plan.runners), are_shares_of(workload, plan, shares)
+  require workload.split_by == :file, is_unambiguous(workload)
+  claim every test in workload.tests {
+    any share in shares {
+      any entry in share.listed() { runs(workload, entry, test) }
+    }
+  }
+
+  claim every test in workload.tests {
+    every i, one in shares {
+      every j, other in shares {
+        every turn, entry in one.listed() {
+          every other_turn, other_entry in other.listed() {
+            if runs(workload, entry, test) and runs(workload, other_entry, test) {
+              i == j and turn == other_turn
+            }
+          }
+        }
+      }
+    }
+  }
+
+  // A runner's entries run just the tests that its load and its setups were counted for.
+  claim every index, share in shares {
+    every entry in share.listed() {
+      (any test in workload.tests { runs(workload, entry, test) })
+        and every at, test in workload.tests {
+          if runs(workload, entry, test) { plan.runners[index].tests.has(at) }
+        }
+    }
+  }
+
+  claim every share in shares {
+    every turn, entry in share.listed() {
+      every earlier in workload.tests {
+        every later in workload.tests {
+          if runs(workload, entry, later)
+              and workload.links.has(Link { earlier: earlier.name, later: later.name }) {
+            any before in 0..turn { runs(workload, share.listed()[before], earlier) }
+          }
+        }
+      }
+    }
+  }
+
+  prove every index, share in shares {
+    every place in 0..share.listed().size {
+      is_safe_entry(workload, plan.runners[index], share.listed(), place)
+    }
+  } by {
+    entry_is_safe(workload, plan.runners, index, share.listed(), place)
   }
 }
 

@@ -29,7 +29,11 @@ pub fn depths(links: [Link]) -> Depths? {
 
 // Links between files may go round in a circle. The files that lead to each other make a knot, and
 // any other is a knot by itself. A file is tangled if it leads back to itself.
-pub type Knots { by_name: Map<Text, Text>, depths: Depths = Depths {}, tangled: Set<Text> = Set() }
+pub type Knots {
+  by_name: Map<Text, Text> = Map(),
+  depths: Depths = Depths {},
+  tangled: Set<Text> = Set(),
+}
 
 // A knot goes by the name of one of its files.
 pub fn Knots.of(self, name: Str) -> Text { @by_name.get(name) else name }
@@ -47,23 +51,17 @@ pub fn knots(links: [Link]) -> Knots {
     }
   }
 
-  var knots = Knots { by_name: Map() }
+  var knots = Knots {}
   edges = links.map(link => (link.earlier, link.later))
   for names in graph.strongly_connected_components(links.map(link => link.earlier), edges) {
     for name in names { knots.by_name[name] = names[0] }
   }
 
-  var between = List<Link>()
-  for link in links {
-    (earlier, later) = (knots.of(link.earlier), knots.of(link.later))
-    if earlier == later {
-      knots.tangled.add(link.earlier)
-      knots.tangled.add(link.later)
-    } else {
-      between.push(Link { earlier, later })
-    }
-  }
-
+  inside = links.filter(link => knots.of(link.earlier) == knots.of(link.later))
+  between = links
+    .filter(link => knots.of(link.earlier) != knots.of(link.later))
+    .map(link => Link { earlier: knots.of(link.earlier), later: knots.of(link.later) })
+  knots.tangled = Set.of(inside.map(link => link.earlier) + inside.map(link => link.later))
   knots.depths = depths(between) else panic("every circle is inside one knot")
   knots
 }

@@ -43,6 +43,7 @@ pub spec fn keeps_the_rules(workload: Workload, runners: [Runner]) -> Bool {
   runs_every_test(workload, runners)
     and runs_nothing_else(workload, runners)
     and runs_nothing_twice(runners)
+    and keeps_running_order(runners)
     and keeps_files_whole(workload, runners)
     and keeps_links(workload, runners)
     and keeps_pins(workload, runners)
@@ -65,6 +66,14 @@ pub spec fn runs_nothing_twice(runners: [Runner]) -> Bool {
   every i, one in runners {
     has_no_repeats(one.tests) and every j, other in runners {
       i == j or every test in one.tests { not other.tests.has(test) }
+    }
+  }
+}
+
+pub spec fn keeps_running_order(runners: [Runner]) -> Bool {
+  every runner in runners {
+    every later in 0..runner.tests.size {
+      every earlier in 0..later { runner.tests[earlier] < runner.tests[later] }
     }
   }
 }

@@ -55,12 +55,22 @@ pub type Workload {
       }
     }
   }
+  // A unit that isn't tangled comes, all of it, after whatever any of its tests depends on.
+  claim every i, one in @tests {
+    every other in @tests {
+      if @links.has(Link { earlier: one.name, later: other.name }) and not other.is_tangled {
+        every k, mate in @tests { mate.unit != other.unit or i < k }
+      }
+    }
+  }
   claim every test in @tests {
     test.unit == if @split_by == :file { test.file } else { test.name }
   }
   claim every one in @tests {
     every other in @tests {
-      if one.unit == other.unit { one.leader == other.leader }
+      if one.unit == other.unit {
+        one.leader == other.leader and one.is_tangled == other.is_tangled
+      }
     }
   }
   claim every one in @tests {
@@ -88,9 +98,7 @@ pub fn Workload.new(suite: Suite) -> Workload {
   (links, unit_links) = (links_of(suite.chains), suite.unit_links())
   (leaders, knots) = (ordering.leaders(unit_links), ordering.knots(unit_links))
   medians = Medians(suite.runs)
-  described = suite.test_names()
-    .keys()
-    .map(name => describe(suite, name, leaders, knots, medians))
+  described = suite.test_names().keys().map(name => describe(suite, name, leaders, knots, medians))
   tests = in_running_order(described, links, knots)
   run_names = suite.runs.map(run => run.name)
   timed_counts =
@@ -152,6 +160,16 @@ pub spec fn is_forecast_from(suite: Suite, timed: [Timed], test: Test) -> Bool {
 // those in a knot. A file's own name has no say, so a file with one test goes where that test
 // would.
 fn in_running_order(take tests: List<Test>, links: [Link], knots: Knots) -> List<Test> {
+  claim is_permutation(result, old tests)
+  claim every i, one in result {
+    every j, other in result {
+      is_shallower = knots.depth_of(one.unit) < knots.depth_of(other.unit)
+      is_next_in_knot = knots.of(one.unit) == knots.of(other.unit)
+        and links.has(Link { earlier: one.name, later: other.name })
+      if one.leader == other.leader and (is_shallower or is_next_in_knot) { i < j }
+    }
+  }
+
   depths = ordering.depths(links) else panic("a suite's chains never make a circle")
   var first_names = Map<Text, Text>(), arrivals = Map<Text, Int>()
   for at, test in tests {
@@ -172,7 +190,8 @@ fn in_running_order(take tests: List<Test>, links: [Link], knots: Knots) -> List
 
 fn describe(suite: Suite, name: Str, leaders: Leaders, knots: Knots, medians: Medians) -> Test {
   claim result.name == name and is_true_to(suite, result)
-  claim result.leader == leaders.of(result.unit) and result.is_tangled == knots.is_tangled(result.unit)
+  claim result.leader == leaders.of(result.unit)
+    and result.is_tangled == knots.is_tangled(result.unit)
   claim is_forecast_from(suite, medians.timed, result)
 
   unit = suite.unit_of(name)

@@ -1,5 +1,7 @@
 import test_tabs { BrowserTab, css, open_tab }
-import ../helpers { figures, open_pasted, open_with, run_of, same_named_report, small_suite, totals }
+import ../helpers {
+  figures, open_pasted, open_with, run_of, same_named_report, small_suite, totals,
+}
 
 with test_tabs
 

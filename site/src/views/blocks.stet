@@ -129,7 +129,8 @@ fn without_folder(file: Str) -> Str {
   if file.cut_last('/').1 is some(name) and not name.is_empty() { name } else { file }
 }
 
-expect ["spec/cart.rb", "Mail", "GET /"].map(file => without_folder(file)) == ["cart.rb", "Mail", "GET /"]
+expect ["spec/cart.rb", "Mail", "GET /"].map(file => without_folder(file))
+  == ["cart.rb", "Mail", "GET /"]
 
 // These tests all have the same setups, and either all or none of them are estimates.
 view ShortTests(first: Test, count: Int, time: Int) {

@@ -37,7 +37,9 @@ pub view Chart() {
         </div>
       }
       // An element that changes its place among the others would jump instead of gliding.
-      for block in @blocks.sorted_by(block => block.id) { <BlockView block={block} axis={@axis} is_crowded={@is_crowded}/> }
+      for block in @blocks.sorted_by(block => block.id) {
+        <BlockView block={block} axis={@axis} is_crowded={@is_crowded}/>
+      }
     </div>
   </div>
 }
