@@ -45,6 +45,7 @@ fn lines_for(shares: [Share]) -> List<Text> {
 
   var lines = List<Text>()
   for at, share in shares {
+    // The lines so far read back as the shares so far.
     invariant lists(sections_in(lines), shares[..at])
 
     spec above = sections_in(lines)
