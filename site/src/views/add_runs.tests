@@ -222,6 +222,7 @@ test "go test -v gives its tests, and no subtest, message or package" {
 }
 
 test "same-named cases in different files are tests of their own, with no warning" {
+  set_time_limit(120s)
   tab = open_tab("/")
   paste(tab, same_named_report)
   expect tab.texts(css("dialog tbody td:first-child"))

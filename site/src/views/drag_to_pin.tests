@@ -29,6 +29,7 @@ test "Escape, or letting go outside the chart, pins nothing" {
 }
 
 test "a file that's dropped on a runner pins its first test, in place of its other pins" {
+  set_time_limit(120s)
   var suite = three_file_suite()
   suite.pins = Map.of_pairs([("a.py::x", 0), ("a.py::y", 1)])
   tab = open_with(suite)

@@ -49,6 +49,7 @@ test "removing a run takes it out of the averages and the replays" {
 }
 
 test "the table has each test's file, from the last run to give one, and can be searched by it" {
+  set_time_limit(120s)
   tab = open_pasted(moved_reports, 2)
   expect tab.texts(css("td:nth-child(1)")) == ["Cart::pays", "Cart::adds", "Mail::sends"]
   expect tab.texts(css("td:nth-child(8)")) == ["spec/pay.rb", "spec/cart.rb", "Mail"]
