@@ -18,6 +18,8 @@ pub data Test {
   leader: Text,
   // Whether orders lead from its unit back to that unit, as they only can from a file.
   is_tangled: Bool,
+  // Files that lead to each other share a knot, and any other unit is a knot by itself.
+  knot: Text,
   pin: RunnerIndex?,
 }
 
@@ -210,6 +212,7 @@ fn describe(suite: Suite, name: Str, leaders: Leaders, knots: Knots, medians: Me
     setups,
     leader: leaders.of(unit),
     is_tangled: knots.is_tangled(unit),
+    knot: knots.of(unit),
     pin: suite.pins.get(name),
   }
 }
