@@ -4,6 +4,7 @@ import ./entries { are_entries_of, entries_of, entry_is_safe, is_safe_entry, is_
 import ./ordering { Link }
 import ./plain_list
 import ./plan { Plan, Runner, keeps_the_rules }
+import ./slowest_first
 import ./workload { Workload }
 
 pub table Format | label: Str   | file_name: Str {
@@ -11,7 +12,8 @@ pub table Format | label: Str   | file_name: Str {
   json           | "JSON"       | "split.json"
 }
 
-// One runner's share, by name and in running order. It has `entries` only if the split is by file.
+// One runner's share, by name and in the order to run it. It has `entries` only if the split is by
+// file.
 pub data Share { runner: Int, setups: List<Text>, tests: List<Text>, entries: List<Text>? }
 Share is Json
 
@@ -20,12 +22,19 @@ pub fn Share.listed(self) -> [Text] {
   if @entries is some(entries) { entries } else { @tests }
 }
 
-pub fn write(workload: Workload, plan: Plan, format: Format) -> Text {
-  claim any shares: List<Share> {
-    are_shares_of(workload, plan, shares) and reads_as(result, format, shares)
+pub fn write(
+  workload: Workload,
+  plan: Plan,
+  format: Format,
+  is_slowest_first: Bool = false,
+) -> Text {
+  claim any runners: List<Runner> {
+    are_in_export_order(workload, plan, is_slowest_first, runners) and any shares: List<Share> {
+      are_shares_of(workload, runners, shares) and reads_as(result, format, shares)
+    }
   }
 
-  shares = shares_of(workload, plan)
+  shares = shares_of(workload, in_export_order(workload, plan, is_slowest_first))
   match format {
     :text => plain_list.write(shares)
     :json => json.pretty(json.encode(shares))
@@ -39,8 +48,25 @@ pub spec fn reads_as(text: Str, format: Format, shares: List<Share>) -> Bool {
   }
 }
 
-pub spec fn are_shares_of(workload: Workload, plan: Plan, shares: [Share]) -> Bool {
-  shares.size == plan.runners.size and every index, runner in plan.runners {
+// Each runner keeps its own tests and setups, and only the order of its tests may change.
+pub spec fn are_in_export_order(
+  workload: Workload,
+  plan: Plan,
+  is_slowest_first: Bool,
+  runners: [Runner],
+) -> Bool {
+  runners.size == plan.runners.size and every index, planned in plan.runners {
+    runners[index].setups == planned.setups
+      and if is_slowest_first {
+        is_permutation(runners[index].tests, planned.tests)
+      } else {
+        runners[index].tests == planned.tests
+      }
+  }
+}
+
+pub spec fn are_shares_of(workload: Workload, runners: [Runner], shares: [Share]) -> Bool {
+  shares.size == runners.size and every index, runner in runners {
     shares[index].runner == index + 1 and shares[index].is_of(workload, runner)
   }
 }
@@ -61,7 +87,7 @@ pub spec fn Share.is_of(self, workload: Workload, runner: Runner) -> Bool {
 // CI goes by names alone. By those, it skips no test, repeats none, is given none that the suite
 // lacks, and never runs one before those that it depends on.
 pub proof fn is_safe_to_follow(workload: Workload, plan: Plan, shares: [Share]) {
-  require keeps_the_rules(workload, plan.runners), are_shares_of(workload, plan, shares)
+  require keeps_the_rules(workload, plan.runners), are_shares_of(workload, plan.runners, shares)
   claim every test in workload.tests {
     any share in shares { share.tests.has(test.name) }
   }
@@ -96,7 +122,7 @@ pub proof fn is_safe_to_follow(workload: Workload, plan: Plan, shares: [Share]) 
 // The same holds of the entries, whatever order a file runs its own tests in, unless the dialog has
 // warned of a name that may mean a test or a file.
 pub proof fn entries_are_safe_to_follow(workload: Workload, plan: Plan, shares: [Share]) {
-  require keeps_the_rules(workload, plan.runners), are_shares_of(workload, plan, shares)
+  require keeps_the_rules(workload, plan.runners), are_shares_of(workload, plan.runners, shares)
   require workload.split_by == :file, is_unambiguous(workload)
   claim every test in workload.tests {
     any share in shares {
@@ -150,17 +176,23 @@ pub proof fn entries_are_safe_to_follow(workload: Workload, plan: Plan, shares: 
   }
 }
 
-pub fn shares_of(workload: Workload, plan: Plan) -> List<Share> {
-  claim are_shares_of(workload, plan, result)
+fn in_export_order(workload: Workload, plan: Plan, is_slowest_first: Bool) -> List<Runner> {
+  claim are_in_export_order(workload, plan, is_slowest_first, result)
 
-  List.filled_by(plan.runners.size, index => Share {
+  if not is_slowest_first { return plan.runners }
+  plan.runners.map(runner => Runner {
+    ..runner,
+    tests: slowest_first.sorted(workload, runner.tests),
+  })
+}
+
+pub fn shares_of(workload: Workload, runners: [Runner]) -> List<Share> {
+  claim are_shares_of(workload, runners, result)
+
+  List.filled_by(runners.size, index => Share {
     runner: index + 1,
-    setups: plan.runners[index].setups.map(at => workload.setups[at].name),
-    tests: plan.runners[index].tests.map(at => workload.tests[at].name),
-    entries: if workload.split_by == :file {
-      entries_of(workload, plan.runners[index])
-    } else {
-      none
-    },
+    setups: runners[index].setups.map(at => workload.setups[at].name),
+    tests: runners[index].tests.map(at => workload.tests[at].name),
+    entries: if workload.split_by == :file { entries_of(workload, runners[index]) } else { none },
   })
 }

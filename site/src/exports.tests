@@ -2,7 +2,7 @@ import ./entries { ambiguous_tests, tangled_files }
 import ./helpers { Few, Letter, Source, Step, filed_suite, files_after }
 import ./pasted
 import ./search
-import ./suite { Setup, Suite, links_of }
+import ./suite { Setup, SplitBy, Suite, links_of }
 
 // Each of these means something in one form or the other.
 table Odd     | text: Str {
@@ -129,12 +129,14 @@ test "following an export by File runs each test once and in order, and a file i
   steps: List<Step>,
   orders: List<(Letter, Letter)>,
   count: Few,
+  is_slowest_first: Bool,
 ) {
   suite = filed_suite(files, steps + orders.map(((earlier, later)) => Step.link(earlier, later)))
   workload = Workload(suite)
   plan = search.split(workload, count, :off)
-  lists = names_in(write(workload, plan, :text))
-  jobs = json.decode<List<FileJob>>(write(workload, plan, :json))
+  lists = names_in(write(workload, plan, :text, is_slowest_first: is_slowest_first))
+  jobs =
+    json.decode<List<FileJob>>(write(workload, plan, :json, is_slowest_first: is_slowest_first))
   expect jobs.map(job => job.entries) == lists and ambiguous_tests(workload).is_empty()
 
   // Each test's runner, and the turn of the name that runs it. A file's tests share one turn.
@@ -172,4 +174,35 @@ test "a file that only lies between two circles is listed whole" {
   workload = Workload(Suite { chains, split_by: :file })
   expect names_in(write(workload, Plan(workload, 1, Map()), :text))
     == [["z::2", "z::1", "m", "b::1", "a::1", "b::2"]]
+}
+
+test "slowest first, each runner has the names and the heading that it had, and keeps every order" (
+  files: List<(Letter, Source)>,
+  steps: List<Step>,
+  orders: List<(Letter, Letter)>,
+  count: Few,
+  split_by: SplitBy,
+) {
+  filed = filed_suite(files, steps + orders.map(((earlier, later)) => Step.link(earlier, later)))
+  workload = Workload(Suite { ..filed, split_by })
+  plan = search.split(workload, count, :off)
+  (before, after) =
+    (write(workload, plan, :text), write(workload, plan, :text, is_slowest_first: true))
+  expect after.lines().filter(line => line.starts_with("#"))
+    == before.lines().filter(line => line.starts_with("#"))
+  expect names_in(after).map(names => names.sorted())
+    == names_in(before).map(names => names.sorted())
+
+  shares = json.decode<List<Share>>(write(workload, plan, :json, is_slowest_first: true))
+  for index, share in json.decode<List<Share>>(write(workload, plan, :json)) {
+    expect shares[index].listed() == names_in(after)[index]
+    expect shares[index].tests.sorted() == share.tests.sorted()
+      and shares[index].setups == share.setups
+  }
+
+  for link in links_of(filed.chains) {
+    expect shares.any(
+      share => share.tests.find(link.later) is some(turn) and share.tests[..turn].has(link.earlier)
+    )
+  }
 }

@@ -85,6 +85,8 @@ pub data Suite {
   split_by: SplitBy = :test,
   caution: Caution = :normal,
   tolerance: Tolerance = 20,
+  // This only orders the export, and has no say in the split.
+  is_slowest_first: Bool = false,
   is_example: Bool = false,
 }
 

@@ -20,8 +20,14 @@ pub view Export() {
 view ExportDialog(on.close) {
   var format = Format.text
 
-  live text = exports.write(session.workload, session.chosen.plan, @format)
-  live shares = exports.shares_of(session.workload, session.chosen.plan)
+  live is_slowest_first = session.suite.is_slowest_first
+  live text = exports.write(
+    session.workload,
+    session.chosen.plan,
+    @format,
+    is_slowest_first: @is_slowest_first,
+  )
+  live shares = exports.shares_of(session.workload, session.chosen.plan.runners)
 
   <dialog.Dialog class="roomy" aria-label="Export the split" on.close={on.close()}>
     <div class="stack">
@@ -32,6 +38,19 @@ view ExportDialog(on.close) {
           :file => "Each runner's files are in running order. A file that's written later won't be here, so add it and export again."
         }
       </p>
+      <label>
+        <input
+          type="checkbox"
+          checked={@is_slowest_first}
+          on.change={session.change(it => it.is_slowest_first = checked)}
+        />
+        "Slowest first"
+      </label>
+      if not session.workload.links.is_empty() {
+        <p class="muted">
+          "Your required orders hold either way, so whatever a slow test depends on comes before it."
+        </p>
+      }
       <tabs.Tabs
         id="formats"
         aria-label="Format"

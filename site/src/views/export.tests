@@ -1,9 +1,11 @@
 import json { Json }
 import test_tabs { BrowserTab, css, open_tab }
 import ../helpers {
-  moved_reports, open_pasted, open_with, same_named_report, small_suite, three_file_suite, totals,
+  figures, moved_reports, open_pasted, open_with, same_named_report, small_suite, three_file_suite,
+  totals,
 }
-import ../suite { Suite }
+import ../pasted
+import ../suite { Setup, Suite }
 
 test "both exports have each runner's tests in their required order" with test_tabs {
   tab = open_with(Suite { ..small_suite(), chains: [["db/query", "db/load"]] })
@@ -133,6 +135,7 @@ test "a suite that was saved earlier opens on Test, with the exports that it had
   tab.reload()
   expect tab.value("Split by") == "test"
   for label in ["Export", "Download", "JSON", "Download"] { tab.click(label) }
+  expect not tab.is_checked("Slowest first")
   [list, encoded] = tab.downloads() else panic("there should be two files")
   expect list.text()
     == "# Runner 1, with Database\nb.py::x\nc.js\na.py::y\n\n"
@@ -141,4 +144,134 @@ test "a suite that was saved earlier opens on Test, with the exports that it had
     == `[{"runner":1,"setups":["Database"],"tests":["b.py::x","c.js","a.py::y"]},`
       + `{"runner":2,"setups":[],"tests":["b.py::K::y","b.py::new"]},`
       + `{"runner":3,"setups":["Database"],"tests":["Cart::adds","a.py::x"]}]`
+}
+
+const uneven_files = """
+  a.py::x 10s
+  a.py::y 40s
+  b.py::x 30s
+  b.py::y 30s
+  c.js 55s
+  """
+
+fn suite_from(paste: Str) -> Suite {
+  var suite = Suite { runner_count: 1 }
+  for run in pasted.read(paste).runs { suite.add_run(run) }
+  suite
+}
+
+fn switch_slowest_first(tab: BrowserTab) {
+  for label in ["Export", "Slowest first", "Close"] { tab.click(label) }
+}
+
+// The list, and the JSON without its spaces.
+fn downloaded(tab: BrowserTab) -> (Text, Text) {
+  for label in ["Export", "Download", "JSON", "Download", "Close"] { tab.click(label) }
+  [.., list, encoded] = tab.downloads() else panic("there should be two files")
+  (list.text(), encoded.text().replace(" ", "").replace("\n", ""))
+}
+
+test "Slowest first orders both exports, is kept after a reload, and can be unticked"
+    with test_tabs {
+  set_time_limit(120s)
+  tab = open_pasted(uneven_files, 1)
+  before = downloaded(tab)
+  expect before.0 == "# Runner 1\na.py::x\na.py::y\nb.py::x\nb.py::y\nc.js\n"
+  expect figures(tab)[0] == "2m 45s"
+
+  switch_slowest_first(tab)
+  after = downloaded(tab)
+  expect after.0 == "# Runner 1\nc.js\na.py::y\nb.py::x\nb.py::y\na.py::x\n"
+  expect after.1
+    == `[{"runner":1,"setups":[],"tests":["c.js","a.py::y","b.py::x","b.py::y","a.py::x"]}]`
+  expect figures(tab)[0] == "2m 45s"
+
+  tab.reload()
+  expect downloaded(tab) == after
+  tab.click("Export")
+  expect tab.is_checked("Slowest first")
+  tab.click("Slowest first")
+  tab.click("Close")
+  expect downloaded(tab) == before
+}
+
+test "what's shown and copied follows the box at once" with test_tabs {
+  tab = open_with(suite_from(uneven_files))
+  tab.click("Export")
+  tab.click(each("Plain list", "JSON"))
+  for label in ["Slowest first", "Copy code", "Download"] { tab.click(label) }
+  text = tab.downloads()[0].text()
+  expect text.find_bytes("c.js") is some(at) and not text[..at].contains(".py")
+  expect tab.copied() == text
+  expect tab.texts(css("dialog pre"))[0].words().list() == text.words().list()
+}
+
+test "ticking the box changes nothing else on the page, and Undo takes it back" with test_tabs {
+  tab = open_tab("/")
+  (page, before) = (tab.texts(css("main")), downloaded(tab))
+  switch_slowest_first(tab)
+  expect tab.texts(css("main")) == page and downloaded(tab) != before
+  tab.click("Undo")
+  expect downloaded(tab) == before
+}
+
+test "by File, the slowest files come first, and the JSON's tests follow them" with test_tabs {
+  tab = open_with(Suite { ..suite_from(uneven_files), split_by: :file })
+  switch_slowest_first(tab)
+  expect downloaded(tab)
+    == (
+      "# Runner 1\nb.py\nc.js\na.py\n",
+      `[{"runner":1,"setups":[],"tests":["b.py::x","b.py::y","c.js","a.py::x","a.py::y"],`
+        + `"entries":["b.py","c.js","a.py"]}]`,
+    )
+}
+
+test "each runner's files are sorted by themselves, and an idle one has just its heading"
+    with test_tabs {
+  tab = open_with(Suite { ..suite_from(uneven_files), split_by: :file, runner_count: 2 })
+  expect exported(tab).0 == [["b.py"], ["a.py", "c.js"]] and figures(tab)[0] == "1m 45s"
+  switch_slowest_first(tab)
+  expect exported(tab).0 == [["b.py"], ["c.js", "a.py"]] and figures(tab)[0] == "1m 45s"
+  for _ in 0..2 { tab.click("One runner more") }
+  expect downloaded(tab).0
+    == "# Runner 1\nb.py\n\n# Runner 2\nc.js\n\n# Runner 3\na.py\n\n# Runner 4\n"
+}
+
+test "an estimate counts toward the slowest, and a setup doesn't" with test_tabs {
+  tab = open_with(Suite {
+    ..suite_from(uneven_files),
+    added: Map.of_pairs([("a.py::new", none)]),
+    setups: [Setup { name: "Database", cost: 60_000, patterns: ["b.py::*"] }],
+  })
+
+  switch_slowest_first(tab)
+  expect downloaded(tab).0
+    == "# Runner 1, with Database\nc.js\na.py::new\na.py::y\nb.py::x\nb.py::y\na.py::x\n"
+  tab.type("Split by", "File")
+  expect exported(tab).0 == [["a.py", "b.py", "c.js"]]
+}
+
+test "the slowest go by their exact averages, whichever run is picked" with test_tabs {
+  paste = "# Mon\np 10s\nq 30s\nr 61.2s\ns 61.4s\n# Tue\np 40s\nq 30s\nr 61.2s\ns 61.4s"
+  tab = open_with(suite_from(paste))
+  switch_slowest_first(tab)
+  expect downloaded(tab).0 == "# Runner 1\ns\nr\nq\np\n"
+  tab.click(css(".run-name", text: "Tue"))
+  expect tab.is_visible("Back to averages") and downloaded(tab).0 == "# Runner 1\ns\nr\nq\np\n"
+}
+
+test "a required order outranks Slowest first, and the dialog says so" with test_tabs {
+  note = "Your required orders hold either way, so whatever a slow test depends on comes before it."
+  free = open_with(Suite { ..suite_from(uneven_files), is_slowest_first: true })
+  free.click("Export")
+  expect not free.is_visible(note)
+
+  tab = open_with(Suite { ..suite_from(uneven_files), chains: [["a.py::x", "c.js"]] })
+  tab.click("Export")
+  tab.click("Slowest first")
+  expect tab.is_visible(note)
+  tab.click("Close")
+  expect downloaded(tab).0 == "# Runner 1\na.py::x\nc.js\na.py::y\nb.py::x\nb.py::y\n"
+  tab.type("Split by", "File")
+  expect exported(tab).0 == [["b.py", "a.py", "c.js"]]
 }
