@@ -2,7 +2,7 @@
 part proofs/entries
 
 import ./ordering { Link }
-import ./plan { Runner, keeps_the_rules }
+import ./plan { Runner, can_be_followed }
 import ./workload { Test, Workload }
 
 // A test is run by way of its file, unless the file's name alone couldn't keep its orders.

@@ -3,8 +3,8 @@ import json { Json }
 import ./entries { are_entries_of, entries_of, entry_is_safe, is_safe_entry, is_unambiguous, runs }
 import ./ordering { Link }
 import ./plain_list
-import ./plan { Plan, Runner, keeps_the_rules }
-import ./slowest_first
+import ./plan { Plan, Runner, can_be_followed, keeps_the_rules }
+import ./slowest_first { is_safely_moved, stays_before }
 import ./workload { Workload }
 
 pub table Format | label: Str   | file_name: Str {
@@ -58,7 +58,7 @@ pub spec fn are_in_export_order(
   runners.size == plan.runners.size and every index, planned in plan.runners {
     runners[index].setups == planned.setups
       and if is_slowest_first {
-        is_permutation(runners[index].tests, planned.tests)
+        is_safely_moved(workload, planned.tests, runners[index].tests)
       } else {
         runners[index].tests == planned.tests
       }
@@ -84,10 +84,38 @@ pub spec fn Share.is_of(self, workload: Workload, runner: Runner) -> Bool {
     and every turn, at in runner.setups { workload.setups.get(at)?.name == @setups[turn] }
 }
 
+// So the two proofs below hold of every export, with Slowest first on or off.
+pub proof fn either_order_can_be_followed(
+  workload: Workload,
+  plan: Plan,
+  is_slowest_first: Bool,
+  runners: [Runner],
+) {
+  require keeps_the_rules(workload, plan.runners)
+  require are_in_export_order(workload, plan, is_slowest_first, runners)
+  claim can_be_followed(workload, runners)
+
+  if not is_slowest_first { return }
+  prove every index, runner in runners {
+    every turn, at in runner.tests {
+      every earlier, test in workload.tests {
+        every later, mate in workload.tests {
+          if workload.links.has(Link { earlier: test.name, later: mate.name })
+              and (later == at or (mate.unit == workload.tests[at].unit and not mate.is_tangled)) {
+            runner.tests[..turn].has(earlier)
+          }
+        }
+      }
+    }
+  } by {
+    stays_before(workload, plan.runners[index].tests, runner.tests, earlier, later, turn)
+  }
+}
+
 // CI goes by names alone. By those, it skips no test, repeats none, is given none that the suite
 // lacks, and never runs one before those that it depends on.
-pub proof fn is_safe_to_follow(workload: Workload, plan: Plan, shares: [Share]) {
-  require keeps_the_rules(workload, plan.runners), are_shares_of(workload, plan.runners, shares)
+pub proof fn is_safe_to_follow(workload: Workload, runners: [Runner], shares: [Share]) {
+  require can_be_followed(workload, runners), are_shares_of(workload, runners, shares)
   claim every test in workload.tests {
     any share in shares { share.tests.has(test.name) }
   }
@@ -121,8 +149,8 @@ pub proof fn is_safe_to_follow(workload: Workload, plan: Plan, shares: [Share]) 
 
 // The same holds of the entries, whatever order a file runs its own tests in, unless the dialog has
 // warned of a name that may mean a test or a file.
-pub proof fn entries_are_safe_to_follow(workload: Workload, plan: Plan, shares: [Share]) {
-  require keeps_the_rules(workload, plan.runners), are_shares_of(workload, plan.runners, shares)
+pub proof fn entries_are_safe_to_follow(workload: Workload, runners: [Runner], shares: [Share]) {
+  require can_be_followed(workload, runners), are_shares_of(workload, runners, shares)
   require workload.split_by == :file, is_unambiguous(workload)
   claim every test in workload.tests {
     any share in shares {
@@ -149,7 +177,7 @@ pub proof fn entries_are_safe_to_follow(workload: Workload, plan: Plan, shares: 
     every entry in share.listed() {
       (any test in workload.tests { runs(workload, entry, test) })
         and every at, test in workload.tests {
-          if runs(workload, entry, test) { plan.runners[index].tests.has(at) }
+          if runs(workload, entry, test) { runners[index].tests.has(at) }
         }
     }
   }
@@ -169,10 +197,10 @@ pub proof fn entries_are_safe_to_follow(workload: Workload, plan: Plan, shares: 
 
   prove every index, share in shares {
     every place in 0..share.listed().size {
-      is_safe_entry(workload, plan.runners[index], share.listed(), place)
+      is_safe_entry(workload, runners[index], share.listed(), place)
     }
   } by {
-    entry_is_safe(workload, plan.runners, index, share.listed(), place)
+    entry_is_safe(workload, runners, index, share.listed(), place)
   }
 }
 

@@ -50,6 +50,16 @@ pub spec fn keeps_the_rules(workload: Workload, runners: [Runner]) -> Bool {
     and every runner in runners { is_counted_rightly(workload, runner) }
 }
 
+// What CI relies on, in whichever order an export has each runner's tests.
+pub spec fn can_be_followed(workload: Workload, runners: [Runner]) -> Bool {
+  runs_every_test(workload, runners)
+    and runs_nothing_else(workload, runners)
+    and runs_nothing_twice(runners)
+    and keeps_files_whole(workload, runners)
+    and keeps_links(workload, runners)
+    and keeps_unit_links(workload, runners)
+}
+
 pub spec fn runs_every_test(workload: Workload, runners: [Runner]) -> Bool {
   every test in 0..workload.tests.size {
     any runner in runners { runner.tests.has(test) }
@@ -96,6 +106,23 @@ pub spec fn keeps_links(workload: Workload, runners: [Runner]) -> Bool {
       every earlier, test in workload.tests {
         if workload.links.has(Link { earlier: test.name, later: workload.tests[later].name }) {
           runner.tests[..turn].has(earlier)
+        }
+      }
+    }
+  }
+}
+
+// A unit that isn't tangled comes, all of it, after whatever any of its tests depends on.
+pub spec fn keeps_unit_links(workload: Workload, runners: [Runner]) -> Bool {
+  every runner in runners {
+    every turn, at in runner.tests {
+      every earlier, test in workload.tests {
+        every mate in workload.tests {
+          if mate.unit == workload.tests[at].unit
+              and not mate.is_tangled
+              and workload.links.has(Link { earlier: test.name, later: mate.name }) {
+            runner.tests[..turn].has(earlier)
+          }
         }
       }
     }

@@ -71,7 +71,7 @@ pub type Workload {
   claim every one in @tests {
     every other in @tests {
       if one.unit == other.unit {
-        one.leader == other.leader and one.is_tangled == other.is_tangled
+        one.leader == other.leader and one.is_tangled == other.is_tangled and one.knot == other.knot
       }
     }
   }
@@ -194,6 +194,7 @@ fn describe(suite: Suite, name: Str, leaders: Leaders, knots: Knots, medians: Me
   claim result.name == name and is_true_to(suite, result)
   claim result.leader == leaders.of(result.unit)
     and result.is_tangled == knots.is_tangled(result.unit)
+    and result.knot == knots.of(result.unit)
   claim is_forecast_from(suite, medians.timed, result)
 
   unit = suite.unit_of(name)

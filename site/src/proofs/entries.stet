@@ -39,7 +39,7 @@ pub proof fn entry_is_safe(
   entries: [Text],
   place: Int,
 ) {
-  require workload.split_by == :file, is_unambiguous(workload), keeps_the_rules(workload, runners)
+  require workload.split_by == :file, is_unambiguous(workload), can_be_followed(workload, runners)
   require 0 <= index < runners.size, are_entries_of(workload, runners[index], entries)
   require 0 <= place < entries.size
   claim is_safe_entry(workload, runners[index], entries, place)
