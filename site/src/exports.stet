@@ -4,7 +4,7 @@ import ./entries { are_entries_of, entries_of, entry_is_safe, is_safe_entry, is_
 import ./ordering { Link }
 import ./plain_list
 import ./plan { Plan, Runner, can_be_followed, keeps_the_rules }
-import ./slowest_first { is_safely_moved, stays_before }
+import ./slowest_first { has_slowest_first, is_safely_moved, keeps_knots_whole, stays_before }
 import ./workload { Workload }
 
 pub table Format | label: Str   | file_name: Str {
@@ -59,6 +59,8 @@ pub spec fn are_in_export_order(
     runners[index].setups == planned.setups
       and if is_slowest_first {
         is_safely_moved(workload, planned.tests, runners[index].tests)
+          and keeps_knots_whole(workload, runners[index].tests)
+          and has_slowest_first(workload, planned.tests, runners[index].tests)
       } else {
         runners[index].tests == planned.tests
       }

@@ -68,6 +68,7 @@ pub type Workload {
   claim every test in @tests {
     test.unit == if @split_by == :file { test.file } else { test.name }
   }
+  claim every test in @tests { @split_by == :file or test.knot == test.name }
   claim every one in @tests {
     every other in @tests {
       if one.unit == other.unit {
@@ -194,7 +195,7 @@ fn describe(suite: Suite, name: Str, leaders: Leaders, knots: Knots, medians: Me
   claim result.name == name and is_true_to(suite, result)
   claim result.leader == leaders.of(result.unit)
     and result.is_tangled == knots.is_tangled(result.unit)
-    and result.knot == knots.of(result.unit)
+  claim result.knot == if suite.split_by == :file { knots.of(result.unit) } else { name }
   claim is_forecast_from(suite, medians.timed, result)
 
   unit = suite.unit_of(name)
@@ -213,7 +214,7 @@ fn describe(suite: Suite, name: Str, leaders: Leaders, knots: Knots, medians: Me
     setups,
     leader: leaders.of(unit),
     is_tangled: knots.is_tangled(unit),
-    knot: knots.of(unit),
+    knot: if suite.split_by == :file { knots.of(unit) } else { name },
     pin: suite.pins.get(name),
   }
 }
