@@ -2,7 +2,7 @@
 part proofs/slowest_first
 
 import ./ordering { Link }
-import ./workload { Test, Workload }
+import ./workload { Workload }
 
 // `tests` are one runner's, as positions in the workload. A knot moves as one, and goes by its
 // slowest unit.
@@ -115,6 +115,7 @@ pub spec fn depends_on(workload: Workload, later: Int, earlier: Int) -> Bool {
   })
 }
 
+// The knots as they'd go if there were no orders.
 fn knots_by_time(workload: Workload, tests: [Int]) -> List<Text> {
   proved require are_in(workload, tests)
   claim result.all_distinct(knot => knot)
@@ -297,6 +298,7 @@ fn turns_for(wanted: [Text], links: [Link]) -> Map<Text, Int> {
       }
     }
 
+    // A knot is only passed over while something that depends on it is still waiting.
     invariant every i, first in wanted {
       every j, second in wanted {
         if i < j and turns.has(first) and (not turns.has(second) or turns[second] < turns[first]) {

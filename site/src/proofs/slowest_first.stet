@@ -17,9 +17,6 @@ pub proof fn stays_before(
     or (workload.tests[moved[turn]].unit == workload.tests[later].unit
       and not workload.tests[later].is_tangled)
   claim moved[..turn].has(earlier)
-
-  prove earlier < moved[turn] and share_a_knot(workload, later, moved[turn])
-  prove moved.has(earlier)
 }
 
 // What has_slowest_first comes to by Test: a test that nothing depends on is never before a slower
