@@ -230,3 +230,36 @@ test "same-named cases in different files are tests of their own, with no warnin
   expect tab.texts(css("dialog tbody td:last-child")) == ["20s", "10s", "5s"]
   expect tab.count(css("dialog .warning")) == 0
 }
+
+test "a case that was expected to fail keeps its time, and one that didn't run is an estimate" {
+  set_time_limit(120s)
+  report = """
+    <testsuite>
+    <testcase classname="t" name="slow" time="600"><skipped type="pytest.xfail"/></testcase>
+    <testcase classname="t" name="later" time="3"><skipped type="todo"/></testcase>
+    <testcase classname="t" name="a" time="2"/>
+    <testcase classname="t" name="unwritten" time="0.0004"><skipped type="todo"/></testcase>
+    <testcase classname="t" name="off" time="45"><skipped type="pytest.skip"/></testcase>
+    <testcase classname="t" name="b" time="0" status="skipped"/>
+    </testsuite>
+    """
+  tab = open_pasted(report, 1)
+  expect tab.texts(css("td:nth-child(1)"))
+    == ["t::slow", "t::b", "t::later", "t::off", "t::unwritten", "t::a"]
+  expect tab.texts(css("td:nth-child(2)"))
+    == ["10m 00s", "est. 3s", "3s", "est. 3s", "est. 3s", "2s"]
+  expect figures(tab)[0] == "10m 14s"
+}
+
+test "a case with an error counts toward its average only if it got going" {
+  set_time_limit(120s)
+  reports = """
+    # Mon
+    <testsuite><testcase name="a" time="600"/><testcase name="b" time="5"/></testsuite>
+    # Tue
+    <testsuite><testcase name="a" time="0"><error/></testcase><testcase name="b" time="7"><error/></testcase></testsuite>
+    """
+  tab = open_pasted(reports, 1)
+  expect tab.texts(css("td:nth-child(2)")) == ["10m 00s", "6s"]
+  expect figures(tab)[0] == "10m 06s"
+}
