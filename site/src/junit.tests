@@ -83,6 +83,56 @@ test "each case has its own time, or none if it wasn't run, whatever is around i
   expect read(report) == expected
 }
 
+table Status | attribute: Str      | has_run: Bool {
+  unsaid     | ""                  | true
+  run        | "status='run'"      | true
+  skipped    | "status='skipped'"  | false
+  not_run    | "status='notrun'"   | false
+  disabled   | "status='disabled'" | false
+}
+
+// `is_real` says whether it's a millisecond or more, before it's rounded.
+table Clocked | attribute: Str   | millis: Millis? | is_real: Bool {
+  missing     | ""               | none            | false
+  zero        | "time='0'"       | 1               | false
+  tiny        | "time='4e-04'"   | 1               | false
+  nearly      | "time='0,00099'" | 1               | false
+  least       | "time='0.001'"   | 1               | true
+  long        | "time='600'"     | 600_000         | true
+}
+
+type Sign = nothing | did_not_run | may_have_run
+
+table Child  | xml: Str                                         | sign: Sign {
+  failure    | "<failure type='todo'/>"                         | :nothing
+  lookalike  | "<errors/><rerunError/>"                         | :nothing
+  quoted     | "<![CDATA[<error/><skipped/>]]>"                 | :nothing
+  skip       | "<skipped/><failure type='todo'/>"               | :did_not_run
+  typed_skip | "<skipped type='pytest.skip' message='todo'/>"   | :did_not_run
+  xfail      | "<skipped message='a > b' type='pytest.xfail'/>" | :may_have_run
+  todo       | "<skipped\ntype='todo'>soon</skipped>"           | :may_have_run
+  error      | "<error message='no database'>trace</error>"     | :may_have_run
+}
+
+test "a case is timed just when it ran, which takes a millisecond if it may never have started" (
+  drawn: List<(Status, Clocked, List<Child>)>,
+) {
+  var report = "", expected = List<Case>()
+  for at, (status, clocked, children) in drawn {
+    inside = children.map(child => child.xml).join("")
+    report.add("<testcase name='t{at}' {status.attribute} {clocked.attribute}>{inside}</testcase>")
+    report.add("<error/>")  // This one is the suite's.
+
+    signs = children.map(child => child.sign)
+    has_run = status.has_run
+      and not signs.has(:did_not_run)
+      and (clocked.is_real or not signs.has(:may_have_run))
+    expected.push(Case { name: "t{at}", time: if has_run { clocked.millis } else { none } })
+  }
+
+  expect read(report) == expected
+}
+
 type Named = missing | empty | one | two
 type Tag = open(Named) | empty_suite(Named) | close | case(Named) | quoted_suite
 
