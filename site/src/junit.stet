@@ -2,7 +2,7 @@
 // as much of XML as that takes.
 import ./durations { Millis }
 
-// A case that was skipped has no time, though reports give it one of zero.
+// A case that didn't run has no time, though reports give it one of zero.
 pub data Case { name: Text, time: Millis?, file: Text? = none }
 
 const name_ends = ascii_set(" \t\r\n/>")
@@ -28,16 +28,20 @@ pub type Reader { open_suites: List<Text?> = [] }
 pub fn Reader.new() -> Reader { Reader {} }
 
 pub fn Reader.read(edit self, part: Str) -> List<Case> {
-  var cases = List<Case>(), rest = part, is_in_case = false
+  var cases = List<Case>(), rest = part
+  var open_case: Str? = none
   while next_tag(rest) is some(markup) {
     rest = markup
     match markup.cut_in(name_ends).0 {
       "testcase" => {
-        is_in_case = false
-        cases.push(read_case(markup.trim_prefix("testcase"), @suite_file()) else continue)
-        is_in_case = stays_open(markup)
+        tag = markup.trim_prefix("testcase")
+        open_case = none
+        cases.push(read_case(tag, @suite_file()) else continue)
+        if stays_open(markup) { open_case = tag }
       }
-      "skipped" if is_in_case => cases[cases.size - 1].time = none
+      "skipped" | "error" if open_case is some(tag) => {
+        if is_plain_skip(markup) or not has_started(tag) { cases[cases.size - 1].time = none }
+      }
       "testsuite" if stays_open(markup) =>
         @open_suites.push(file_in(attributes(markup.trim_prefix("testsuite"))) else @suite_file())
 
@@ -46,7 +50,7 @@ pub fn Reader.read(edit self, part: Str) -> List<Case> {
         @open_suites.push(file_in(attributes(markup.trim_prefix("testsuites"))))
       "?xml" => @open_suites.clear()
       else => {
-        if markup.starts_with("/testcase") { is_in_case = false }
+        if markup.starts_with("/testcase") { open_case = none }
         if markup.starts_with("/testsuite") { _ = @open_suites.pop() }
       }
     }
@@ -163,19 +167,34 @@ fn read_case(tag: Str, suite_file: Text?) -> Case? {
   if not found.has("name") and tag_size(tag) is none { return none }
   name = try (found.get("name") else found.get("classname"))
   class = found.get("classname") else ""
-  is_skipped = (found.get("status") else "") is "notrun" | "disabled"
+  is_skipped = (found.get("status") else "") is "notrun" | "disabled" | "skipped"
   is_whole = class.is_empty() or class == name
   Case {
     name: if is_whole { name } else { "{class}::{name}" },
-    time: if is_skipped { none } else { read_seconds(found.get("time") else "") },
+    time: if is_skipped { none } else { time_in(found) },
     file: file_in(found) else suite_file,
   }
 }
 
+// pytest and Node report a test that's expected to fail as skipped, though they run it.
+fn is_plain_skip(markup: Str) -> Bool {
+  tag = markup.strip_prefix("skipped") else return false
+  (attributes(tag).get("type") else "") is not "pytest.xfail" | "todo"
+}
+
+// A case that has an error, or is expected to fail, may never have got going. Only its time tells.
+fn has_started(tag: Str) -> Bool {
+  seconds_in(attributes(tag)) is some(seconds) and seconds >= 0.001
+}
+
+fn time_in(found: Map<Text, Text>) -> Millis? {
+  durations.read((try seconds_in(found)).to_fixed(3))
+}
+
 // Some tools write "1,204.5", and some "1.2e-05".
-fn read_seconds(text: Str) -> Millis? {
-  seconds = try text.replace(",", if text.has('.') { "" } else { "." }).to_float()
-  durations.read(seconds.to_fixed(3))
+fn seconds_in(found: Map<Text, Text>) -> F64? {
+  text = try found.get("time")
+  text.replace(",", if text.has('.') { "" } else { "." }).to_float()
 }
 
 // Reads attributes as far as the end of the tag, which may not be the first > that follows.
