@@ -1,4 +1,5 @@
 import ./helpers { Letter, Source, Step, filed_suite, files_after, run_of }
+import ./pasted
 
 test "tests are in the order of their names, but a chain keeps its own" {
   workload = Workload(Suite {
@@ -56,4 +57,33 @@ test "by File, just the tests of one file or of linked files are grouped, and a 
       expect pinned.pins.get(other.name) == if is_grouped { none } else { other.pin }
     }
   }
+}
+
+test "a new test is estimated from its class, or else its file, its folder or the whole suite" {
+  runs = pasted.read("""
+    e2e/pay.py::TestCard::ok 60s
+    e2e/pay.py::TestBank::ok 40s
+    e2e/pay.py::TestBank::bad 50s
+    e2e/cart.py::adds 20s
+    e2e/cart.py::empties 30s
+    unit/m.py::a 2s
+    unit/m.py::b 2s
+    unit/m.py::c 2s
+    unit/m.py::d 2s
+    unit/m.py::e 2s
+    unit/m.py::f 2s
+    """).runs
+  (name, seconds) = each(
+    ("e2e/pay.py::TestCard::new", 60),
+    ("e2e/pay.py::TestCash::new", 50),
+    ("e2e/pay.py::test_new", 50),
+    ("e2e/pay.py::TestCard::ip[::1]", 50),
+    ("e2e/refund.py", 40),
+    ("e2e/ship.py::new", 40),
+    ("e2e/admin/x.py", 2),
+  )
+  suite = Suite { runs, added: Map.of_pairs([(name, none)]), split_by: each(SplitBy.test, :file) }
+  [found] = Workload(suite).tests.filter(test => test.name == name) else panic("it's there once")
+  expect found.forecast.expected == seconds * 1000
+  expect found.forecast.basis == if seconds == 2 { :whole_suite } else { :neighbors }
 }

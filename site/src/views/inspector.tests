@@ -1,5 +1,5 @@
 import test_tabs { css }
-import ../helpers { block, open_with, small_suite, style_of, totals }
+import ../helpers { block, figures, open_pasted, open_with, small_suite, style_of, totals }
 import ../suite { Suite }
 
 with test_tabs
@@ -38,6 +38,26 @@ test "an estimate is labeled and counted, and can be replaced by a guess" {
     expect totals(tab) == [total]
     expect tab.is_visible("Give a time such as 45s or 1m 30s.") == (guess is "soon" | "0")
   }
+}
+
+test "an estimate comes from the file that a report gave, by Test or by File" {
+  set_time_limit(120s)
+  report = """
+    <testsuite>
+    <testcase classname="Card" name="ok" file="spec/pay.rb" time="60"/>
+    <testcase classname="Cash" name="new" file="spec/pay.rb"><skipped/></testcase>
+    <testcase classname="M" name="a" file="unit/m.rb" time="2"/>
+    <testcase classname="M" name="b" file="unit/m.rb" time="2"/>
+    </testsuite>
+    """
+  tab = open_pasted(report, 1)
+  expect figures(tab)[0] == "2m 04s"
+  tab.type("Split by", "File")
+  expect figures(tab)[0] == "2m 04s"
+  tab.click(css("td button", text: "Cash::new"))
+  expect tab.texts(css(".about")) == [
+    "It has no history, so it's estimated at 1m 00s. That's the median of the timed tests in its folder or file.",
+  ]
 }
 
 test "a guess is kept however its dialog is closed" {
