@@ -1,5 +1,6 @@
 import ./helpers { Letter, Source, Step, filed_suite, files_after, run_of }
 import ./pasted
+import ./suite { Run }
 
 test "tests are in the order of their names, but a chain keeps its own" {
   workload = Workload(Suite {
@@ -86,4 +87,65 @@ test "a new test is estimated from its class, or else its file, its folder or th
   [found] = Workload(suite).tests.filter(test => test.name == name) else panic("it's there once")
   expect found.forecast.expected == seconds * 1000
   expect found.forecast.basis == if seconds == 2 { :whole_suite } else { :neighbors }
+}
+
+table Folder | prefix: Str {
+  bare       | ""
+  root       | "/"
+  e2e        | "e2e/"
+  admin      | "e2e/admin/"
+}
+
+// How a test is named. Only those that are `reported` have their file from a report.
+type Style = whole_file | in_file | in_class | with_address | reported_bare | reported_in_class
+
+data Drawn { folder: Folder, is_second_file: Bool, style: Style, is_timed: Bool }
+
+fn Drawn.file(self, number: Int) -> Text {
+  stem = if @style == :whole_file { "t{number}" } else if @is_second_file { "b" } else { "a" }
+  "{@folder.prefix}{stem}.py"
+}
+
+// What's before the last :: of its name.
+fn Drawn.class(self, number: Int) -> Text? {
+  match @style {
+    :whole_file | :reported_bare => none
+    :in_file => @file(number)
+    :in_class => "{@file(number)}::K"
+    :with_address => "{@file(number)}::K::ip[a/b"
+    :reported_in_class => "e2e"
+  }
+}
+
+fn Drawn.name(self, number: Int) -> Text {
+  if @class(number) is some(class) { return "{class}::t{number}" }
+  if @style == :whole_file { @file(number) } else { "gets e2e/t{number}" }
+}
+
+test "an estimate is the median of the nearest timed tests, however they're named and filed" (
+  drawn: List<Drawn>,
+  split_by: SplitBy,
+) {
+  var run = Run { name: "one" }
+  for at, it in drawn {
+    run.times[it.name(at)] = if it.is_timed { (at + 1) * 1000 } else { none }
+    if it.style is :reported_bare | :reported_in_class { run.files[it.name(at)] = it.file(at) }
+  }
+
+  tests = Workload(Suite { runs: [run], split_by }).tests
+  timed = List.filled_by(drawn.size, at => at).filter(at => drawn[at].is_timed)
+  for at, it in drawn {
+    if it.is_timed { continue }
+    near = [
+      timed.filter(other => it.class(at) is not none and drawn[other].class(other) == it.class(at)),
+      timed.filter(other => drawn[other].file(other) == it.file(at)),
+      timed.filter(other => drawn[other].folder == it.folder),
+    ].first_where(group => not group.is_empty())
+    from = near else timed
+    found = tests.first_where(test => test.name == it.name(at)) else panic("every test is there")
+    expect found.forecast.expected
+      == (from.get(from.size / 2).map(middle => (middle + 1) * 1000) else 30_000)
+    expect (found.forecast.basis == :neighbors) == (near is not none)
+      and found.forecast.is_estimate()
+  }
 }
