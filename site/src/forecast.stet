@@ -1,6 +1,6 @@
 // Says how long each test is likely to take, and how far that can be trusted.
 import ./durations { Millis }
-import ./suite { Run }
+import ./suite { Suite }
 
 // The estimate for a test in a suite where nothing at all has been timed.
 const default_estimate: Millis = 30_000
@@ -29,12 +29,34 @@ pub fn Forecast.is_erratic(self) -> Bool {
   not @is_estimate() and @spread >= max(1000.0, F64(@expected) / 4.0)
 }
 
+// The groups that a test is in, from the nearest to the widest. Its class is its name up to the
+// last "::", if it has one. Files with no "/" share the folder `none`.
+pub data Place { class: Text?, file: Text, folder: Text? }
+
+pub fn place_of(name: Str, file: Str) -> Place {
+  claim result.file == file
+  claim is_before_last(result.class, name, "::") and is_before_last(result.folder, file, "/")
+
+  Place { class: before_last(name, "::"), file, folder: before_last(file, "/") }
+}
+
+pub spec fn is_before_last(start: Text?, text: Str, mark: Str) -> Bool {
+  found = start else return not text.contains(mark)
+  text.starts_with(found + mark) and not text.bytes[found.size + mark.size..].contains(mark)
+}
+
+fn before_last(text: Str, mark: Str) -> Text? {
+  (start, rest) = text.cut_last_text(mark)
+  if rest is none { none } else { start }
+}
+
 // A test that some run has timed.
-pub data Timed { name: Text, folder: Text, average: Millis }
+pub data Timed { name: Text, place: Place, average: Millis }
 
-pub fn timed_tests(runs: [Run]) -> List<Timed> {
-  claim are_the_timed_tests(runs, result)
+pub fn timed_tests(suite: Suite) -> List<Timed> {
+  claim are_the_timed_tests(suite, result)
 
+  runs = suite.runs
   var timed = List<Timed>()
   names = Set.of(runs.flat_map(run => run.times.keys()))
   prove every run in runs {
@@ -43,7 +65,7 @@ pub fn timed_tests(runs: [Run]) -> List<Timed> {
 
   for name in names {
     invariant timed.all_distinct(test => test.name)
-      and every test in timed { not _rest.has(test.name) and test.is_from(runs) }
+      and every test in timed { not _rest.has(test.name) and test.is_from(suite) }
     invariant every done in names {
       _rest.has(done)
         or (every run in runs { run.time_of(done) is none })
@@ -52,7 +74,11 @@ pub fn timed_tests(runs: [Run]) -> List<Timed> {
 
     times = runs.filter_map(run => run.time_of(name))
     if not times.is_empty() {
-      timed.push(Timed { name, folder: folder_of(name), average: average(times) })
+      timed.push(Timed {
+        name,
+        place: place_of(name, suite.file_of(name)),
+        average: average(times),
+      })
     }
   }
 
@@ -60,8 +86,8 @@ pub fn timed_tests(runs: [Run]) -> List<Timed> {
 }
 
 // Each timed test is there once, with its own average, however many runs timed it.
-pub spec fn are_the_timed_tests(runs: [Run], timed: [Timed]) -> Bool {
-  has_them_all = every run in runs {
+pub spec fn are_the_timed_tests(suite: Suite, timed: [Timed]) -> Bool {
+  has_them_all = every run in suite.runs {
     every name, time in run.times {
       time is none or any test in timed { test.name == name }
     }
@@ -69,57 +95,79 @@ pub spec fn are_the_timed_tests(runs: [Run], timed: [Timed]) -> Bool {
 
   has_them_all
     and timed.all_distinct(test => test.name)
-    and every test in timed { test.is_from(runs) }
+    and every test in timed { test.is_from(suite) }
 }
 
-pub spec fn Timed.is_from(self, runs: [Run]) -> Bool {
-  @folder == folder_of(@name) and is_average(runs.filter_map(run => run.time_of(@name)), @average)
+pub spec fn Timed.is_from(self, suite: Suite) -> Bool {
+  @place == place_of(@name, suite.file_of(@name))
+    and is_average(suite.runs.filter_map(run => run.time_of(@name)), @average)
 }
 
 // The typical times that estimates are taken from.
 pub type Medians {
   pub readonly timed: List<Timed>,
-  by_folder: Map<Text, Millis>,
-  overall: Millis?,
-  floor: Millis,
+  by_class: Map<Text?, Millis> = Map(),
+  by_file: Map<Text, Millis> = Map(),
+  by_folder: Map<Text?, Millis> = Map(),
+  overall: Millis? = none,
+  floor: Millis = highest_floor,
 }
-  claim every test in @timed { @by_folder.has(test.folder) }
+  claim every test in @timed {
+    @by_class.has(test.place.class)
+      and @by_file.has(test.place.file)
+      and @by_folder.has(test.place.folder)
+  }
+  claim every class, time in @by_class {
+    is_median(@timed.filter(test => test.place.class == class), time)
+  }
+  claim every file, time in @by_file {
+    is_median(@timed.filter(test => test.place.file == file), time)
+  }
   claim every folder, time in @by_folder {
-    is_median(@timed.filter(test => test.folder == folder), time)
+    is_median(@timed.filter(test => test.place.folder == folder), time)
   }
   claim if @overall is some(time) { is_median(@timed, time) } else { @timed.is_empty() }
   claim @timed.is_empty() or @floor == floor_for(@timed)
 
-pub fn Medians.new(runs: [Run]) -> Medians {
-  claim are_the_timed_tests(runs, result.timed)
+pub fn Medians.new(suite: Suite) -> Medians {
+  claim are_the_timed_tests(suite, result.timed)
 
-  timed = timed_tests(runs)
-  var by_folder = Map<Text, Millis>()
-  for folder, tests in timed.group_by(test => test.folder) { by_folder[folder] = median(tests) }
-  if timed.is_empty() {
-    return Medians { timed, by_folder, overall: none, floor: highest_floor }
+  timed = timed_tests(suite)
+  if timed.is_empty() { return Medians { timed } }
+  Medians {
+    timed,
+    by_class: medians_by(timed, test => test.place.class),
+    by_file: medians_by(timed, test => test.place.file),
+    by_folder: medians_by(timed, test => test.place.folder),
+    overall: median(timed),
+    floor: min(Int(highest_floor), timed.sum(test => Int(test.average)) / timed.size),
+  }
+}
+
+fn medians_by<K: Key + Copy>(timed: [Timed], group_of: fn(Timed) -> K) -> Map<K, Millis> {
+  claim every test in timed { result.has(group_of(test)) }
+  claim every group, time in result {
+    is_median(timed.filter(test => group_of(test) == group), time)
   }
 
-  floor = min(Int(highest_floor), timed.sum(test => Int(test.average)) / timed.size)
-  Medians { timed, by_folder, overall: median(timed), floor }
+  var medians = Map<K, Millis>()
+  for group, tests in timed.group_by(group_of) { medians[group] = median(tests) }
+  medians
+}
+
+fn Medians.nearest(self, place: Place) -> Millis? {
+  spec tests = nearest_to(place, @timed)
+  claim if result is some(time) { is_median(tests, time) } else { tests.is_empty() }
+  claim if result is some(time) {
+    any test in tests { test.average <= time }
+  }
+
+  in_class = if place.class is none { none } else { @by_class.get(place.class) }
+  in_class else @by_file.get(place.file) else @by_folder.get(place.folder)
 }
 
 pub spec fn floor_for(timed: [Timed]) -> Int {
   min(1000, timed.sum(test => Int(test.average)) / max(1, timed.size))
-}
-
-// The part of a name before its last "::", or else before its last "/".
-pub fn folder_of(name: Str) -> Str {
-  claim if name.contains("::") {
-    name.starts_with(result + "::") and not name.bytes[result.size + 2..].contains("::")
-  } else if name.contains("/") {
-    name.starts_with(result + "/") and not name.bytes[result.size + 1..].contains("/")
-  } else {
-    result == ""
-  }
-
-  (folder, rest) = name.cut_last_text(if name.contains("::") { "::" } else { "/" })
-  if rest is none { "" } else { folder }
 }
 
 // At most half of the tests are quicker, and fewer than half are slower. So of two in the middle
@@ -159,7 +207,7 @@ pub spec fn Forecast.follows_from(
   self,
   history: [Millis?],
   guess: Millis?,
-  folder: Str,
+  place: Place,
   timed: [Timed],
 ) -> Bool {
   if any time in history { time is not none } {
@@ -167,13 +215,21 @@ pub spec fn Forecast.follows_from(
   }
 
   if guess is some(time) { return @basis == :guess and @expected == time }
-  neighbors = timed.filter(test => test.folder == folder)
+  neighbors = nearest_to(place, timed)
   if not neighbors.is_empty() {
     return @is_typical_of(neighbors, :neighbors, floor_for(timed))
   }
 
   if not timed.is_empty() { return @is_typical_of(timed, :whole_suite, floor_for(timed)) }
   @basis == :default and @expected == 30_000
+}
+
+// The timed tests in its class, or else in its file, or else in its folder.
+pub spec fn nearest_to(place: Place, timed: [Timed]) -> [Timed] {
+  in_class = timed.filter(test => test.place.class == place.class)
+  if place.class is not none and not in_class.is_empty() { return in_class }
+  in_file = timed.filter(test => test.place.file == place.file)
+  if in_file.is_empty() { timed.filter(test => test.place.folder == place.folder) } else { in_file }
 }
 
 // It's these tests' median, unless that's below the floor.
@@ -186,16 +242,28 @@ pub spec fn Forecast.is_typical_of(self, tests: [Timed], source: Basis, floor: I
 }
 
 // `history` has the test's time in each run, or none where it wasn't timed.
-pub fn forecast(name: Str, history: [Millis?], guess: Millis?, medians: Medians) -> Forecast {
+pub fn forecast(place: Place, history: [Millis?], guess: Millis?, medians: Medians) -> Forecast {
   claim (result.basis != :measured) == (every time in history { time is none })
-  claim result.follows_from(history, guess, folder_of(name), medians.timed)
+  claim result.follows_from(history, guess, place, medians.timed)
 
   // The page never supposes that a new test is quicker than every test that has been timed.
   claim if result.is_estimate() and guess is none {
     medians.timed.is_empty() or any test in medians.timed { test.average <= result.expected }
   }
 
-  // Nor is it as good as free. It counts for a second, or else for its share of the suite's time.
+  // If its file has timed tests, quick ones that are in neither that nor its class can't drag it
+  // down.
+  claim if result.is_estimate()
+      and guess is none
+      and medians.timed.any(test => test.place.file == place.file) {
+    any test in medians.timed {
+      test.average <= result.expected
+        and (test.place.file == place.file
+          or (place.class is not none and test.place.class == place.class))
+    }
+  }
+
+  // It's never as good as free. It counts for a second, or else for its share of the suite's time.
   claim if result.is_estimate() and guess is none and result.expected < 1000 {
     (result.expected + 1) * medians.timed.size > medians.timed.sum(test => Int(test.average))
   }
@@ -210,9 +278,7 @@ pub fn forecast(name: Str, history: [Millis?], guess: Millis?, medians: Medians)
   }
 
   if guess is some(time) { return estimate(time, :guess) }
-  if medians.by_folder.get(folder_of(name)) is some(time) {
-    return medians.floored(time, :neighbors)
-  }
+  if medians.nearest(place) is some(time) { return medians.floored(time, :neighbors) }
 
   if medians.overall is some(time) { return medians.floored(time, :whole_suite) }
   estimate(default_estimate, :default)

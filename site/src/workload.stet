@@ -1,6 +1,6 @@
 // Gathers all that's known about each test into one list, which is what gets split.
 import ./durations { Millis }
-import ./forecast { Forecast, Medians, Timed, are_the_timed_tests, folder_of }
+import ./forecast { Forecast, Medians, Timed, are_the_timed_tests, place_of }
 import ./ordering { Knots, Leaders, Link, are_linked }
 import ./suite { RunnerIndex, Setup, SplitBy, Suite, links_of }
 
@@ -90,7 +90,7 @@ pub fn Workload.new(suite: Suite) -> Workload {
   claim every test in result.tests { suite.test_names().has(test.name) }
   claim every test in result.tests { is_true_to(suite, test) }
   claim any timed: List<Timed> {
-    are_the_timed_tests(suite.runs, timed)
+    are_the_timed_tests(suite, timed)
       and every test in result.tests { is_forecast_from(suite, timed, test) }
   }
 
@@ -100,7 +100,7 @@ pub fn Workload.new(suite: Suite) -> Workload {
 
   (links, unit_links) = (links_of(suite.chains), suite.unit_links())
   (leaders, knots) = (ordering.leaders(unit_links), ordering.knots(unit_links))
-  medians = Medians(suite.runs)
+  medians = Medians(suite)
   described = suite.test_names().keys().map(name => describe(suite, name, leaders, knots, medians))
   tests = in_running_order(described, links, knots)
   run_names = suite.runs.map(run => run.name)
@@ -156,7 +156,7 @@ pub spec fn is_true_to(suite: Suite, test: Test) -> Bool {
 
 pub spec fn is_forecast_from(suite: Suite, timed: [Timed], test: Test) -> Bool {
   guess = suite.added.get(test.name) else none
-  test.forecast.follows_from(test.history, guess, folder_of(test.name), timed)
+  test.forecast.follows_from(test.history, guess, place_of(test.name, test.file), timed)
 }
 
 // Tests are in the order of their names, except that those in a group follow one another, as do
@@ -198,7 +198,8 @@ fn describe(suite: Suite, name: Str, leaders: Leaders, knots: Knots, medians: Me
   claim result.knot == if suite.split_by == :file { knots.of(result.unit) } else { name }
   claim is_forecast_from(suite, medians.timed, result)
 
-  unit = suite.unit_of(name)
+  (file, unit) = (suite.file_of(name), suite.unit_of(name))
+  guess = suite.added.get(name) else none
   history = suite.runs.map(run => run.time_of(name))
   var setups = List<Int>()
   for at, setup in suite.setups {
@@ -207,10 +208,10 @@ fn describe(suite: Suite, name: Str, leaders: Leaders, knots: Knots, medians: Me
 
   Test {
     name,
-    file: suite.file_of(name),
+    file,
     unit,
     history,
-    forecast: forecast.forecast(name, history, suite.added.get(name) else none, medians),
+    forecast: forecast.forecast(place_of(name, file), history, guess, medians),
     setups,
     leader: leaders.of(unit),
     is_tangled: knots.is_tangled(unit),
