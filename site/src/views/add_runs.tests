@@ -263,3 +263,31 @@ test "a case with an error counts toward its average only if it got going" {
   expect tab.texts(css("td:nth-child(2)")) == ["10m 00s", "6s"]
   expect figures(tab)[0] == "10m 06s"
 }
+
+test "a test that passed once and failed once is one test, though its colors differ" {
+  set_time_limit(120s)
+  output = """
+    # Mon
+    ␛[32mPASS␛[0m a.test.js (10 s)
+    # Tue
+    ␛[1;31mFAIL␛[m ␛[1ma.test.js␛[22m (12 s)
+    """
+  tab = open_tab("/")
+  paste(tab, output.replace("␛", "\u{1B}"))
+  expect tab.count(css("dialog .warning")) == 0
+  tab.click("Add 2 runs")
+  expect tab.texts(css("td:nth-child(1)")) == ["a.test.js"]
+  expect tab.texts(css("td:nth-child(2)")) == ["11s"]
+}
+
+test "a dropped file's color codes are left out, whatever its encoding" {
+  set_time_limit(120s)
+  line = "\u{1B}[32mPASS\u{1B}[0m \u{1B}[1mcafé\u{1B}[22m (10 s)"
+  latin_1 = line.to_utf16().map(unit => u8(unit))
+  utf_16 = [u8(0xff), 0xfe] + latin_1.flat_map(byte => [byte, 0])
+  tab = open_with(small_suite())
+  tab.add_file("mon.log", "text/plain", each(line.bytes.list(), latin_1, utf_16))
+  tab.click("Add runs")
+  tab.drop_files(css(".drop-zone"), ["mon.log"])
+  expect tab.texts(css("dialog tbody td")) == ["café", "mon", "10s"]
+}
