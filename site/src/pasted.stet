@@ -6,6 +6,8 @@ import ./suite { Run }
 import ./timing_lines
 import ./timing_tables
 
+const color_start = "\u{1B}["
+
 pub data Pasted {
   runs: List<Run> = [],
   // The numbers of the lines that weren't understood.
@@ -44,7 +46,7 @@ data Section { title: Text, lines: List<Line> = [] }
 // `title` names a run that has no heading.
 pub fn read(text: Str, title: Str = "") -> Pasted {
   var pasted = Pasted {}
-  var lines = lines_of(text.replace("\u{FEFF}", ""))
+  var lines = lines_of(without_colors(text.replace("\u{FEFF}", "")))
   pasted.leave_out(edit lines, line => line.is_aside())
   for section in sections(lines, title) { pasted.add_section(section) }
   pasted.skipped_lines = Set.of(pasted.skipped_lines).into_list().sorted()
@@ -77,6 +79,27 @@ fn Pasted.cases_of(self, run: Run) -> List<Case> {
     prefix = if @prefixed.has(name) and file is some(given) { "{given}::" } else { "" }
     Case { name: name.trim_prefix(prefix), time, file }
   })
+}
+
+// A code is dropped when its "m" is reached, so one that another was printed inside goes too.
+fn without_colors(text: Str) -> Text {
+  if not text.contains(color_start) { return text }
+  var kept = List<u8>()
+  for byte in text.bytes {
+    if byte == 'm' and open_color(kept) is some(start) {
+      kept.truncate(start)
+    } else {
+      kept.push(byte)
+    }
+  }
+
+  kept.into_text() else panic("only ASCII was dropped")
+}
+
+// Where the code starts, if `bytes` end with all of one but its "m".
+fn open_color(bytes: [u8]) -> Int? {
+  last = try bytes.find_last_where(byte => byte is not '0'..='9' | ';')
+  (try bytes[..last + 1].strip_suffix(color_start)).size
 }
 
 // Leaves out the blank lines.
