@@ -145,6 +145,16 @@ pub const same_named_report = """
   </testsuite>
   """
 
+pub const both_namesakes = """
+  # Mon
+  <testsuite><testcase classname="test" name="works" file="a.js" time="10"/><testcase classname="test" name="works" file="b.js" time="20"/></testsuite>
+  """
+
+pub const one_namesake = """
+  # Retry
+  <testsuite><testcase classname="test" name="works" file="b.js" time="20"/></testsuite>
+  """
+
 // By Test, two runners have 90s each. By File, a.py has 100s, b.py has 50s and c.js has 30s.
 pub const three_files = """
   a.py::x 60s

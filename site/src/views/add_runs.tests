@@ -1,13 +1,20 @@
 import test_tabs { BrowserTab, css, open_tab }
 import ../helpers {
-  figures, open_pasted, open_with, run_of, same_named_report, small_suite, totals,
+  bar, both_namesakes, one_namesake, figures, open_pasted, open_with, run_of, same_named_report,
+  small_suite, totals,
 }
+import ../suite { Setup, Suite }
 
 with test_tabs
 
 fn paste(tab: BrowserTab, text: Str) {
   tab.click("Add runs")
   tab.type("Timings", text)
+}
+
+fn add_paste(tab: BrowserTab, text: Str) {
+  paste(tab, text)
+  tab.click(css("dialog .primary"))
 }
 
 test "pasted runs take the example's place" {
@@ -290,4 +297,44 @@ test "a dropped file's color codes are left out, whatever its encoding" {
   tab.click("Add runs")
   tab.drop_files(css(".drop-zone"), ["mon.log"])
   expect tab.texts(css("dialog tbody td")) == ["café", "mon", "10s"]
+}
+
+test "a retry of one of two same-named cases makes no extra test, whichever is added first" {
+  set_time_limit(120s)
+  (first, second) = each((both_namesakes, one_namesake), (one_namesake, both_namesakes))
+  tab = open_with(Suite { runner_count: 1 })
+  between = each("nothing", "Add", "a reload")
+  if between != "nothing" { add_paste(tab, first) }
+  if between == "a reload" { tab.reload() }
+  add_paste(tab, if between == "nothing" { "{first}\n{second}" } else { second })
+  expect tab.texts(css("td:nth-child(1)")) == ["b.js::test::works", "a.js::test::works"]
+  expect tab.texts(css("td:nth-child(2)")) == ["20s", "10s"]
+  expect tab.texts(css("td:nth-child(4)")) == ["Steady", "Timed once"]
+  expect figures(tab)[0] == "30s"
+}
+
+test "a test that's told apart keeps its order, its pin and its setup, and one Undo takes it back" {
+  set_time_limit(120s)
+  sunday = """
+    # Sun
+    <testsuite><testcase name="logout" time="5"/><testcase classname="test" name="works" file="b.js" time="20"/></testsuite>
+    """
+  before = Suite {
+    runs: pasted.read(sunday).runs,
+    setups: [Setup { name: "Login", cost: 60_000, tests: ["test::works"] }],
+    chains: [["test::works", "logout"]],
+    pins: Map.of_pairs([("test::works", 1)]),
+    runner_count: 2,
+  }
+
+  tab = open_with(before)
+  add_paste(tab, both_namesakes)
+  expect tab.texts(css("td:nth-child(1)")) == ["b.js::test::works", "a.js::test::works", "logout"]
+  expect tab.texts(css("td:nth-child(6)")) == ["2", "1", "2"]
+  expect totals(tab) == ["10s", "1m 25s"] and bar(tab, 2) == ["Login", "works", "logout"]
+  expect tab.texts(css(".pin")) == ["b.js::test::works on runner 2"]
+  tab.click("Undo")
+  expect tab.texts(css("td:nth-child(1)")) == ["test::works", "logout"]
+  expect totals(tab) == ["idle", "1m 25s"] and tab.is_disabled("Undo")
+  expect tab.texts(css(".pin")) == ["test::works on runner 2"]
 }
