@@ -1,0 +1,111 @@
+import json
+import ./pasted
+import ./suite { Setup, Suite }
+
+fn after_paste(take suite: Suite, text: Str) -> Suite {
+  for run in pasted.read(text).runs { suite.add_run(run) }
+  suite
+}
+
+fn reloaded(suite: Suite) -> Suite {
+  json.try_decode<Suite>(json.encode(suite)) else panic("what's saved can be read")
+}
+
+type Name = x | y
+type Source = unknown | one | two | three
+type Seconds = Int where 0 <= it <= 9
+
+// One that takes 0s is skipped.
+data Drawn { name: Name, source: Source, seconds: Seconds }
+type Report = List<Drawn> where 1 <= it.size <= 4
+type Reports = List<Report> where 1 <= it.size <= 3
+
+// A number picks one of the tests or runs that there are by then.
+type Event =
+  | paste(Reports)
+  | remove_run(u8)
+  | reload
+  | pin(u8)
+  | guess(u8)
+  | setup(u8)
+  | order(u8, u8)
+
+fn Drawn.xml(self) -> Text {
+  file = if @source == :unknown { "" } else { @source.name }
+  inside = if @seconds == 0 { "<skipped/>" } else { "" }
+  "<testcase name='{@name.name}' file='{file}' time='{@seconds}'>{inside}</testcase>\n"
+}
+
+// The cases as their reports gave them, from which the tests' names are worked out afresh.
+data Model { reports: List<Report> = [], shared: Set<Name> = Set() }
+
+fn Model.add(edit self, report: Report) {
+  @reports.push(report)
+  filed = report.filter(case => case.source != :unknown)
+  for case in filed {
+    if filed.any(other => other.name == case.name and other.source != case.source) {
+      @shared.add(case.name)
+    }
+  }
+}
+
+fn Model.name_of(self, case: Drawn) -> Text {
+  if case.source == :unknown or not @shared.has(case.name) { return case.name.name }
+  "{case.source.name}::{case.name.name}"
+}
+
+// A test goes where the last of its cases that had a file has gone.
+fn Model.name_since(self, before: Model, test: Str) -> Text {
+  cases = before.reports.flat_map(report => report.filter(case => before.name_of(case) == test))
+  @name_of(cases.last_where(case => case.source != :unknown) else return test)
+}
+
+test "each case counts once, under its test's name, and what's said of a test follows it" (
+  first: Report,
+  events: List<Event>,
+  last: Reports,
+) {
+  var suite = Suite {}, model = Model {}
+  for at, event in [Event.paste([first])] + events + [Event.paste(last)] {
+    names = suite.test_names().keys() + ["by hand"]
+    match event {
+      :paste(reports) => {
+        (before, known) = (copy suite, copy model)
+        for report in reports { model.add(report) }
+        text = reports.map(report => "#\n{report.map(case => case.xml()).join("")}").join("")
+        suite = after_paste(suite, text)
+        now = Map.of(names, test => (test, model.name_since(known, test)))
+        expect suite.chains == before.chains.map(chain => chain.map(test => now[test]))
+        expect suite.added == Map.of_pairs(before.added.map((test, guess) => (now[test], guess)))
+        expect suite.pins
+          == Map.of_pairs(before.pins.map((test, pin) => (now.get(test) else test, pin)))
+        expect suite.setups.map(setup => setup.tests)
+          == before.setups.map(setup => setup.tests.map(test => now.get(test) else test))
+      }
+      :remove_run(run) => if run < suite.runs.size {
+        suite.runs.remove(run)
+        model.reports.remove(run)
+      }
+      :reload => suite = reloaded(suite)
+      :pin(test) => suite.pin(names[Int(test) % names.size], at % 64)
+      :guess(test) => suite.added[names[Int(test) % names.size]] = (at + 1) * 1000
+      :setup(test) =>
+        suite.setups.push(Setup { name: "{at}", cost: 1, tests: [names[Int(test) % names.size]] })
+      :order(earlier, later) => {
+        chain = [earlier, later].map(test => names[Int(test) % names.size])
+        suite.chains = suite.chains_with(chain, none) else continue
+      }
+    }
+
+    expect suite.runs.size == model.reports.size
+    for run, report in model.reports {
+      expect Set.of(suite.runs[run].times.keys()) == Set.of(report.map(case => model.name_of(case)))
+      for test, time in suite.runs[run].times {
+        own = report.filter(case => model.name_of(case) == test)
+        expect (time else 0) == own.sum(case => case.seconds * 1000)
+        expect suite.runs[run].files.get(test)
+          == own.first_where(case => case.source != :unknown).map(case => "{case.source.name}")
+      }
+    }
+  }
+}
