@@ -1,14 +1,61 @@
 import json
+import ./helpers { both_namesakes, one_namesake, run_of }
 import ./pasted
-import ./suite { Setup, Suite }
 
-fn after_paste(take suite: Suite, text: Str) -> Suite {
-  for run in pasted.read(text).runs { suite.add_run(run) }
-  suite
+fn after_paste(suite: Suite, text: Str) -> Suite {
+  found = pasted.read(text)
+  with_runs(suite, found.runs, found.told_apart)
 }
 
 fn reloaded(suite: Suite) -> Suite {
   json.try_decode<Suite>(json.encode(suite)) else panic("what's saved can be read")
+}
+
+test "a test that merely moved between files is still one" {
+  suite = after_paste(Suite {}, "{one_namesake.replace("b.js", "a.js")}\n{one_namesake}")
+  expect suite.test_names().keys() == ["test::works"] and suite.file_of("test::works") == "b.js"
+}
+
+test "cases whose classes are their files weren't told apart, though they're named as if they were" {
+  report = ["a.js", "b.js"].map(file => "<testcase classname='{file}' name='t' file='{file}'/>")
+  suite = reloaded(after_paste(Suite {}, report.join("")))
+  expect after_paste(suite, "<testcase name='t' file='c.js'/>").test_names().keys()
+    == ["a.js::t", "b.js::t", "t"]
+}
+
+test "removing the run that told cases apart, or one of them, changes no name then or later" {
+  var suite = after_paste(Suite {}, "{both_namesakes}\n{one_namesake}")
+  if each(true, false) { suite.runs.remove(0) } else { suite.remove_test("a.js::test::works") }
+  expect after_paste(reloaded(suite), one_namesake).test_names().keys() == ["b.js::test::works"]
+}
+
+test "a test that already had both names keeps the orders and setups of both" {
+  (short, long) = ("test::works", "b.js::test::works")
+  before = Suite {
+    ..after_paste(Suite {}, one_namesake),
+    added: Map.of_pairs([(short, none), (long, 7000)]),
+    setups: [Setup { name: "Login", cost: 1, tests: [short, "in", long], patterns: ["test::*"] }],
+    chains: [["in", short, long], ["in", long], [short, long], [long, "out"]],
+    pins: Map.of_pairs([(short, 1), (long, 2)]),
+  }
+
+  suite = after_paste(before, both_namesakes)
+  expect suite.added == Map.of_pairs([(long, 7000)]) and suite.pins == Map.of_pairs([(long, 1)])
+  expect suite.setups == [Setup { ..before.setups[0], tests: [long, "in"] }]
+  expect suite.chains == [["in", long], [long, "out"]]
+}
+
+test "a run that had a test under both names adds them up, as far as a day" {
+  (other, total) = each((5, 25), (86_400, 86_400))
+  retry = "b.js::test::works {other}s\n{one_namesake.lines()[1]}"
+  expect after_paste(Suite {}, "{retry}\n{both_namesakes}").runs[0].times
+    == run_of("", [("b.js::test::works", total)]).times
+}
+
+test "a case counts once even if its longer name has been told apart too" {
+  other = both_namesakes.replace(`classname="test"`, `classname="b.js::test"`)
+  suite = after_paste(after_paste(Suite {}, "{both_namesakes}\n{other}"), one_namesake)
+  expect suite.runs[0].times.has(suite.runs[2].times.key_at(0))
 }
 
 type Name = x | y

@@ -2,6 +2,7 @@
 import ./durations { Millis }
 import ./go_output
 import ./junit { Case }
+import ./namesakes { long_name, short_name }
 import ./suite { Run }
 import ./timing_lines
 import ./timing_tables
@@ -16,8 +17,8 @@ pub data Pasted {
   doubtful_lines: List<Int> = [],
   // The tests that one run timed more than once, whose times were added up.
   repeated: Set<Text> = Set(),
-  // The names that have had a file put in front, since a case in another file had the same one.
-  prefixed: Set<Text> = Set(),
+  // The names that one run had in several files, whose cases have had their files put in front.
+  told_apart: Set<Text> = Set(),
 }
 
 pub fn Pasted.marked_lines(self) -> List<Int> {
@@ -60,7 +61,7 @@ pub fn joined(parts: [Pasted]) -> Pasted {
     skipped_lines: parts.flat_map(part => part.skipped_lines),
     doubtful_lines: parts.flat_map(part => part.doubtful_lines),
     repeated: Set.of(parts.flat_map(part => part.repeated.keys())),
-    prefixed: Set.of(parts.flat_map(part => part.prefixed.keys())),
+    told_apart: Set.of(parts.flat_map(part => part.told_apart.keys())),
   }
 }
 
@@ -74,11 +75,18 @@ pub fn Pasted.as_one_run(self) -> Pasted {
 
 // A run's tests under the names that they were read with, which another part's may share.
 fn Pasted.cases_of(self, run: Run) -> List<Case> {
-  run.times.map((name, time) => {
-    file = run.files.get(name)
-    prefix = if @prefixed.has(name) and file is some(given) { "{given}::" } else { "" }
-    Case { name: name.trim_prefix(prefix), time, file }
-  })
+  var cases = List<Case>()
+  for name, time in run.times {
+    if run.files.get(name) is some(file) {
+      own = if short_name(file, name) is some(short) and @told_apart.has(short) { short } else { name }
+      cases.push(Case { name: own, time: run.filed_time(name), file })
+      if run.unfiled.get(name) is some(rest) { cases.push(Case { name, time: Millis.of(rest) }) }
+    } else {
+      cases.push(Case { name, time })
+    }
+  }
+
+  cases
 }
 
 // A code is dropped when its "m" is reached, so one that another was printed inside goes too.
@@ -241,14 +249,19 @@ fn Pasted.record_cases(edit self, run: Int, cases: [(Case, Int)]) {
     var name = case.name
     if case.file is some(file) {
       if files_by_name[name].size > 1 {
-        name = "{file}::{name}"
-        @prefixed.add(name)
+        @told_apart.add(name)
+        name = long_name(file, name)
       }
 
       @runs[run].files[name] = file
     }
 
+    earlier = @runs[run].time_of(name) else 0
     @record(run, name, case.time, line_number)
+    if case.file is none and files_by_name.get(name)?.size == 1 {
+      counted = (@runs[run].time_of(name) else 0) - earlier
+      @runs[run].unfiled.get_or_insert(name, 0) += counted
+    }
   }
 }
 

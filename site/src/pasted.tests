@@ -432,15 +432,7 @@ test "a run's same-named cases are told apart by their files, however many repor
     }
   }
 
-  // A part has already added a case with no file to its namesake, if it has just one.
-  var cases = List<(Name, Source)>()
-  for report in reports {
-    for (name, source) in report {
-      known = Set.of(report.filter(it => it.0 == name and it.1 != :unknown).map(it => it.1)).keys()
-      cases.push((name, if are_parts and known is [only] { only } else { source }))
-    }
-  }
-
+  cases = reports.flatten()
   var expected = Run { name: "" }
   for (name, source) in cases {
     is_shared = source != :unknown
@@ -448,6 +440,12 @@ test "a run's same-named cases are told apart by their files, however many repor
     test = if is_shared { "{source.name}::{name.name}" } else { "{name.name}" }
     expected.times[test] = (expected.time_of(test) else 0) + 1000
     if source != :unknown { expected.files[test] = source.name }
+  }
+
+  for (name, source) in cases {
+    if source == :unknown and expected.files.has(name.name) {
+      expected.unfiled.get_or_insert(name.name, 0) += 1000
+    }
   }
 
   expect joined([read(text)]).as_one_run().runs == if cases.is_empty() { [] } else { [expected] }

@@ -29,12 +29,24 @@ pub table SplitBy | label: Str {
 
 // A test that the run skipped is listed with no time. `files` has the file of each test for which
 // the run's report gave one.
-pub data Run { name: Text, times: Map<Text, Millis?> = Map(), files: Map<Text, Text> = Map() }
+pub data Run {
+  name: Text,
+  times: Map<Text, Millis?> = Map(),
+  files: Map<Text, Text> = Map(),
+  // For a test with a file that also had cases with none, how much of its time was theirs. They keep
+  // their name if it's ever told apart.
+  unfiled: Map<Text, Int> = Map(),
+}
 
 pub fn Run.time_of(self, test: Str) -> Millis? {
   claim if @times.has(test) { result == @times[test] } else { result is none }
 
   try @times.get(test)
+}
+
+// The time of a test's cases that had a file.
+pub fn Run.filed_time(self, test: Str) -> Millis? {
+  Millis.of((try @time_of(test)) - (@unfiled.get(test) else 0))
 }
 
 // A setup is needed by the tests that it names, and by those that fit one of its patterns.
@@ -88,6 +100,8 @@ pub data Suite {
   // This only orders the export, and has no say in the split.
   is_slowest_first: Bool = false,
   is_example: Bool = false,
+  // The names that any run has told apart by their files, even one that has since been removed.
+  told_apart: Set<Text>? = none,
 }
 
 Suite is Json
@@ -126,7 +140,7 @@ pub fn Suite.file_of(self, test: Str) -> Text {
   run.files[test]
 }
 
-fn Run.gives_file(self, test: Str) -> Bool {
+pub fn Run.gives_file(self, test: Str) -> Bool {
   @files.get(test) is some(file) and not file.is_empty()
 }
 
@@ -213,6 +227,7 @@ pub fn Suite.remove_test(edit self, test: Str) {
   for edit run in @runs {
     run.times.swap_remove(test)
     run.files.swap_remove(test)
+    run.unfiled.swap_remove(test)
   }
 
   for edit setup in @setups { setup.tests.retain(other => other != test) }

@@ -8,9 +8,10 @@ import widgets/dialog
 import widgets/toasts
 import ../durations { show }
 import ../example { without_example }
+import ../namesakes { shared_names, tell_apart, with_runs }
 import ../pasted { Pasted }
 import ../session
-import ../suite { Run }
+import ../suite { Run, Suite }
 
 const placeholder = """
   # Monday
@@ -65,12 +66,15 @@ fn add() {
   runs = copy @found.runs
   if runs.is_empty() { return }
   starts_over = session.suite.is_example and @replaces_example
-  session.change(it => {
-    if starts_over { it = without_example(it) }
-    it.is_example = false
-    for run in runs { it.add_run(run) }
-  })
+  start = if starts_over { without_example(session.suite) } else { session.suite }
+  grown = with_runs(start, runs, @found.told_apart) catch circle {
+    return toasts.show(
+      "These runs rename a test to {circle.tests.join(" or ")}, and your orders would then have it run before itself. Change those first.",
+      kind: :error,
+    )
+  }
 
+  session.change(it => it = Suite { ..grown, is_example: false })
   toasts.show("Added {runs.size.with_noun("run", "runs")}.", kind: :success)
   discard()
 }
@@ -194,7 +198,8 @@ fn timings_in(runs: [Run]) -> List<Timing> {
 
 // The slowest come first, where a misread line is likely to show.
 view Preview(runs: [Run]) {
-  live rows = timings_in(runs)
+  live shared = shared_names(session.suite, @found.told_apart)
+  live rows = timings_in(runs.map(run => tell_apart(run, @shared)))
   live columns = [
     data_table.column("test", "Test", cell_class: "wrap"),
     data_table.column("run", "Run"),

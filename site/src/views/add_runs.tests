@@ -338,3 +338,26 @@ test "a test that's told apart keeps its order, its pin and its setup, and one U
   expect totals(tab) == ["idle", "1m 25s"] and tab.is_disabled("Undo")
   expect tab.texts(css(".pin")) == ["test::works on runner 2"]
 }
+
+test "the preview has the name that a retry's case will go by" {
+  set_time_limit(120s)
+  tab = open_pasted(both_namesakes, 1)
+  paste(tab, one_namesake)
+  expect tab.texts(css("dialog tbody td")) == ["b.js::test::works", "Retry", "20s"]
+}
+
+test "runs that would have a test run before itself are refused, and the paste is kept" {
+  set_time_limit(120s)
+  tab = open_with(Suite {
+    runs: pasted.read(one_namesake).runs,
+    chains: [["test::works", "logout"], ["logout", "b.js::test::works"]],
+  })
+
+  add_paste(tab, both_namesakes)
+  expect tab.is_visible(
+    "These runs rename a test to b.js::test::works, and your orders would then have it run before itself. Change those first."
+  )
+  expect tab.value("Timings") == both_namesakes
+  tab.click("Cancel")
+  expect tab.is_disabled("Undo")
+}
