@@ -1,4 +1,5 @@
 // Once any run has told same-named cases apart by their files, they're told apart in every run.
+import json
 import ./durations { Millis }
 import ./suite { Chain, Chains, Run, Setup, Suite, links_of }
 
@@ -9,6 +10,21 @@ pub fn short_name(file: Str, name: Str) -> Str? { name.strip_prefix("{file}::") 
 // The suite's names that have been told apart, together with `more`.
 pub fn shared_names(suite: Suite, more: Set<Text>) -> Set<Text> {
   (suite.told_apart else Set()).union(more)
+}
+
+// A suite that was saved before `told_apart` was kept shows those names only by its tests' own.
+pub fn read_saved(text: Str) -> Suite? {
+  var suite = try json.try_decode<Suite>(text)
+  if suite.told_apart is none {
+    suite.told_apart = Set.of(suite.runs.flat_map(seemingly_shared))
+  }
+
+  suite
+}
+
+fn seemingly_shared(run: Run) -> List<Text> {
+  names = run.files.filter_map((name, file) => "{try short_name(file, name)}")
+  names.group_by(name => name).filter((_, cases) => cases.size > 1).keys()
 }
 
 // The orders had one of these tests under two names, and would now have it run before itself.

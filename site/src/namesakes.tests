@@ -1,4 +1,3 @@
-import json
 import ./helpers { both_namesakes, one_namesake, run_of }
 import ./pasted
 
@@ -8,7 +7,7 @@ fn after_paste(suite: Suite, text: Str) -> Suite {
 }
 
 fn reloaded(suite: Suite) -> Suite {
-  json.try_decode<Suite>(json.encode(suite)) else panic("what's saved can be read")
+  read_saved(json.encode(suite)) else panic("what's saved can be read")
 }
 
 test "a test that merely moved between files is still one" {
@@ -56,6 +55,12 @@ test "a case counts once even if its longer name has been told apart too" {
   other = both_namesakes.replace(`classname="test"`, `classname="b.js::test"`)
   suite = after_paste(after_paste(Suite {}, "{both_namesakes}\n{other}"), one_namesake)
   expect suite.runs[0].times.has(suite.runs[2].times.key_at(0))
+}
+
+test "an old suite's name counts as told apart only if one run has it in two files" {
+  report = "<testcase classname='a.js' name='t' file='a.js'/>"
+  runs = pasted.read("{report}\n#\n{report.replace("a.js", "b.js")}\n{both_namesakes}").runs
+  expect reloaded(Suite { runs }).told_apart == Set.of(["test::works"])
 }
 
 type Name = x | y

@@ -101,6 +101,7 @@ pub data Suite {
   is_slowest_first: Bool = false,
   is_example: Bool = false,
   // The names that any run has told apart by their files, even one that has since been removed.
+  // If they weren't saved, namesakes.read_saved works them out.
   told_apart: Set<Text>? = none,
 }
 

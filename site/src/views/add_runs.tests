@@ -1,4 +1,4 @@
-import test_tabs { BrowserTab, css, open_tab }
+import test_tabs { BrowserTab, css, open_blank_tab, open_tab }
 import ../helpers {
   bar, both_namesakes, one_namesake, figures, open_pasted, open_with, run_of, same_named_report,
   small_suite, totals,
@@ -360,4 +360,22 @@ test "runs that would have a test run before itself are refused, and the paste i
   expect tab.value("Timings") == both_namesakes
   tab.click("Cancel")
   expect tab.is_disabled("Undo")
+}
+
+test "a suite that was saved with an extra test opens as it was, and is mended by the next run" {
+  set_time_limit(120s)
+  saved = """
+    \{"runs":[
+      \{"name":"Mon","times":\{"a.js::t":10000,"b.js::t":20000},"files":\{"a.js::t":"a.js","b.js::t":"b.js"}},
+      \{"name":"Retry","times":\{"t":20000},"files":\{"t":"b.js"}}
+    ],"pins":\{"t":0},"runner_count":1}
+    """
+  tab = open_blank_tab()
+  tab.store(:local, "suite", saved)
+  tab.visit("/")
+  expect tab.texts(css("td:nth-child(1)")) == ["b.js::t", "t", "a.js::t"]
+  expect figures(tab)[0] == "50s"
+  add_paste(tab, "<testcase name='t' file='a.js' time='10'/>")
+  expect tab.texts(css("td:nth-child(1)")) == ["b.js::t", "a.js::t"] and figures(tab)[0] == "30s"
+  expect tab.texts(css(".pin")) == ["b.js::t on runner 1"]
 }
