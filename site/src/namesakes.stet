@@ -1,7 +1,8 @@
 // Once any run has told same-named cases apart by their files, they're told apart in every run.
 import json
 import ./durations { Millis }
-import ./suite { Chain, Chains, Run, Setup, Suite, links_of }
+import ./renaming { loses_nothing, with_new_names }
+import ./suite { Run, Suite }
 
 pub fn long_name(file: Str, name: Str) -> Text { "{file}::{name}" }
 
@@ -27,20 +28,24 @@ fn seemingly_shared(run: Run) -> List<Text> {
   names.group_by(name => name).filter((_, cases) => cases.size > 1).keys()
 }
 
-// The orders had one of these tests under two names, and would now have it run before itself.
-pub data Contradiction { tests: List<Text> }
-
 // `told_apart` has the names that `runs` told apart. They're added all at once, so that a renamed
 // test goes by the file that the table showed, and not by one of theirs.
 pub fn with_runs(suite: Suite, runs: [Run], told_apart: Set<Text>) -> Suite {
+  claim if succeeds {
+    loses_nothing(suite, result, new_names_in(suite, shared_names(suite, told_apart)))
+  }
+
   shared = shared_names(suite, told_apart)
-  filed = shared.keys().filter(name => suite.runs.any(run => run.gives_file(name)))
-  new_names = Map.of(filed, name => (name, name_in(suite.file_of(name), name, shared)))
-  var grown = with_new_names(suite, new_names)
+  var grown = with_new_names(suite, new_names_in(suite, shared))
   grown.told_apart = shared
   grown.runs = suite.runs.map(run => tell_apart(run, shared))
   for run in runs { grown.add_run(tell_apart(run, shared)) }
   grown
+}
+
+fn new_names_in(suite: Suite, shared: Set<Text>) -> Map<Text, Text> {
+  filed = shared.keys().filter(name => suite.runs.any(run => run.gives_file(name)))
+  Map.of(filed, name => (name, name_in(suite.file_of(name), name, shared)))
 }
 
 // What a case in this file goes by. Its longer name may itself have been told apart.
@@ -67,35 +72,4 @@ pub fn tell_apart(run: Run, shared: Set<Text>) -> Run {
   }
 
   told
-}
-
-fn renamed(test: Str, new_names: Map<Text, Text>) -> Text { new_names.get(test) else test }
-
-// Moves what the developer has said of each test to its new name, which she may have used already.
-// Then the test keeps the orders and setups of both names, and the moved pin or guess wins.
-fn with_new_names(suite: Suite, new_names: Map<Text, Text>) -> Suite {
-  chains = Chains.of(renamed_chains(suite.chains, new_names)) else fail Contradiction {
-    tests: new_names.values().filter(test => suite.chains.any(chain => chain.has(test))),
-  }
-
-  var pins = suite.pins.filter((test, _) => not new_names.has(test))
-  var added = suite.added.filter((test, _) => not new_names.has(test))
-  for test, name in new_names {
-    if suite.pins.get(test) is some(runner) { pins[name] = runner }
-    if suite.added.get(test) is some(guess) { added[name] = guess else (added.get(name) else none) }
-  }
-
-  setups = suite.setups.map(setup => Setup {
-    ..setup,
-    tests: Set.of(setup.tests.map(test => renamed(test, new_names))).into_list(),
-  })
-
-  Suite { ..suite, chains, pins, added, setups }
-}
-
-// A test that came straight after itself, under its other name, is only there once.
-fn renamed_chains(chains: [Chain], new_names: Map<Text, Text>) -> List<Chain> {
-  var found = chains.map(chain => chain.map(test => renamed(test, new_names)))
-  for edit chain in found { chain.dedup() }
-  Set.of(found.filter(chain => chain.size > 1)).into_list()
 }

@@ -1,5 +1,6 @@
 import ./helpers { both_namesakes, one_namesake, run_of }
 import ./pasted
+import ./suite { Setup }
 
 fn after_paste(suite: Suite, text: Str) -> Suite {
   found = pasted.read(text)

@@ -78,7 +78,12 @@ fn Pasted.cases_of(self, run: Run) -> List<Case> {
   var cases = List<Case>()
   for name, time in run.times {
     if run.files.get(name) is some(file) {
-      own = if short_name(file, name) is some(short) and @told_apart.has(short) { short } else { name }
+      own = if short_name(file, name) is some(short) and @told_apart.has(short) {
+        short
+      } else {
+        name
+      }
+
       cases.push(Case { name: own, time: run.filed_time(name), file })
       if run.unfiled.get(name) is some(rest) { cases.push(Case { name, time: Millis.of(rest) }) }
     } else {

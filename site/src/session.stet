@@ -14,7 +14,12 @@ const max_undo_steps = 50
 var history = undo.History<Suite>.new(max_undo_steps)
 
 // Undo mustn't erase what another tab has saved.
-live saved = storage.slot("suite", example.web_shop(), from_text: namesakes.read_saved, on.outside_change: @history.clear())
+live saved = storage.slot(
+  "suite",
+  example.web_shop(),
+  from_text: namesakes.read_saved,
+  on.outside_change: @history.clear(),
+)
 
 pub live can_undo = @history.can_undo()
 pub live can_redo = @history.can_redo()

@@ -33,8 +33,8 @@ pub data Run {
   name: Text,
   times: Map<Text, Millis?> = Map(),
   files: Map<Text, Text> = Map(),
-  // For a test with a file that also had cases with none, how much of its time was theirs. They keep
-  // their name if it's ever told apart.
+  // For a test with a file that also had cases with none, how much of its time was theirs. They
+  // keep their name if it's ever told apart.
   unfiled: Map<Text, Int> = Map(),
 }
 
