@@ -77,6 +77,26 @@ test "a guess is kept however its dialog is closed" {
   expect totals(tab) == ["15s"] and tab.count(css("dialog")) == 0
 }
 
+test "looking at an estimate keeps Redo, and doesn't keep the test after its run has gone" {
+  set_time_limit(120s)
+  runs = """
+    # Old
+    <testsuite><testcase name="a" time="60"/><testcase name="gone"><skipped/></testcase></testsuite>
+    # New
+    a 60s
+    """
+  tab = open_pasted(runs, 1)
+  tab.click("Add runs")
+  tab.type("Timings", "a 70s")
+  tab.click("Add 1 run")
+  tab.click("Undo")
+  tab.click(css("td button", text: "gone"))
+  tab.press("escape")
+  expect tab.count(css("dialog")) == 0 and not tab.is_disabled("Redo")
+  for label in ["Past runs (2)", "Remove Old", "Export", "Download"] { tab.click(label) }
+  expect tab.downloads()[0].text() == "# Runner 1\na\n" and figures(tab)[0] == "1m 00s"
+}
+
 test "a removed test is gone until that's undone" {
   tab = open_with(small_suite())
   tab.click(block("e2e/pay"))
