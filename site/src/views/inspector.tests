@@ -1,8 +1,23 @@
-import test_tabs { css }
-import ../helpers { block, figures, open_pasted, open_with, small_suite, style_of, totals }
+import test_tabs { BrowserTab, css, open_tab }
+import ../helpers { block, figures, open_pasted, open_with, run_of, small_suite, style_of, totals }
+import ../namesakes
 import ../suite { Suite }
 
 with test_tabs
+
+type Closing = escape | done | click_outside
+
+fn close(tab: BrowserTab, closing: Closing) {
+  match closing {
+    :escape => tab.press("escape")
+    :done => tab.click("Done")
+    :click_outside => {
+      tab.point_at(css("dialog"), -30.0, -30.0)
+      tab.pointer_down()
+      tab.pointer_up()
+    }
+  }
+}
 
 test "a test's details have its history and what it needs" {
   var suite = small_suite()
@@ -64,16 +79,7 @@ test "a guess is kept however its dialog is closed" {
   tab = open_with(Suite { added: Map.of_pairs([("new", none)]), runner_count: 1 })
   tab.click(block("new"))
   tab.type("Your own guess", "15s")
-  match each("Escape", "Done", "a click outside") {
-    "Escape" => tab.press("escape")
-    "Done" => tab.click("Done")
-    else => {
-      tab.point_at(css("dialog"), -30.0, -30.0)
-      tab.pointer_down()
-      tab.pointer_up()
-    }
-  }
-
+  close(tab, each(Closing.escape, :done, :click_outside))
   expect totals(tab) == ["15s"] and tab.count(css("dialog")) == 0
 }
 
@@ -95,6 +101,74 @@ test "looking at an estimate keeps Redo, and doesn't keep the test after its run
   expect tab.count(css("dialog")) == 0 and not tab.is_disabled("Redo")
   for label in ["Past runs (2)", "Remove Old", "Export", "Download"] { tab.click(label) }
   expect tab.downloads()[0].text() == "# Runner 1\na\n" and figures(tab)[0] == "1m 00s"
+}
+
+// Each is in the suite for a different reason.
+fn one_of_each_kind() -> Suite {
+  var suite = Suite {
+    runs: [run_of("Mon", [("timed", 60)])],
+    added: Map.of_pairs([("added", none), ("guessed", 90_500)]),
+    chains: [["timed", "ordered"]],
+    runner_count: 1,
+  }
+
+  suite.runs[0].times["skipped"] = none
+  suite
+}
+
+type Fiddling = nothing | enter | same_guess | refused_guess
+
+test "closing any test's details without changing the guess changes nothing, however it's done" {
+  set_time_limit(120s)
+  closing = each(Closing.escape, :done, :click_outside)
+  tab = open_with(one_of_each_kind())
+  tab.click("One runner more")
+  tab.click("Undo")
+  saved = tab.stored(:local, "suite")
+  for name in one_of_each_kind().test_names() {
+    for fiddling in Fiddling.all {
+      if name == "timed" and fiddling != :nothing { continue }  // It has no field.
+      tab.click(block(name))
+      match fiddling {
+        :nothing => {}
+        :enter => tab.press_in("Your own guess", "enter")
+        :same_guess => tab.type("Your own guess", if name == "guessed" { "90.5" } else { " " })
+        :refused_guess => tab.type("Your own guess", "soon")
+      }
+
+      close(tab, closing)
+      expect tab.count(css("dialog")) == 0 and tab.stored(:local, "suite") == saved
+      expect tab.is_disabled("Undo") and not tab.is_disabled("Redo")
+    }
+  }
+}
+
+test "a guess that's typed and then erased leaves the suite as it was" {
+  set_time_limit(120s)
+  tab = open_with(one_of_each_kind())
+  for name in ["skipped", "ordered", "added"] {
+    tab.click(block(name))
+    tab.type("Your own guess", "15s")
+    tab.press("enter")
+    expect tab.has_text(css(".about"), "estimated at 15s")
+    tab.type("Your own guess", "")
+    close(tab, :escape)
+  }
+
+  saved = namesakes.read_saved(tab.stored(:local, "suite") else "")
+  expect saved?.added == one_of_each_kind().added
+}
+
+test "closing a test's details doesn't overwrite a guess that another tab made meanwhile" {
+  set_time_limit(120s)
+  tab = open_with(one_of_each_kind())
+  tab.click(block("guessed"))
+  other = open_tab("/")
+  other.click(block("guessed"))
+  other.type("Your own guess", "15s")
+  close(other, :done)
+  close(tab, :escape)
+  expect tab.count(css("dialog")) == 0 and tab.has_text(block("guessed"), "est. 15s")
 }
 
 test "a removed test is gone until that's undone" {
