@@ -56,11 +56,24 @@ view Estimate(test: Test) {
   var guess = if test.forecast.basis == :guess { show_exactly(test.forecast.expected) } else { "" }
   var is_refused = false
 
+  // Undo or another tab may change the guess meanwhile, so the field is only saved if it's typed
+  // in.
+  var is_edited = false
+
+  // A guess makes a test an added one, which outlasts its runs. An empty field mustn't.
+  var was_added = session.suite.added.has(test.name)
+
   fn save() {
+    if not @is_edited { return }
+    @is_edited = false
     time = durations.read(@guess)
     is_free = time == 1  // That's what a zero is read as.
     @is_refused = is_free or (time is none and not @guess.is_blank())
-    if not @is_refused { session.change(it => it.added[test.name] = time) }
+    if @is_refused { return }
+    is_added = @was_added or time is not none
+    session.change(it => {
+      if is_added { it.added[test.name] = time } else { it.added.swap_remove(test.name) }
+    })
   }
 
   <p class="about">
@@ -73,6 +86,7 @@ view Estimate(test: Test) {
       placeholder="45s"
       aria-invalid={@is_refused}
       value={edit @guess}
+      on.input={@is_edited = true}
       on.change={save()}
       on.keydown.escape={save()}
     />

@@ -133,7 +133,12 @@ test "closing any test's details without changing the guess changes nothing, how
         :nothing => {}
         :enter => tab.press_in("Your own guess", "enter")
         :same_guess => tab.type("Your own guess", if name == "guessed" { "90.5" } else { " " })
-        :refused_guess => tab.type("Your own guess", "soon")
+        :refused_guess => {
+          tab.type("Your own guess", "soon")
+
+          // The refusal moves Done, so a click that brought it on would leave the dialog open.
+          if closing == :done { tab.press("enter") }
+        }
       }
 
       close(tab, closing)
