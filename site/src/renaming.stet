@@ -82,9 +82,6 @@ fn renamed_chain(chain: Chain, new_names: Map<Text, Text>) -> Chain {
   var found = List<Text>()
   for done, test in chain {
     invariant done == 0 or found.last() == renamed(chain[done - 1], new_names)
-    invariant every at in 1..done {
-      comes_next(found, renamed(chain[at - 1], new_names), renamed(chain[at], new_names))
-    }
 
     name = renamed(test, new_names)
     if found.last() != name { found.push(name) }

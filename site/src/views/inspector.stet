@@ -56,8 +56,7 @@ view Estimate(test: Test) {
   var guess = if test.forecast.basis == :guess { show_exactly(test.forecast.expected) } else { "" }
   var is_refused = false
 
-  // Undo or another tab may change the guess meanwhile, so the field is only saved if it's typed
-  // in.
+  // Undo or another tab may change the guess meanwhile, so only what's typed is saved.
   var is_edited = false
 
   // A guess makes a test an added one, which outlasts its runs. An empty field mustn't.
