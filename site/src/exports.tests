@@ -1,6 +1,5 @@
 import ./entries { ambiguous_tests, tangled_files }
-import ./helpers { Few, Letter, Source, Step, filed_suite, files_after }
-import ./pasted
+import ./helpers { Few, Letter, Source, Step, after_paste, filed_suite, files_after }
 import ./search
 import ./suite { Setup, SplitBy, Suite, links_of }
 
@@ -103,7 +102,7 @@ test "a pasted test that's named like a heading doesn't hand the rest to another
   report = ["# Runner 2", "#save works", `"a" is "b"`, `"a" is kept`, ""].map(
     name => "<testcase name='{name}' time='1'/>"
   )
-  workload = Workload(Suite { runs: pasted.read(report.join("")).runs })
+  workload = Workload(after_paste(Suite {}, report.join("")))
   expect write(workload, Plan(workload, 2, Map()), :text).lines() == [
     "# Runner 1",
     `""`,

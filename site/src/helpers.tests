@@ -1,6 +1,7 @@
 import json
 import test_tabs { BrowserTab, css, open_blank_tab, open_tab }
 import ./durations { Millis }
+import ./namesakes
 import ./pasted
 import ./suite { Run, Setup, Suite, links_of }
 
@@ -84,6 +85,12 @@ pub fn files_after(suite: Suite, start: Str, both_ways: Bool = false) -> Set<Tex
   found
 }
 
+// Adds the runs in `text` as the page does.
+pub fn after_paste(suite: Suite, text: Str) -> Suite {
+  found = pasted.read(text)
+  namesakes.with_runs(suite, found.runs, found.told_apart)
+}
+
 pub fn open_with(suite: Suite) -> BrowserTab {
   tab = open_blank_tab()
   tab.store(:local, "suite", json.encode(suite))
@@ -91,12 +98,21 @@ pub fn open_with(suite: Suite) -> BrowserTab {
   tab
 }
 
-// Pastes `text` into Add runs, in place of the example.
-pub fn open_pasted(text: Str, runner_count: Int) -> BrowserTab {
-  tab = open_tab("/")
+// Opens Add runs and pastes `text`, so that the dialog shows its preview.
+pub fn paste(tab: BrowserTab, text: Str) {
   tab.click("Add runs")
   tab.type("Timings", text)
+}
+
+pub fn add_paste(tab: BrowserTab, text: Str) {
+  paste(tab, text)
   tab.click(css("dialog .primary"))
+}
+
+// Opens the page with the runs in `text` in place of the example.
+pub fn open_pasted(text: Str, runner_count: Int) -> BrowserTab {
+  tab = open_tab("/")
+  add_paste(tab, text)
   tab.type("Runners", "{runner_count}")
   tab.press("enter")
   tab
@@ -165,7 +181,5 @@ pub const three_files = """
   """
 
 pub fn three_file_suite() -> Suite {
-  var suite = Suite { runner_count: 2, split_by: :file }
-  suite.add_run(pasted.read(three_files).runs[0])
-  suite
+  after_paste(Suite { runner_count: 2, split_by: :file }, three_files)
 }

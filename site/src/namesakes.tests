@@ -1,11 +1,6 @@
-import ./helpers { both_namesakes, one_namesake, run_of }
+import ./helpers { after_paste, both_namesakes, one_namesake, run_of }
 import ./pasted
 import ./suite { Setup }
-
-fn after_paste(suite: Suite, text: Str) -> Suite {
-  found = pasted.read(text)
-  with_runs(suite, found.runs, found.told_apart)
-}
 
 fn reloaded(suite: Suite) -> Suite {
   read_saved(json.encode(suite)) else panic("what's saved can be read")

@@ -1,5 +1,4 @@
-import ./helpers { Letter, Source, Step, filed_suite, files_after, run_of }
-import ./pasted
+import ./helpers { Letter, Source, Step, after_paste, filed_suite, files_after, run_of }
 import ./suite { Run }
 
 test "tests are in the order of their names, but a chain keeps its own" {
@@ -61,7 +60,7 @@ test "by File, just the tests of one file or of linked files are grouped, and a 
 }
 
 test "a new test is estimated from its class, or else its file, its folder or the whole suite" {
-  runs = pasted.read("""
+  timed = after_paste(Suite {}, """
     e2e/pay.py::TestCard::ok 60s
     e2e/pay.py::TestBank::ok 40s
     e2e/pay.py::TestBank::bad 50s
@@ -73,7 +72,7 @@ test "a new test is estimated from its class, or else its file, its folder or th
     unit/m.py::d 2s
     unit/m.py::e 2s
     unit/m.py::f 2s
-    """).runs
+    """)
   (name, seconds) = each(
     ("e2e/pay.py::TestCard::new", 60),
     ("e2e/pay.py::TestCash::new", 50),
@@ -83,7 +82,12 @@ test "a new test is estimated from its class, or else its file, its folder or th
     ("e2e/ship.py::new", 40),
     ("e2e/admin/x.py", 2),
   )
-  suite = Suite { runs, added: Map.of_pairs([(name, none)]), split_by: each(SplitBy.test, :file) }
+  suite = Suite {
+    ..timed,
+    added: Map.of_pairs([(name, none)]),
+    split_by: each(SplitBy.test, :file),
+  }
+
   [found] = Workload(suite).tests.filter(test => test.name == name) else panic("it's there once")
   expect found.forecast.expected == seconds * 1000
   expect found.forecast.basis == if seconds == 2 { :whole_suite } else { :neighbors }

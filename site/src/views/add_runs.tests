@@ -1,21 +1,11 @@
-import test_tabs { BrowserTab, css, open_blank_tab, open_tab }
+import test_tabs { css, open_blank_tab, open_tab }
 import ../helpers {
-  bar, both_namesakes, one_namesake, figures, open_pasted, open_with, run_of, same_named_report,
-  small_suite, totals,
+  add_paste, after_paste, bar, both_namesakes, figures, one_namesake, open_pasted, open_with, paste,
+  run_of, same_named_report, small_suite, totals,
 }
 import ../suite { Setup, Suite }
 
 with test_tabs
-
-fn paste(tab: BrowserTab, text: Str) {
-  tab.click("Add runs")
-  tab.type("Timings", text)
-}
-
-fn add_paste(tab: BrowserTab, text: Str) {
-  paste(tab, text)
-  tab.click(css("dialog .primary"))
-}
 
 test "pasted runs take the example's place" {
   tab = open_tab("/")
@@ -320,7 +310,7 @@ test "a test that's told apart keeps its order, its pin and its setup, and one U
     <testsuite><testcase name="logout" time="5"/><testcase classname="test" name="works" file="b.js" time="20"/></testsuite>
     """
   before = Suite {
-    runs: pasted.read(sunday).runs,
+    ..after_paste(Suite {}, sunday),
     setups: [Setup { name: "Login", cost: 60_000, tests: ["test::works"] }],
     chains: [["test::works", "logout"]],
     pins: Map.of_pairs([("test::works", 1)]),
@@ -349,7 +339,7 @@ test "the preview has the name that a retry's case will go by" {
 test "runs that would have a test run before itself are refused, and the paste is kept" {
   set_time_limit(120s)
   tab = open_with(Suite {
-    runs: pasted.read(one_namesake).runs,
+    ..after_paste(Suite {}, one_namesake),
     chains: [["test::works", "logout"], ["logout", "b.js::test::works"]],
   })
 

@@ -1,10 +1,9 @@
 import json { Json }
 import test_tabs { BrowserTab, css, open_tab }
 import ../helpers {
-  figures, moved_reports, open_pasted, open_with, same_named_report, small_suite, three_file_suite,
-  totals,
+  after_paste, figures, moved_reports, open_pasted, open_with, same_named_report, small_suite,
+  three_file_suite, totals,
 }
-import ../pasted
 import ../suite { Setup, Suite }
 
 test "both exports have each runner's tests in their required order" with test_tabs {
@@ -154,11 +153,7 @@ const uneven_files = """
   c.js 55s
   """
 
-fn suite_from(paste: Str) -> Suite {
-  var suite = Suite { runner_count: 1 }
-  for run in pasted.read(paste).runs { suite.add_run(run) }
-  suite
-}
+fn uneven_suite() -> Suite { after_paste(Suite { runner_count: 1 }, uneven_files) }
 
 fn switch_slowest_first(tab: BrowserTab) {
   for label in ["Export", "Slowest first", "Close"] { tab.click(label) }
@@ -196,7 +191,7 @@ test "Slowest first orders both exports, is kept after a reload, and can be unti
 }
 
 test "what's shown and copied follows the box at once" with test_tabs {
-  tab = open_with(suite_from(uneven_files))
+  tab = open_with(uneven_suite())
   tab.click("Export")
   tab.click(each("Plain list", "JSON"))
   for label in ["Slowest first", "Copy code", "Download"] { tab.click(label) }
@@ -216,7 +211,7 @@ test "ticking the box changes nothing else on the page, and Undo takes it back" 
 }
 
 test "by File, the slowest files come first, and the JSON's tests follow them" with test_tabs {
-  tab = open_with(Suite { ..suite_from(uneven_files), split_by: :file })
+  tab = open_with(Suite { ..uneven_suite(), split_by: :file })
   switch_slowest_first(tab)
   expect downloaded(tab)
     == (
@@ -228,7 +223,7 @@ test "by File, the slowest files come first, and the JSON's tests follow them" w
 
 test "each runner's files are sorted by themselves, and an idle one has just its heading"
     with test_tabs {
-  tab = open_with(Suite { ..suite_from(uneven_files), split_by: :file, runner_count: 2 })
+  tab = open_with(Suite { ..uneven_suite(), split_by: :file, runner_count: 2 })
   expect exported(tab).0 == [["b.py"], ["a.py", "c.js"]] and figures(tab)[0] == "1m 45s"
   switch_slowest_first(tab)
   expect exported(tab).0 == [["b.py"], ["c.js", "a.py"]] and figures(tab)[0] == "1m 45s"
@@ -239,7 +234,7 @@ test "each runner's files are sorted by themselves, and an idle one has just its
 
 test "an estimate counts toward the slowest, and a setup doesn't" with test_tabs {
   tab = open_with(Suite {
-    ..suite_from(uneven_files),
+    ..uneven_suite(),
     added: Map.of_pairs([("a.py::new", none)]),
     setups: [Setup { name: "Database", cost: 60_000, patterns: ["b.py::*"] }],
   })
@@ -252,8 +247,8 @@ test "an estimate counts toward the slowest, and a setup doesn't" with test_tabs
 }
 
 test "the slowest go by their exact averages, whichever run is picked" with test_tabs {
-  paste = "# Mon\np 10s\nq 30s\nr 61.2s\ns 61.4s\n# Tue\np 40s\nq 30s\nr 61.2s\ns 61.4s"
-  tab = open_with(suite_from(paste))
+  runs = "# Mon\np 10s\nq 30s\nr 61.2s\ns 61.4s\n# Tue\np 40s\nq 30s\nr 61.2s\ns 61.4s"
+  tab = open_with(after_paste(Suite { runner_count: 1 }, runs))
   switch_slowest_first(tab)
   expect downloaded(tab).0 == "# Runner 1\ns\nr\nq\np\n"
   tab.click(css(".run-name", text: "Tue"))
@@ -262,11 +257,11 @@ test "the slowest go by their exact averages, whichever run is picked" with test
 
 test "a required order outranks Slowest first, and the dialog says so" with test_tabs {
   note = "Your required orders hold either way, so whatever a slow test depends on comes before it."
-  free = open_with(Suite { ..suite_from(uneven_files), is_slowest_first: true })
+  free = open_with(Suite { ..uneven_suite(), is_slowest_first: true })
   free.click("Export")
   expect not free.is_visible(note)
 
-  tab = open_with(Suite { ..suite_from(uneven_files), chains: [["a.py::x", "c.js"]] })
+  tab = open_with(Suite { ..uneven_suite(), chains: [["a.py::x", "c.js"]] })
   tab.click("Export")
   tab.click("Slowest first")
   expect tab.is_visible(note)

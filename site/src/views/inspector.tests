@@ -1,5 +1,7 @@
 import test_tabs { BrowserTab, css, open_tab }
-import ../helpers { block, figures, open_pasted, open_with, run_of, small_suite, style_of, totals }
+import ../helpers {
+  add_paste, block, figures, open_pasted, open_with, run_of, small_suite, style_of, totals,
+}
 import ../namesakes
 import ../suite { Suite }
 
@@ -92,9 +94,7 @@ test "looking at an estimate keeps Redo, and doesn't keep the test after its run
     a 60s
     """
   tab = open_pasted(runs, 1)
-  tab.click("Add runs")
-  tab.type("Timings", "a 70s")
-  tab.click("Add 1 run")
+  add_paste(tab, "a 70s")
   tab.click("Undo")
   tab.click(css("td button", text: "gone"))
   tab.press("escape")
