@@ -1,5 +1,5 @@
 import ./entries { ambiguous_tests, tangled_files }
-import ./helpers { Few, Letter, Source, Step, after_paste, filed_suite, files_after }
+import ./helpers { Few, Job, Letter, Source, Step, after_paste, filed_suite, files_after }
 import ./search
 import ./suite { Setup, SplitBy, Suite, links_of }
 
@@ -53,8 +53,6 @@ fn expect_whole(suite: Suite, plan: Plan, found: [List<Text>]) {
   workload = Workload(suite)
   expect found == plan.runners.map(runner => runner.tests.map(at => workload.tests[at].name))
 }
-
-data Job is Json { runner: Int, setups: List<Text>, tests: List<Text> }
 
 test "the JSON has every test once, on its runner and in order, whatever it's called" (
   drawn: List<Drawn>,
@@ -121,8 +119,6 @@ test "a script that takes every # line for a comment skips no test" {
   expect lines.filter(line => not line.starts_with("#")) == [`"#save works"`]
 }
 
-data FileJob is Json { tests: List<Text>, entries: List<Text> }
-
 test "following an export by File runs each test once and in order, and a file is whole if it can be" (
   files: List<(Letter, Source)>,
   steps: List<Step>,
@@ -134,9 +130,9 @@ test "following an export by File runs each test once and in order, and a file i
   workload = Workload(suite)
   plan = search.split(workload, count, :off)
   lists = names_in(write(workload, plan, :text, is_slowest_first: is_slowest_first))
-  jobs =
-    json.decode<List<FileJob>>(write(workload, plan, :json, is_slowest_first: is_slowest_first))
-  expect jobs.map(job => job.entries) == lists and ambiguous_tests(workload).is_empty()
+  jobs = json.decode<List<Job>>(write(workload, plan, :json, is_slowest_first: is_slowest_first))
+  expect jobs.map(job => job.entries) == lists.map(list => some(list))
+  expect ambiguous_tests(workload).is_empty()
 
   // Each test's runner, and the turn of the name that runs it. A file's tests share one turn.
   var turns = Map<Text, (Int, Int)>()

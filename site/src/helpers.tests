@@ -1,4 +1,4 @@
-import json
+import json { Json }
 import test_tabs { BrowserTab, css, open_blank_tab, open_tab }
 import ./durations { Millis }
 import ./namesakes
@@ -116,6 +116,32 @@ pub fn open_pasted(text: Str, runner_count: Int) -> BrowserTab {
   tab.type("Runners", "{runner_count}")
   tab.press("enter")
   tab
+}
+
+// One runner's part of the JSON, as a CI job would read it. Only a split by File has `entries`.
+pub data Job is Json { runner: Int, setups: List<Text>, tests: List<Text>, entries: List<Text>? }
+
+// The two files that the Export dialog downloads, and the notices that it shows with each.
+pub data Exported { list: Text, json: Text, list_notices: List<Text>, json_notices: List<Text> }
+
+pub fn exported(tab: BrowserTab) -> Exported {
+  for label in ["Export", "Download"] { tab.click(label) }
+  list_notices = tab.texts(css("dialog .alert"))
+  for label in ["JSON", "Download"] { tab.click(label) }
+  json_notices = tab.texts(css("dialog .alert"))
+  tab.click("Close")
+  [.., list, encoded] = tab.downloads() else panic("there should be two files")
+  expect list.name == "split.txt" and encoded.name == "split.json"
+  Exported { list: list.text(), json: encoded.text(), list_notices, json_notices }
+}
+
+pub fn Exported.json_without_spaces(self) -> Text { @json.replace(" ", "").replace("\n", "") }
+
+// Each runner's lines in a list by File, which the JSON's entries have to match.
+pub fn Exported.entries(self) -> List<List<Text>> {
+  lists = @list.split_text("\n\n").list().map(part => part.lines()[1..].map(line => "{line}"))
+  expect json.decode<List<Job>>(@json).map(job => job.entries) == lists.map(lines => some(lines))
+  lists
 }
 
 // The typical wait, the longest wait and the lag count.

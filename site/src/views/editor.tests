@@ -1,5 +1,7 @@
 import test_tabs { css, wait }
-import ../helpers { bar, moved_reports, open_pasted, open_with, small_suite, style_of, totals }
+import ../helpers {
+  bar, exported, moved_reports, open_pasted, open_with, small_suite, style_of, totals,
+}
 import ../suite { Suite }
 
 with test_tabs
@@ -35,9 +37,7 @@ test "a test can be added to an empty suite, but only once" {
   tab.click("Add test")
   expect tab.is_visible("new test is already in the suite.")
   expect totals(tab) == ["30s"] and tab.is_visible("for 1 test, 1 estimated")
-  tab.click("Export")
-  tab.click("Download")
-  expect tab.downloads()[0].text() == "# Runner 1\nnew  test\n"
+  expect exported(tab).list == "# Runner 1\nnew  test\n"
 }
 
 test "removing a run takes it out of the averages and the replays" {

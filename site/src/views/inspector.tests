@@ -1,6 +1,7 @@
 import test_tabs { BrowserTab, css, open_tab }
 import ../helpers {
-  add_paste, block, figures, open_pasted, open_with, run_of, small_suite, style_of, totals,
+  add_paste, block, exported, figures, open_pasted, open_with, run_of, small_suite, style_of,
+  totals,
 }
 import ../namesakes
 import ../suite { Suite }
@@ -99,8 +100,8 @@ test "looking at an estimate keeps Redo, and doesn't keep the test after its run
   tab.click(css("td button", text: "gone"))
   tab.press("escape")
   expect tab.count(css("dialog")) == 0 and not tab.is_disabled("Redo")
-  for label in ["Past runs (2)", "Remove Old", "Export", "Download"] { tab.click(label) }
-  expect tab.downloads()[0].text() == "# Runner 1\na\n" and figures(tab)[0] == "1m 00s"
+  for label in ["Past runs (2)", "Remove Old"] { tab.click(label) }
+  expect exported(tab).list == "# Runner 1\na\n" and figures(tab)[0] == "1m 00s"
 }
 
 // Each is in the suite for a different reason.
