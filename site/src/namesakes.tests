@@ -6,6 +6,18 @@ fn reloaded(suite: Suite) -> Suite {
   read_saved(json.encode(suite)) else panic("what's saved can be read")
 }
 
+test "a name that's in another file in another run stays as it is" {
+  runs = pasted.read("<testcase name='t' file='a.js'/>\n#\n<testcase name='t' file='b.js'/>").runs
+  expect runs.map(run => run.times.keys()) == [["t"], ["t"]]
+}
+
+test "a case that's repeated in one file is still added up, with a warning" {
+  found =
+    pasted.read(["a", "b", "a"].map(file => "<testcase name='t' file='{file}' time='1'/>").join(""))
+  expect found.runs[0].times == run_of("", [("a::t", 2), ("b::t", 1)]).times
+  expect found.repeated.keys() == ["a::t"]
+}
+
 test "a test that merely moved between files is still one" {
   suite = after_paste(Suite {}, "{one_namesake.replace("b.js", "a.js")}\n{one_namesake}")
   expect suite.test_names().keys() == ["test::works"] and suite.file_of("test::works") == "b.js"
@@ -59,12 +71,52 @@ test "an old suite's name counts as told apart only if one run has it in two fil
   expect reloaded(Suite { runs }).told_apart == Set.of(["test::works"])
 }
 
-type Name = x | y
-type Source = unknown | one | two | three
+// There are so few of these that cases often share a name, a file or both.
+type Name = x | y | z
+type FileAttribute = blank | one | two | three
+
+fn FileAttribute.text(self) -> Str {
+  if self == :blank { "" } else { @name }
+}
+
+type Cases = List<(Name, FileAttribute)> where it.size <= 5
+
+test "a run's same-named cases are told apart by their files, however many reports they're in" (
+  reports: List<Cases>,
+  are_parts: Bool,
+) {
+  var text = ""
+  for cases in reports {
+    if are_parts { text.add("#\n") }
+    for (name, file) in cases {
+      text.add("<testcase name='{name.name}' file='{file.text()}' time='1'/>\n")
+    }
+  }
+
+  cases = reports.flatten()
+  var expected = Run { name: "" }
+  for (name, file) in cases {
+    is_told_apart = file != :blank
+      and cases.any(other => other.0 == name and other.1 != file and other.1 != :blank)
+    test = if is_told_apart { "{file.name}::{name.name}" } else { "{name.name}" }
+    expected.times[test] = (expected.time_of(test) else 0) + 1000
+    if file != :blank { expected.files[test] = file.name }
+  }
+
+  for (name, file) in cases {
+    if file == :blank and expected.files.has(name.name) {
+      expected.unfiled.get_or_insert(name.name, 0) += 1000
+    }
+  }
+
+  expect pasted.joined([pasted.read(text)]).as_one_run().runs
+    == if cases.is_empty() { [] } else { [expected] }
+}
+
 type Seconds = Int where 0 <= it <= 9
 
 // One that takes 0s is skipped.
-data Drawn { name: Name, source: Source, seconds: Seconds }
+data Drawn { name: Name, file: FileAttribute, seconds: Seconds }
 type Report = List<Drawn> where 1 <= it.size <= 4
 type Reports = List<Report> where 1 <= it.size <= 3
 
@@ -79,33 +131,32 @@ type Event =
   | order(u8, u8)
 
 fn Drawn.xml(self) -> Text {
-  file = if @source == :unknown { "" } else { @source.name }
   inside = if @seconds == 0 { "<skipped/>" } else { "" }
-  "<testcase name='{@name.name}' file='{file}' time='{@seconds}'>{inside}</testcase>\n"
+  "<testcase name='{@name.name}' file='{@file.text()}' time='{@seconds}'>{inside}</testcase>\n"
 }
 
 // The cases as their reports gave them, from which the tests' names are worked out afresh.
-data Model { reports: List<Report> = [], shared: Set<Name> = Set() }
+data Model { reports: List<Report> = [], told_apart: Set<Name> = Set() }
 
 fn Model.add(edit self, report: Report) {
   @reports.push(report)
-  filed = report.filter(case => case.source != :unknown)
+  filed = report.filter(case => case.file != :blank)
   for case in filed {
-    if filed.any(other => other.name == case.name and other.source != case.source) {
-      @shared.add(case.name)
+    if filed.any(other => other.name == case.name and other.file != case.file) {
+      @told_apart.add(case.name)
     }
   }
 }
 
 fn Model.name_of(self, case: Drawn) -> Text {
-  if case.source == :unknown or not @shared.has(case.name) { return case.name.name }
-  "{case.source.name}::{case.name.name}"
+  if case.file == :blank or not @told_apart.has(case.name) { return case.name.name }
+  "{case.file.name}::{case.name.name}"
 }
 
 // A test goes where the last of its cases that had a file has gone.
 fn Model.name_since(self, before: Model, test: Str) -> Text {
   cases = before.reports.flat_map(report => report.filter(case => before.name_of(case) == test))
-  @name_of(cases.last_where(case => case.source != :unknown) else return test)
+  @name_of(cases.last_where(case => case.file != :blank) else return test)
 }
 
 test "each case counts once, under its test's name, and what's said of a test follows it" (
@@ -152,7 +203,7 @@ test "each case counts once, under its test's name, and what's said of a test fo
         own = report.filter(case => model.name_of(case) == test)
         expect (time else 0) == own.sum(case => case.seconds * 1000)
         expect suite.runs[run].files.get(test)
-          == own.first_where(case => case.source != :unknown).map(case => "{case.source.name}")
+          == own.first_where(case => case.file != :blank).map(case => "{case.file.name}")
       }
     }
   }

@@ -1,4 +1,4 @@
-type Letter = a | b | c | d | e
+import ./helpers { Letter }
 
 fn links_of(pairs: [(Letter, Letter)]) -> List<Link> {
   pairs.map(((earlier, later)) => Link { earlier: earlier.name, later: later.name })
@@ -18,7 +18,7 @@ fn reached(pairs: [(Letter, Letter)], start: Letter) -> Set<Letter> {
 
 test "a chain that's given backward is still put in order" {
   found = depths(links_of([(:c, :d), (:b, :c), (:a, :b)])) else panic("there's no circle")
-  expect Letter.all.map(letter => found.of(letter.name)) == [0, 1, 2, 3, 0]
+  expect Letter.all.map(letter => found.of(letter.name)) == [0, 1, 2, 3, 0, 0]
 }
 
 test "links are refused only when they make a circle" (pairs: List<(Letter, Letter)>) {

@@ -416,52 +416,6 @@ test "the parts of one run keep their files" {
   expect parts.as_one_run().runs[0].files == Map.of_pairs([("a", "a.rb"), ("b", "b.rb")])
 }
 
-type Source = unknown | one | two | three
-type Cases = List<(Name, Source)> where it.size <= 5
-
-test "a run's same-named cases are told apart by their files, however many reports they're in" (
-  reports: List<Cases>,
-  are_parts: Bool,
-) {
-  var text = ""
-  for cases in reports {
-    if are_parts { text.add("#\n") }
-    for (name, source) in cases {
-      file = if source == :unknown { "" } else { source.name }
-      text.add("<testcase name='{name.name}' file='{file}' time='1'/>\n")
-    }
-  }
-
-  cases = reports.flatten()
-  var expected = Run { name: "" }
-  for (name, source) in cases {
-    is_shared = source != :unknown
-      and cases.any(other => other.0 == name and other.1 != source and other.1 != :unknown)
-    test = if is_shared { "{source.name}::{name.name}" } else { "{name.name}" }
-    expected.times[test] = (expected.time_of(test) else 0) + 1000
-    if source != :unknown { expected.files[test] = source.name }
-  }
-
-  for (name, source) in cases {
-    if source == :unknown and expected.files.has(name.name) {
-      expected.unfiled.get_or_insert(name.name, 0) += 1000
-    }
-  }
-
-  expect joined([read(text)]).as_one_run().runs == if cases.is_empty() { [] } else { [expected] }
-}
-
-test "a name that's in another file in another run stays as it is" {
-  runs = read("<testcase name='t' file='a.js'/>\n#\n<testcase name='t' file='b.js'/>").runs
-  expect runs.map(run => run.times.keys()) == [["t"], ["t"]]
-}
-
-test "a case that's repeated in one file is still added up, with a warning" {
-  pasted = read(["a", "b", "a"].map(file => "<testcase name='t' file='{file}' time='1'/>").join(""))
-  expect pasted.runs[0].times == run_of("", [("a::t", 2), ("b::t", 1)]).times
-  expect pasted.repeated.keys() == ["a::t"]
-}
-
 table Color | code: Str {
   reset     | "\u{1B}[m"
   green     | "\u{1B}[32m"
