@@ -7,6 +7,19 @@ import ../suite { Setup, Suite }
 
 with test_tabs
 
+// The draft, and what becomes of the example.
+
+test "Escape keeps a draft, and Cancel discards it" {
+  tab = open_with(small_suite())
+  paste(tab, "a 1s")
+  tab.press_in("Cancel", "escape")
+  tab.click("Add runs")
+  expect tab.value("Timings") == "a 1s"
+  tab.click("Cancel")
+  tab.click("Add runs")
+  expect tab.value("Timings") == ""
+}
+
 test "pasted runs take the example's place" {
   tab = open_tab("/")
   paste(tab, "# Mon\na 10s\nb 1m\n# Tue\na 30s")
@@ -38,6 +51,8 @@ test "once the example has been kept, it isn't offered up again" {
   expect tab.value("Timings") == "" and not tab.is_visible("Replace the example")
 }
 
+// The warnings.
+
 test "lines that weren't understood, and times that were added up, are pointed out" {
   tab = open_with(small_suite())
   paste(tab, "hello")
@@ -56,90 +71,6 @@ test "a line that may have been misread is kept, with a warning" {
     "1 line with no test and time will be left out. The first is line 3.",
     "1 line could be read in more than one way, so check the names below. The first is line 2.",
   ]
-}
-
-test "Escape keeps a draft, and Cancel discards it" {
-  tab = open_with(small_suite())
-  paste(tab, "a 1s")
-  tab.press_in("Cancel", "escape")
-  tab.click("Add runs")
-  expect tab.value("Timings") == "a 1s"
-  tab.click("Cancel")
-  tab.click("Add runs")
-  expect tab.value("Timings") == ""
-}
-
-test "several runners' reports can be added as one run, and a file that's dropped twice counts once" {
-  tab = open_tab("/")
-  tab.add_file("one.xml", "text/xml", `<testcase name="a" time="10"/>`.bytes)
-  tab.add_file("two.xml", "text/xml", `<testcase name="b" time="20"/>`.bytes)
-  tab.add_file("photo.png", "image/png", [0xff, 0xfe])
-  tab.click("Add runs")
-  tab.drop_files(css(".drop-zone"), ["one.xml", "two.xml", "one.xml", "photo.png"])
-  expect tab.is_visible("Add 2 runs") and tab.is_visible("There are no timings in photo.png.")
-  tab.click("These are all parts of one run")
-  tab.click("Add 1 run")
-  expect totals(tab).sorted() == ["10s", "20s", "idle", "idle"]
-}
-
-test "a report that quotes a comment keeps all of its tests, pasted or dropped" {
-  report = """
-    <testsuite><testcase classname="shop" name="a" time="10"><failure>def a():
-        # check the total
-        assert total == 3</failure></testcase><testcase classname="shop" name="b" time="20"/><testcase classname="shop" name="c" time="30"/></testsuite>
-    """
-  tab = open_tab("/")
-  is_dropped = each(false, true)
-  if is_dropped {
-    tab.add_file("mon.xml", "text/xml", report.bytes)
-    tab.click("Add runs")
-    tab.drop_files(css(".drop-zone"), ["mon.xml"])
-  } else {
-    paste(tab, report)
-  }
-
-  run = if is_dropped { "mon" } else { "Unnamed" }
-  expect tab.texts(css("dialog tbody td"))
-    == ["shop::c", run, "30s", "shop::b", run, "20s", "shop::a", run, "10s"]
-  expect tab.count(css("dialog .warning")) == 0
-  tab.click("Add 1 run")
-  tab.type("Runners", "2")
-  tab.press("enter")
-  expect totals(tab) == ["30s", "30s"]
-}
-
-test "pytest's closing line adds nothing to the wait" {
-  closing = each("3 passed in 40.12s", "3 passed in 60.10s (0:01:00)")
-  tab = open_tab("/")
-  paste(tab, "20.00s call t.py::a\n15.00s call t.py::b\n5.00s call t.py::c\n{closing}")
-  expect tab.texts(css("dialog tbody td:first-child")) == ["t.py::a", "t.py::b", "t.py::c"]
-  expect tab.texts(css("dialog .warning"))
-    == ["1 line with no test and time will be left out. The first is line 4."]
-  tab.click("Add 1 run")
-  expect tab.texts(css(".wait"))[..2] == ["40s", "20s"]
-}
-
-test "a closing Time: line isn't a test, even with an estimate" {
-  tab = open_tab("/")
-  paste(tab, "PASS a.test.js (6 s)\nPASS b.test.js (12 s)\nTime:        18.2 s, estimated 20 s")
-  expect tab.texts(css("dialog tbody td"))
-    == ["b.test.js", "Unnamed", "12s", "a.test.js", "Unnamed", "6s"]
-  expect tab.texts(css("dialog .warning"))
-    == ["1 line with no test and time will be left out. The first is line 3."]
-  tab.click("Add 1 run")
-  expect tab.texts(css(".wait"))[0] == "18s"
-}
-
-test "a file that isn't in UTF-8 is read too" {
-  report = `<testcase name="café" time="10"/>`
-  latin_1 = report.to_utf16().map(unit => u8(unit))
-  utf_16 = [u8(0xff), 0xfe] + latin_1.flat_map(byte => [byte, 0])
-  damaged = concat([report, "<!--", [0, 0xff], "-->"])
-  tab = open_with(small_suite())
-  tab.add_file("mon.xml", "text/xml", each(latin_1, utf_16, damaged))
-  tab.click("Add runs")
-  tab.drop_files(css(".drop-zone"), ["mon.xml"])
-  expect tab.texts(css("dialog tbody td")) == ["café", "mon", "10s"]
 }
 
 test "a line that's left out of a dropped file can be found" {
@@ -164,6 +95,87 @@ test "each warning points to its first line, whichever sources have such lines" 
   place = ["", " of mon.txt", " of tue.txt"][first]
   expect tab.texts(css("dialog .warning")).map(text => "{text.cut_text(". ").1 else ""}")
     == ["The first is line 2{place}.", "The first is line 3{place}."]
+}
+
+// Dropped files.
+
+test "several runners' reports can be added as one run, and a file that's dropped twice counts once" {
+  tab = open_tab("/")
+  tab.add_file("one.xml", "text/xml", `<testcase name="a" time="10"/>`.bytes)
+  tab.add_file("two.xml", "text/xml", `<testcase name="b" time="20"/>`.bytes)
+  tab.add_file("photo.png", "image/png", [0xff, 0xfe])
+  tab.click("Add runs")
+  tab.drop_files(css(".drop-zone"), ["one.xml", "two.xml", "one.xml", "photo.png"])
+  expect tab.is_visible("Add 2 runs") and tab.is_visible("There are no timings in photo.png.")
+  tab.click("These are all parts of one run")
+  tab.click("Add 1 run")
+  expect totals(tab).sorted() == ["10s", "20s", "idle", "idle"]
+}
+
+test "a file that isn't in UTF-8 is read too" {
+  report = `<testcase name="café" time="10"/>`
+  latin_1 = report.to_utf16().map(unit => u8(unit))
+  utf_16 = [u8(0xff), 0xfe] + latin_1.flat_map(byte => [byte, 0])
+  damaged = concat([report, "<!--", [0, 0xff], "-->"])
+  tab = open_with(small_suite())
+  tab.add_file("mon.xml", "text/xml", each(latin_1, utf_16, damaged))
+  tab.click("Add runs")
+  tab.drop_files(css(".drop-zone"), ["mon.xml"])
+  expect tab.texts(css("dialog tbody td")) == ["café", "mon", "10s"]
+}
+
+test "a dropped file's color codes are left out, whatever its encoding" {
+  set_time_limit(120s)
+  line = "\u{1B}[32mPASS\u{1B}[0m \u{1B}[1mcafé\u{1B}[22m (10 s)"
+  latin_1 = line.to_utf16().map(unit => u8(unit))
+  utf_16 = [u8(0xff), 0xfe] + latin_1.flat_map(byte => [byte, 0])
+  tab = open_with(small_suite())
+  tab.add_file("mon.log", "text/plain", each(line.bytes.list(), latin_1, utf_16))
+  tab.click("Add runs")
+  tab.drop_files(css(".drop-zone"), ["mon.log"])
+  expect tab.texts(css("dialog tbody td")) == ["café", "mon", "10s"]
+}
+
+// Plain lines.
+
+test "a closing Time: line isn't a test, even with an estimate" {
+  tab = open_tab("/")
+  paste(tab, "PASS a.test.js (6 s)\nPASS b.test.js (12 s)\nTime:        18.2 s, estimated 20 s")
+  expect tab.texts(css("dialog tbody td"))
+    == ["b.test.js", "Unnamed", "12s", "a.test.js", "Unnamed", "6s"]
+  expect tab.texts(css("dialog .warning"))
+    == ["1 line with no test and time will be left out. The first is line 3."]
+  tab.click("Add 1 run")
+  expect tab.texts(css(".wait"))[0] == "18s"
+}
+
+test "a test that passed once and failed once is one test, though its colors differ" {
+  set_time_limit(120s)
+  output = """
+    # Mon
+    ␛[32mPASS␛[0m a.test.js (10 s)
+    # Tue
+    ␛[1;31mFAIL␛[m ␛[1ma.test.js␛[22m (12 s)
+    """
+  tab = open_tab("/")
+  paste(tab, output.replace("␛", "\u{1B}"))
+  expect tab.count(css("dialog .warning")) == 0
+  tab.click("Add 2 runs")
+  expect tab.texts(css("td:nth-child(1)")) == ["a.test.js"]
+  expect tab.texts(css("td:nth-child(2)")) == ["11s"]
+}
+
+// The output of pytest and of Go.
+
+test "pytest's closing line adds nothing to the wait" {
+  closing = each("3 passed in 40.12s", "3 passed in 60.10s (0:01:00)")
+  tab = open_tab("/")
+  paste(tab, "20.00s call t.py::a\n15.00s call t.py::b\n5.00s call t.py::c\n{closing}")
+  expect tab.texts(css("dialog tbody td:first-child")) == ["t.py::a", "t.py::b", "t.py::c"]
+  expect tab.texts(css("dialog .warning"))
+    == ["1 line with no test and time will be left out. The first is line 4."]
+  tab.click("Add 1 run")
+  expect tab.texts(css(".wait"))[..2] == ["40s", "20s"]
 }
 
 test "a test that pytest skipped is a labeled estimate, or keeps its time from other runs" {
@@ -218,14 +230,32 @@ test "go test -v gives its tests, and no subtest, message or package" {
   expect pasted.read("$ cat report.xml\n{report}") == Pasted { runs, skipped_lines: [1] }
 }
 
-test "same-named cases in different files are tests of their own, with no warning" {
-  set_time_limit(120s)
+// JUnit reports.
+
+test "a report that quotes a comment keeps all of its tests, pasted or dropped" {
+  report = """
+    <testsuite><testcase classname="shop" name="a" time="10"><failure>def a():
+        # check the total
+        assert total == 3</failure></testcase><testcase classname="shop" name="b" time="20"/><testcase classname="shop" name="c" time="30"/></testsuite>
+    """
   tab = open_tab("/")
-  paste(tab, same_named_report)
-  expect tab.texts(css("dialog tbody td:first-child"))
-    == ["b.js::test::works", "a.js::test::works", "test::ends"]
-  expect tab.texts(css("dialog tbody td:last-child")) == ["20s", "10s", "5s"]
+  is_dropped = each(false, true)
+  if is_dropped {
+    tab.add_file("mon.xml", "text/xml", report.bytes)
+    tab.click("Add runs")
+    tab.drop_files(css(".drop-zone"), ["mon.xml"])
+  } else {
+    paste(tab, report)
+  }
+
+  run = if is_dropped { "mon" } else { "Unnamed" }
+  expect tab.texts(css("dialog tbody td"))
+    == ["shop::c", run, "30s", "shop::b", run, "20s", "shop::a", run, "10s"]
   expect tab.count(css("dialog .warning")) == 0
+  tab.click("Add 1 run")
+  tab.type("Runners", "2")
+  tab.press("enter")
+  expect totals(tab) == ["30s", "30s"]
 }
 
 test "a case that was expected to fail keeps its time, and one that didn't run is an estimate" {
@@ -261,32 +291,23 @@ test "a case with an error counts toward its average only if it got going" {
   expect figures(tab)[0] == "10m 06s"
 }
 
-test "a test that passed once and failed once is one test, though its colors differ" {
+// Same-named cases.
+
+test "same-named cases in different files are tests of their own, with no warning" {
   set_time_limit(120s)
-  output = """
-    # Mon
-    ␛[32mPASS␛[0m a.test.js (10 s)
-    # Tue
-    ␛[1;31mFAIL␛[m ␛[1ma.test.js␛[22m (12 s)
-    """
   tab = open_tab("/")
-  paste(tab, output.replace("␛", "\u{1B}"))
+  paste(tab, same_named_report)
+  expect tab.texts(css("dialog tbody td:first-child"))
+    == ["b.js::test::works", "a.js::test::works", "test::ends"]
+  expect tab.texts(css("dialog tbody td:last-child")) == ["20s", "10s", "5s"]
   expect tab.count(css("dialog .warning")) == 0
-  tab.click("Add 2 runs")
-  expect tab.texts(css("td:nth-child(1)")) == ["a.test.js"]
-  expect tab.texts(css("td:nth-child(2)")) == ["11s"]
 }
 
-test "a dropped file's color codes are left out, whatever its encoding" {
+test "the preview has the name that a retry's case will go by" {
   set_time_limit(120s)
-  line = "\u{1B}[32mPASS\u{1B}[0m \u{1B}[1mcafé\u{1B}[22m (10 s)"
-  latin_1 = line.to_utf16().map(unit => u8(unit))
-  utf_16 = [u8(0xff), 0xfe] + latin_1.flat_map(byte => [byte, 0])
-  tab = open_with(small_suite())
-  tab.add_file("mon.log", "text/plain", each(line.bytes.list(), latin_1, utf_16))
-  tab.click("Add runs")
-  tab.drop_files(css(".drop-zone"), ["mon.log"])
-  expect tab.texts(css("dialog tbody td")) == ["café", "mon", "10s"]
+  tab = open_pasted(both_namesakes, 1)
+  paste(tab, one_namesake)
+  expect tab.texts(css("dialog tbody td")) == ["b.js::test::works", "Retry", "20s"]
 }
 
 test "a retry of one of two same-named cases makes no extra test, whichever is added first" {
@@ -327,13 +348,6 @@ test "a test that's told apart keeps its order, its pin and its setup, and one U
   expect tab.texts(css("td:nth-child(1)")) == ["test::works", "logout"]
   expect totals(tab) == ["idle", "1m 25s"] and tab.is_disabled("Undo")
   expect tab.texts(css(".pin")) == ["test::works on runner 2"]
-}
-
-test "the preview has the name that a retry's case will go by" {
-  set_time_limit(120s)
-  tab = open_pasted(both_namesakes, 1)
-  paste(tab, one_namesake)
-  expect tab.texts(css("dialog tbody td")) == ["b.js::test::works", "Retry", "20s"]
 }
 
 test "runs that would have a test run before itself are refused, and the paste is kept" {

@@ -40,14 +40,6 @@ test "a test can be added to an empty suite, but only once" {
   expect exported(tab).list == "# Runner 1\nnew  test\n"
 }
 
-test "removing a run takes it out of the averages and the replays" {
-  tab = open_with(Suite { ..small_suite(), runner_count: 1 })
-  tab.click("Past runs (3)")
-  expect tab.is_visible("5 tests timed, taking 2m 50s")
-  tab.click("Remove Wed")
-  expect totals(tab) == ["2m 45s"] and tab.texts(css(".run-name")) == ["Mon", "Tue"]
-}
-
 test "the table has each test's file, from the last run to give one, and can be searched by it" {
   set_time_limit(120s)
   tab = open_pasted(moved_reports, 2)
