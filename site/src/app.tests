@@ -53,7 +53,7 @@ test "the page fits a phone" {
 }
 
 test "nothing that's clicked or typed at random breaks the page" {
-  set_time_limit(120s)
+  set_time_limit(120s)  // It takes 80 steps in Chromium.
   open_with(small_suite()).run_random_steps(80)
 }
 

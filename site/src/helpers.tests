@@ -98,7 +98,8 @@ pub fn open_with(suite: Suite) -> BrowserTab {
   tab
 }
 
-// Opens Add runs and pastes `text`, so that the dialog shows its preview.
+// Opens Add runs and pastes `text`. The simulated browser can't draw the preview, so this moves a
+// test to Chromium, where on a busy machine it may need more than the usual 30s.
 pub fn paste(tab: BrowserTab, text: Str) {
   tab.click("Add runs")
   tab.type("Timings", text)

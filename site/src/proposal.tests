@@ -49,7 +49,7 @@ fn suite_with_bad_days(seed: Int) -> Suite {
 }
 
 test "a split's typical wait is within 5% of dealing the tests out in turn, or better" {
-  set_time_limit(120s)
+  set_time_limit(120s)  // It splits up to 350 tests, with five runs of each.
   workload = Workload(suite_with_bad_days(each(0..20)))
   count: RunnerCount = each(2, 4, 7)
   by_time = workload.tests.sorted_by(test => test.forecast.expected)

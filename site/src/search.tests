@@ -93,7 +93,7 @@ test "on small suites it comes within 3% of the best split that there is" {
 }
 
 test "thousands of tests on the most runners beat an even split that repeats every setup" {
-  set_time_limit(120s)
+  set_time_limit(120s)  // It splits 3,000 tests.
   workload = Workload(random_suite(1, 3000))
   testing = workload.tests.sum(test => Int(test.forecast.expected))
   even_share = testing / 64 + workload.setups.sum(setup => Int(setup.cost))

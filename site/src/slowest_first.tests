@@ -88,7 +88,7 @@ test "of all the lists that keep the orders, it's the one with the slowest soone
   orders: List<(Letter, Letter)>,
   split_by: SplitBy,
 ) {
-  set_time_limit(120s)
+  set_time_limit(120s)  // It tries every arrangement of up to six tests.
   var suite = filed_suite(files, orders.map(((earlier, later)) => Step.link(earlier, later)))
   suite.split_by = split_by
   for (test, time) in seconds { suite.runs[0].times[test.name] = time * 1000 }

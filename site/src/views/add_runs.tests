@@ -83,7 +83,7 @@ test "a line that's left out of a dropped file can be found" {
 }
 
 test "each warning points to its first line, whichever sources have such lines" {
-  set_time_limit(120s)
+  set_time_limit(120s)  // The preview needs Chromium, which can be slow.
   first = each(0..3)
   sources =
     List.filled_by(3, at => "t{at} 1s{if at >= first { "\nwhat?\n5s retries 3" } else { "" }}")
@@ -125,7 +125,7 @@ test "a file that isn't in UTF-8 is read too" {
 }
 
 test "a dropped file's color codes are left out, whatever its encoding" {
-  set_time_limit(120s)
+  set_time_limit(120s)  // The preview needs Chromium, which can be slow.
   line = "\u{1B}[32mPASS\u{1B}[0m \u{1B}[1mcafé\u{1B}[22m (10 s)"
   latin_1 = line.to_utf16().map(unit => u8(unit))
   utf_16 = [u8(0xff), 0xfe] + latin_1.flat_map(byte => [byte, 0])
@@ -150,7 +150,7 @@ test "a closing Time: line isn't a test, even with an estimate" {
 }
 
 test "a test that passed once and failed once is one test, though its colors differ" {
-  set_time_limit(120s)
+  set_time_limit(120s)  // The preview needs Chromium, which can be slow.
   output = """
     # Mon
     ␛[32mPASS␛[0m a.test.js (10 s)
@@ -200,7 +200,7 @@ test "a test that pytest skipped is a labeled estimate, or keeps its time from o
 }
 
 test "go test -v gives its tests, and no subtest, message or package" {
-  set_time_limit(120s)
+  set_time_limit(120s)  // The preview needs Chromium, which can be slow.
   output = """
     === RUN   TestCart
     --- PASS: TestCart (10.00s)
@@ -233,6 +233,7 @@ test "go test -v gives its tests, and no subtest, message or package" {
 // JUnit reports.
 
 test "a report that quotes a comment keeps all of its tests, pasted or dropped" {
+  set_time_limit(120s)  // The preview needs Chromium, which can be slow.
   report = """
     <testsuite><testcase classname="shop" name="a" time="10"><failure>def a():
         # check the total
@@ -259,7 +260,7 @@ test "a report that quotes a comment keeps all of its tests, pasted or dropped" 
 }
 
 test "a case that was expected to fail keeps its time, and one that didn't run is an estimate" {
-  set_time_limit(120s)
+  set_time_limit(120s)  // The preview needs Chromium, which can be slow.
   report = """
     <testsuite>
     <testcase classname="t" name="slow" time="600"><skipped type="pytest.xfail"/></testcase>
@@ -279,7 +280,7 @@ test "a case that was expected to fail keeps its time, and one that didn't run i
 }
 
 test "a case with an error counts toward its average only if it got going" {
-  set_time_limit(120s)
+  set_time_limit(120s)  // The preview needs Chromium, which can be slow.
   reports = """
     # Mon
     <testsuite><testcase name="a" time="600"/><testcase name="b" time="5"/></testsuite>
@@ -294,7 +295,7 @@ test "a case with an error counts toward its average only if it got going" {
 // Same-named cases.
 
 test "same-named cases in different files are tests of their own, with no warning" {
-  set_time_limit(120s)
+  set_time_limit(120s)  // The preview needs Chromium, which can be slow.
   tab = open_tab("/")
   paste(tab, same_named_report)
   expect tab.texts(css("dialog tbody td:first-child"))
@@ -304,14 +305,14 @@ test "same-named cases in different files are tests of their own, with no warnin
 }
 
 test "the preview has the name that a retry's case will go by" {
-  set_time_limit(120s)
+  set_time_limit(120s)  // The preview needs Chromium, which can be slow.
   tab = open_pasted(both_namesakes, 1)
   paste(tab, one_namesake)
   expect tab.texts(css("dialog tbody td")) == ["b.js::test::works", "Retry", "20s"]
 }
 
 test "a retry of one of two same-named cases makes no extra test, whichever is added first" {
-  set_time_limit(120s)
+  set_time_limit(120s)  // The preview needs Chromium, which can be slow.
   (first, second) = each((both_namesakes, one_namesake), (one_namesake, both_namesakes))
   tab = open_with(Suite { runner_count: 1 })
   between = each("nothing", "Add", "a reload")
@@ -325,7 +326,7 @@ test "a retry of one of two same-named cases makes no extra test, whichever is a
 }
 
 test "a test that's told apart keeps its order, its pin and its setup, and one Undo takes it back" {
-  set_time_limit(120s)
+  set_time_limit(120s)  // The preview needs Chromium, which can be slow.
   sunday = """
     # Sun
     <testsuite><testcase name="logout" time="5"/><testcase classname="test" name="works" file="b.js" time="20"/></testsuite>
@@ -351,7 +352,7 @@ test "a test that's told apart keeps its order, its pin and its setup, and one U
 }
 
 test "runs that would have a test run before itself are refused, and the paste is kept" {
-  set_time_limit(120s)
+  set_time_limit(120s)  // The preview needs Chromium, which can be slow.
   tab = open_with(Suite {
     ..after_paste(Suite {}, one_namesake),
     chains: [["test::works", "logout"], ["logout", "b.js::test::works"]],
@@ -367,7 +368,7 @@ test "runs that would have a test run before itself are refused, and the paste i
 }
 
 test "a suite that was saved with an extra test opens as it was, and is mended by the next run" {
-  set_time_limit(120s)
+  set_time_limit(120s)  // The preview needs Chromium, which can be slow.
   saved = """
     \{"runs":[
       \{"name":"Mon","times":\{"a.js::t":10000,"b.js::t":20000},"files":\{"a.js::t":"a.js","b.js::t":"b.js"}},

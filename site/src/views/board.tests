@@ -74,7 +74,7 @@ test "a runner's swing can be found out with the keyboard" {
 }
 
 test "Split by keeps each file on one runner, is remembered, and can be undone" {
-  set_time_limit(120s)
+  set_time_limit(120s)  // The preview needs Chromium, which can be slow.
   tab = open_pasted(three_files, 2)
   expect tab.value("Split by") == "test" and totals(tab) == ["1m 30s", "1m 30s"]
   tab.type("Split by", "File")

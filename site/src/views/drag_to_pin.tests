@@ -29,7 +29,7 @@ test "Escape, or letting go outside the chart, pins nothing" {
 }
 
 test "a file that's dropped on a runner pins its first test, in place of its other pins" {
-  set_time_limit(120s)
+  set_time_limit(120s)  // Dragging needs Chromium, which can be slow.
   var suite = three_file_suite()
   suite.pins = Map.of_pairs([("a.py::x", 0), ("a.py::y", 1)])
   tab = open_with(suite)

@@ -86,7 +86,7 @@ test "by File, the warning about quotes goes by the names that are listed" {
 }
 
 test "the files that reports give are exported after a reload, and go with their run" {
-  set_time_limit(120s)
+  set_time_limit(120s)  // The preview needs Chromium, which can be slow.
   tab = open_pasted(moved_reports, 1)
   tab.type("Split by", "File")
   tab.reload()
@@ -97,7 +97,7 @@ test "the files that reports give are exported after a reload, and go with their
 }
 
 test "same-named cases go with their own files" {
-  set_time_limit(120s)
+  set_time_limit(120s)  // The preview needs Chromium, which can be slow.
   tab = open_pasted(same_named_report, 2)
   tab.type("Split by", "File")
   expect totals(tab) == ["25s", "10s"] and exported(tab).entries() == [["b.js"], ["a.js"]]
@@ -143,7 +143,7 @@ fn switch_slowest_first(tab: BrowserTab) {
 }
 
 test "Slowest first orders both exports, is kept after a reload, and can be unticked" {
-  set_time_limit(120s)
+  set_time_limit(120s)  // The preview needs Chromium, which can be slow.
   tab = open_pasted(uneven_files, 1)
   before = exported(tab)
   expect before.list == "# Runner 1\na.py::x\na.py::y\nb.py::x\nb.py::y\nc.js\n"

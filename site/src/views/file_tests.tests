@@ -12,7 +12,6 @@ fn tips(tab: BrowserTab, tips: [Str]) -> Bool {
 fn listed(tab: BrowserTab) -> List<Text> { tab.texts(css(".labeled > *, dialog tbody td + td")) }
 
 test "a file that holds an estimate is labeled, and its list says which test that is" {
-  set_time_limit(120s)
   var suite = three_file_suite()
   suite.added["b.py::new"] = none
   suite.setups.push(Setup { name: "Database", cost: 10_000, patterns: ["*::x"] })
@@ -32,7 +31,6 @@ test "a file that holds an estimate is labeled, and its list says which test tha
 }
 
 test "a file is marked if any of its tests is, and has its time in the picked run" {
-  set_time_limit(120s)
   var suite = three_file_suite()
   suite.add_run(run_of("Tue", [("a.py::y", 80), ("b.py::x", 30), ("b.py::K::y", 20), ("c.js", 30)]))
   suite.chains = [["c.js", "b.py::x"]]

@@ -59,7 +59,7 @@ test "an estimate is labeled and counted, and can be replaced by a guess" {
 }
 
 test "an estimate comes from the file that a report gave, by Test or by File" {
-  set_time_limit(120s)
+  set_time_limit(120s)  // The preview needs Chromium, which can be slow.
   report = """
     <testsuite>
     <testcase classname="Card" name="ok" file="spec/pay.rb" time="60"/>
@@ -87,7 +87,7 @@ test "a guess is kept however its dialog is closed" {
 }
 
 test "looking at an estimate keeps Redo, and doesn't keep the test after its run has gone" {
-  set_time_limit(120s)
+  set_time_limit(120s)  // The preview needs Chromium, which can be slow.
   runs = """
     # Old
     <testsuite><testcase name="a" time="60"/><testcase name="gone"><skipped/></testcase></testsuite>
@@ -120,7 +120,7 @@ fn one_of_each_kind() -> Suite {
 type Fiddling = nothing | enter | same_guess | refused_guess
 
 test "closing any test's details without changing the guess changes nothing, however it's done" {
-  set_time_limit(120s)
+  set_time_limit(120s)  // It opens and closes the dialog 13 times in Chromium.
   closing = each(Closing.escape, :done, :click_outside)
   tab = open_with(one_of_each_kind())
   tab.click("One runner more")
@@ -150,7 +150,6 @@ test "closing any test's details without changing the guess changes nothing, how
 }
 
 test "a guess that's typed and then erased leaves the suite as it was" {
-  set_time_limit(120s)
   tab = open_with(one_of_each_kind())
   for name in ["skipped", "ordered", "added"] {
     tab.click(block(name))
@@ -166,7 +165,6 @@ test "a guess that's typed and then erased leaves the suite as it was" {
 }
 
 test "closing a test's details doesn't overwrite a guess that another tab made meanwhile" {
-  set_time_limit(120s)
   tab = open_with(one_of_each_kind())
   tab.click(block("guessed"))
   other = open_tab("/")

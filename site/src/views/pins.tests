@@ -43,7 +43,6 @@ test "required order outranks pins that disagree, and the page says so" {
 }
 
 test "pins that disagree about a file are all kept, and the last test's holds" {
-  set_time_limit(120s)
   tab = open_with(Suite { ..three_file_suite(), split_by: :test })
   tab.type("Pin a.py::y", "Runner 2")
   tab.type("Pin a.py::x", "Runner 1")

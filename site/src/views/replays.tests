@@ -45,7 +45,7 @@ test "a replay says when it had to fill in a time" {
 }
 
 test "a retry of one test is replayed, but isn't counted until the fuller runs have gone" {
-  set_time_limit(120s)
+  set_time_limit(120s)  // The preview needs Chromium, which can be slow.
   (seconds, finish, average) = each((60, "1m 00s", "1m 00s"), (180, "3m 00s", "1m 40s"))
   tab = open_pasted("test,Mon,Tue,Retry\na,90,30,-\nb,60,60,{seconds}\nc,60,60,-", 3)
   expect figures(tab) == ["1m 15s", "1m 30s", "2 of 2"]
@@ -68,7 +68,7 @@ test "a retry of one test is replayed, but isn't counted until the fuller runs h
 }
 
 test "an idle runner doesn't make another lag" {
-  set_time_limit(120s)
+  set_time_limit(120s)  // The preview needs Chromium, which can be slow.
   tab = open_pasted("a 60s\nb 60s\nc 60s", 4)
   expect totals(tab) == ["1m 00s", "1m 00s", "1m 00s", "idle"]
   expect figures(tab) == ["1m 00s", "1m 00s", "0 of 1"] and tab.count(css(".verdict")) == 0

@@ -41,7 +41,7 @@ test "a test can be added to an empty suite, but only once" {
 }
 
 test "the table has each test's file, from the last run to give one, and can be searched by it" {
-  set_time_limit(120s)
+  set_time_limit(120s)  // The preview needs Chromium, which can be slow.
   tab = open_pasted(moved_reports, 2)
   expect tab.texts(css("td:nth-child(1)")) == ["Cart::pays", "Cart::adds", "Mail::sends"]
   expect tab.texts(css("td:nth-child(8)")) == ["spec/pay.rb", "spec/cart.rb", "Mail"]
