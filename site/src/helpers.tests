@@ -91,9 +91,12 @@ pub fn after_paste(suite: Suite, text: Str) -> Suite {
   namesakes.with_runs(suite, found.runs, found.told_apart)
 }
 
-pub fn open_with(suite: Suite) -> BrowserTab {
+pub fn open_with(suite: Suite) -> BrowserTab { open_saved(json.encode(suite)) }
+
+// Opens the page with this text in the browser's storage.
+pub fn open_saved(text: Str) -> BrowserTab {
   tab = open_blank_tab()
-  tab.store(:local, "suite", json.encode(suite))
+  tab.store(:local, "suite", text)
   tab.visit("/")
   tab
 }
@@ -209,4 +212,15 @@ pub const three_files = """
 
 pub fn three_file_suite() -> Suite {
   after_paste(Suite { runner_count: 2, split_by: :file }, three_files)
+}
+
+// pay is pinned, erratic and ordered, login is just ordered, and new is an estimate of 60s.
+pub fn marked_suite() -> Suite {
+  runs = "test,Mon,Tue\ne2e/login.spec.ts,20,20\ne2e/pay.spec.ts,30,90"
+  Suite {
+    ..after_paste(Suite { runner_count: 1 }, runs),
+    added: Map.of_pairs([("e2e/new.spec.ts", none)]),
+    chains: [["e2e/login.spec.ts", "e2e/pay.spec.ts"]],
+    pins: Map.of_pairs([("e2e/pay.spec.ts", 0)]),
+  }
 }

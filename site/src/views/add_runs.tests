@@ -1,7 +1,7 @@
-import test_tabs { css, open_blank_tab, open_tab }
+import test_tabs { css, open_tab }
 import ../helpers {
-  add_paste, after_paste, bar, both_namesakes, figures, one_namesake, open_pasted, open_with, paste,
-  run_of, same_named_report, small_suite, totals,
+  add_paste, after_paste, bar, both_namesakes, figures, one_namesake, open_pasted, open_saved,
+  open_with, paste, run_of, same_named_report, small_suite, totals,
 }
 import ../suite { Setup, Suite }
 
@@ -97,6 +97,44 @@ test "each warning points to its first line, whichever sources have such lines" 
     == ["The first is line 2{place}.", "The first is line 3{place}."]
 }
 
+test "one paste may have a run of each form, whose warnings are counted together" {
+  set_time_limit(120s)  // The preview needs Chromium, which can be slow.
+  runs = """
+    # Py
+    ␛[32m3.00s␛[0m call t.py::a
+    0.00s setup t.py::off
+    2 passed in 3.01s
+    # Go
+    === RUN   TestB
+    --- PASS: TestB (1.00s)
+        --- PASS: TestB/x (5.00s)
+    # Sheet
+    test,duration_ms
+    c,1500
+    Total,1500
+    # Xml
+    <testsuite><testcase name="d" time="7"><skipped type="todo"/></testcase></testsuite>
+    # Plain
+    5s retries 4
+    Time: 9 s
+    """
+  tab = open_with(Suite { runner_count: 1 })
+  paste(tab, runs.replace("␛", "\u{1B}"))
+  expect tab.is_visible("Add 5 runs")
+  expect tab.texts(css("dialog tbody tr")) == [
+    "d Xml 7s",
+    "TestB Go 5s",
+    "5s retries Plain 4s",
+    "t.py::a Py 3s",
+    "c Sheet 1.5s",
+    "t.py::off Py not timed",
+  ]
+  expect tab.texts(css("dialog .warning")) == [
+    "4 lines with no test and time will be left out. The first is line 4.",
+    "1 line could be read in more than one way, so check the names below. The first is line 16.",
+  ]
+}
+
 // Dropped files.
 
 test "several runners' reports can be added as one run, and a file that's dropped twice counts once" {
@@ -110,6 +148,24 @@ test "several runners' reports can be added as one run, and a file that's droppe
   tab.click("These are all parts of one run")
   tab.click("Add 1 run")
   expect totals(tab).sorted() == ["10s", "20s", "idle", "idle"]
+}
+
+test "files of one name are numbered, as are their runs, and one can be removed before it's added" {
+  set_time_limit(120s)  // The preview needs Chromium, which can be slow.
+  tab = open_with(Suite { runner_count: 1 })
+  tab.click("Add runs")
+  for seconds in [10, 30] {
+    tab.add_file("report.xml", "text/xml", "<testcase name='a' time='{seconds}'/>".bytes)
+    tab.drop_files(css(".drop-zone"), ["report.xml"])
+  }
+
+  expect tab.texts(css("dialog [aria-label^=Remove]")) == ["report.xml ×", "report.xml (2) ×"]
+  is_removed = each(false, true)
+  if is_removed { tab.click("Remove report.xml") }
+  tab.click(css("dialog .primary"))
+  expect tab.texts(css(".run-name")).join(", ")
+    == if is_removed { "report" } else { "report, report 2" }
+  expect tab.texts(css("td:nth-child(2)")) == [if is_removed { "30s" } else { "20s" }]
 }
 
 test "a file that isn't in UTF-8 is read too" {
@@ -304,6 +360,30 @@ test "same-named cases in different files are tests of their own, with no warnin
   expect tab.count(css("dialog .warning")) == 0
 }
 
+test "the parts of one run have their same-named cases told apart, until the box is unticked" {
+  set_time_limit(120s)  // The preview needs Chromium, which can be slow.
+  tab = open_with(Suite { runner_count: 1 })
+  paste(tab, """
+    # One
+    <testsuite><testcase name="works" file="a.js" time="10"/><testcase name="works" time="6"/></testsuite>
+    # Two
+    <testsuite><testcase name="works" file="b.js" time="20"/><testcase name="ends" file="b.js" time="4"/></testsuite>
+    """)
+  tab.click("These are all parts of one run")
+  expect tab.texts(css("dialog tbody td:not(:nth-child(2))"))
+    == ["b.js::works", "20s", "a.js::works", "10s", "works", "6s", "ends", "4s"]
+  if each(true, false) {
+    tab.click("Add 1 run")
+    expect figures(tab)[0] == "40s"
+  } else {
+    tab.click("These are all parts of one run")
+    tab.click("Add 2 runs")
+    expect tab.texts(css("td:nth-child(1), td:nth-child(2), td:nth-child(8)"))
+      == ["works", "18s", "b.js", "ends", "4s", "b.js"]
+    expect figures(tab)[0] == "22s"
+  }
+}
+
 test "the preview has the name that a retry's case will go by" {
   set_time_limit(120s)  // The preview needs Chromium, which can be slow.
   tab = open_pasted(both_namesakes, 1)
@@ -367,6 +447,25 @@ test "runs that would have a test run before itself are refused, and the paste i
   expect tab.is_disabled("Undo")
 }
 
+test "a saved run's case that had no file keeps its name and its time when the others are told apart" {
+  set_time_limit(120s)  // The preview needs Chromium, which can be slow.
+  tab = open_saved(
+    `{"runs":[{"name":"One","times":{"works":16000},"files":{"works":"a.js"},`
+      + `"unfiled":{"works":6000}}],"added":{},"setups":[],"chains":[],"pins":{},"runner_count":1,`
+      + `"split_by":"test","caution":"normal","tolerance":20,"is_slowest_first":false,`
+      + `"is_example":false,"told_apart":[]}`
+  )
+  expect tab.texts(css("td:nth-child(1), td:nth-child(2)")) == ["works", "16s"]
+  add_paste(tab, """
+    # Tue
+    <testsuite><testcase name="works" file="a.js" time="14"/><testcase name="works" file="b.js" time="20"/></testsuite>
+    """)
+  expect tab.texts(css("td:nth-child(1)")) == ["b.js::works", "a.js::works", "works"]
+  expect tab.texts(css("td:nth-child(2)")) == ["20s", "12s", "6s"]
+  expect tab.texts(css("td:nth-child(4)")) == ["Timed once", "Steady", "Timed once"]
+  expect tab.texts(css(".finish")) == ["36s", "40s"] and figures(tab)[0] == "38s"
+}
+
 test "a suite that was saved with an extra test opens as it was, and is mended by the next run" {
   set_time_limit(120s)  // The preview needs Chromium, which can be slow.
   saved = """
@@ -375,9 +474,7 @@ test "a suite that was saved with an extra test opens as it was, and is mended b
       \{"name":"Retry","times":\{"t":20000},"files":\{"t":"b.js"}}
     ],"pins":\{"t":0},"runner_count":1}
     """
-  tab = open_blank_tab()
-  tab.store(:local, "suite", saved)
-  tab.visit("/")
+  tab = open_saved(saved)
   expect tab.texts(css("td:nth-child(1)")) == ["b.js::t", "t", "a.js::t"]
   expect figures(tab)[0] == "50s"
   add_paste(tab, "<testcase name='t' file='a.js' time='10'/>")

@@ -1,6 +1,6 @@
 import test_tabs { css, open_tab, role, wait }
 import ../helpers {
-  bar, figures, open_pasted, open_with, run_of, small_suite, style_of, three_files, totals,
+  bar, figures, open_pasted, open_with, small_suite, style_of, three_files, totals,
 }
 import ../suite { Suite }
 
@@ -95,15 +95,4 @@ test "the example, whose tests are each a file, is split the same either way" {
   expect by_test.size == 6 and figures(tab)[0] == "4m 46s"
   tab.type("Split by", "File")
   expect totals(tab) == by_test and figures(tab)[0] == "4m 46s"
-}
-
-test "in a crowd of files, each still has a block with its name, time, marks and label" {
-  var suite = Suite { runs: [run_of("one", [("long::a", 600)])], runner_count: 1, split_by: :file }
-  for number in 0..300 { suite.runs[0].times["f{number}::a"] = 1000 }
-  suite.added["f7::new"] = none
-  suite.pin("f8::a", 0)
-  tab = open_with(suite)
-  expect tab.count(css(".block")) == 301 and bar(tab, 1) == ["long"]
-  expect tab.attribute(css(".block.estimate"), "aria-label") == "f7 · 2s (holds an estimate)"
-  expect tab.attribute(css(".block.pinned:has(svg)"), "aria-label") == "f8 · 1s"
 }

@@ -1,7 +1,7 @@
 import test_tabs { BrowserTab, css, open_tab }
 import ../helpers {
-  after_paste, exported, figures, moved_reports, open_pasted, open_with, same_named_report,
-  small_suite, three_file_suite, totals,
+  after_paste, exported, figures, moved_reports, open_pasted, open_saved, open_with,
+  same_named_report, small_suite, three_file_suite, totals,
 }
 import ../suite { Setup, Suite }
 
@@ -112,9 +112,7 @@ test "a suite that was saved earlier opens on Test, with the exports that it had
     + `"setups":[{"name":"Database","cost":10000,"tests":[],"patterns":["*::x"]}],`
     + `"chains":[["c.js","a.py::y"],["b.py::x","a.py::y"]],"pins":{"a.py::x":2},`
     + `"runner_count":3,"caution":"normal","tolerance":20,"is_example":false}`
-  tab = open_tab("/")
-  tab.store(:local, "suite", saved)
-  tab.reload()
+  tab = open_saved(saved)
   expect tab.value("Split by") == "test"
   found = exported(tab)
   expect found.list

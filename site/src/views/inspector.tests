@@ -78,6 +78,27 @@ test "an estimate comes from the file that a report gave, by Test or by File" {
   ]
 }
 
+test "a guess has to be over a millisecond, and Undo brings it back after the example is loaded" {
+  set_time_limit(120s)  // It splits the example in Chromium, which can be slow.
+  tab = open_with(small_suite())
+  for label in ["More", "Clear everything"] { tab.click(label) }
+  tab.type("A test with no history", "new")
+  tab.click("Add test")
+  for (guess, time) in [("0s", "30s"), ("1ms", "30s"), ("2ms", "2ms")] {
+    tab.type("Your own guess", guess)
+    tab.press("enter")
+    expect tab.has_text(css(".about"), "estimated at {time}.")
+    expect tab.is_visible("Give a time such as 45s or 1m 30s.") == (guess != time)
+  }
+
+  for label in ["Done", "Past runs (0)"] { tab.click(label) }
+  expect tab.is_visible("There are no runs yet, so every time is an estimate.")
+  for label in ["More", "Load the example"] { tab.click(label) }
+  expect tab.is_visible("Tests (36)")
+  for label in ["Undo", "Tests (1)"] { tab.click(label) }
+  expect tab.texts(css("td:nth-child(1), td:nth-child(2)")) == ["new", "est. 2ms"]
+}
+
 test "a guess is kept however its dialog is closed" {
   tab = open_with(Suite { added: Map.of_pairs([("new", none)]), runner_count: 1 })
   tab.click(block("new"))

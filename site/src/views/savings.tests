@@ -1,5 +1,5 @@
 import test_tabs { css }
-import ../helpers { open_with, small_suite, style_of, three_file_suite, totals }
+import ../helpers { marked_suite, open_with, small_suite, style_of, three_file_suite, totals }
 import ../suite { Setup }
 
 with test_tabs
@@ -27,6 +27,14 @@ test "picking a count shows its split" {
   tab.click(css(".count", text: "12 runners"))
   expect totals(tab).size == 12 and tab.value("Runners") == "12"
   expect tab.texts(css(".count")).last() == "14 runners"
+}
+
+test "the advice names ordered tests by the first of them" {
+  expect open_with(marked_suite())
+    .texts(css(".advice"))[0]
+    .ends_with(
+      "However many you add, one has 1m 20s of work: the 2 ordered tests that begin with e2e/login.spec.ts, and any setup."
+    )
 }
 
 test "by File, the advice names the longest file or linked files, with their time and setups" {

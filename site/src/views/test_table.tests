@@ -1,6 +1,7 @@
 import test_tabs { css, wait }
 import ../helpers {
-  bar, exported, moved_reports, open_pasted, open_with, small_suite, style_of, totals,
+  bar, exported, figures, marked_suite, moved_reports, open_pasted, open_with, small_suite,
+  style_of, totals,
 }
 import ../suite { Suite }
 
@@ -25,6 +26,14 @@ test "a test can be pinned and unpinned from the table" {
   expect bar(tab, 1).has("lint")
   tab.type("Pin lint", "Not pinned")
   expect bar(tab, 2).has("lint") and tab.count(css(".pin")) == 0
+}
+
+test "a pin to a runner that has gone is shown as absent" {
+  tab = open_with(Suite { ..marked_suite(), runner_count: 3 })
+  tab.type("Pin e2e/new.spec.ts", "Runner 3")
+  tab.click("One runner fewer")
+  expect tab.value("Pin e2e/new.spec.ts") == "2" and figures(tab)[0] == "1m 25s"
+  expect tab.has_text(css("[aria-label='Pin e2e/new.spec.ts'] [value='2']"), "Runner 3 (absent)")
 }
 
 test "a test can be added to an empty suite, but only once" {
