@@ -18,6 +18,13 @@ test "a case that's repeated in one file is still added up, with a warning" {
   expect found.repeated.keys() == ["a::t"]
 }
 
+test "parts are compared by the names that they were read with, and not by their longer ones" {
+  (one, other) = (both_namesakes, "<testcase classname='a.js::test' name='works' file='c.js'/>")
+  parts = pasted.read("{one}\n#\n{other}").as_one_run()
+  expect parts.told_apart.keys() == ["test::works"]
+  expect parts.runs[0].times == pasted.read("{one}\n{other}").runs[0].times
+}
+
 test "a test that merely moved between files is still one" {
   suite = after_paste(Suite {}, "{one_namesake.replace("b.js", "a.js")}\n{one_namesake}")
   expect suite.test_names().keys() == ["test::works"] and suite.file_of("test::works") == "b.js"

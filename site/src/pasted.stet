@@ -2,8 +2,8 @@
 import ./durations { Millis }
 import ./go_output
 import ./junit { Case }
-import ./namesakes { long_name, short_name }
-import ./suite { Run }
+import ./namesakes { Namesakes, cases_in }
+import ./suite { Addition, Run }
 import ./timing_lines
 import ./timing_tables
 
@@ -69,29 +69,8 @@ pub fn joined(parts: [Pasted]) -> Pasted {
 pub fn Pasted.as_one_run(self) -> Pasted {
   if @runs.size < 2 { return self }
   var whole = Pasted { ..self, runs: [Run { name: "" }] }
-  whole.record_cases(0, @runs.flat_map(run => @cases_of(run)).map(case => (case, 1)))
+  whole.record_cases(0, @runs.flat_map(run => cases_in(run, @told_apart)).map(case => (case, 1)))
   whole
-}
-
-// A run's tests under the names that they were read with, which another part's may share.
-fn Pasted.cases_of(self, run: Run) -> List<Case> {
-  var cases = List<Case>()
-  for name, time in run.times {
-    if run.files.get(name) is some(file) {
-      own = if short_name(file, name) is some(short) and @told_apart.has(short) {
-        short
-      } else {
-        name
-      }
-
-      cases.push(Case { name: own, time: run.filed_time(name), file })
-      if run.unfiled.get(name) is some(rest) { cases.push(Case { name, time: Millis.of(rest) }) }
-    } else {
-      cases.push(Case { name, time })
-    }
-  }
-
-  cases
 }
 
 // A code is dropped when its "m" is reached, so one that another was printed inside goes too.
@@ -242,43 +221,21 @@ fn Pasted.add_table(edit self, section: Section, table: timing_tables.Table) {
   }
 }
 
-// Takes all of a run's cases, each with its line's number. Those that have one name in different
-// files are told apart by their files.
+// Takes all of a run's cases, each with its line's number.
 fn Pasted.record_cases(edit self, run: Int, cases: [(Case, Int)]) {
-  var files_by_name = Map<Text, Set<Text>>()
-  for (case, _) in cases {
-    if case.file is some(file) { files_by_name.get_or_insert(case.name, Set()).add(file) }
-  }
-
-  for (case, line_number) in cases {
-    var name = case.name
-    if case.file is some(file) {
-      if files_by_name[name].size > 1 {
-        @told_apart.add(name)
-        name = long_name(file, name)
-      }
-
-      @runs[run].files[name] = file
-    }
-
-    earlier = @runs[run].time_of(name) else 0
-    @record(run, name, case.time, line_number)
-    if case.file is none and files_by_name.get(name)?.size == 1 {
-      counted = (@runs[run].time_of(name) else 0) - earlier
-      @runs[run].unfiled.get_or_insert(name, 0) += counted
-    }
-  }
+  found = Namesakes(cases.map(((case, _)) => case))
+  for name in found.told_apart() { @told_apart.add(name) }
+  for (case, line_number) in cases { @report(found.add_to(edit @runs[run], case), line_number) }
 }
 
-// A test's times in one run are added up, since its phases and its retries all take time.
 fn Pasted.record(edit self, run: Int, name: Str, time: Millis?, line_number: Int) {
-  earlier = @runs[run].time_of(name)
-  (some(first), some(second)) = (earlier, time) else {
-    @runs[run].times[name] = time else earlier
-    return
-  }
+  @report(@runs[run].add_time(name, time), line_number)
+}
 
-  total = Millis.of(first + second) else return @skipped_lines.push(line_number)
-  @runs[run].times[name] = total
-  @repeated.add(name)
+fn Pasted.report(edit self, addition: Addition, line_number: Int) {
+  match addition {
+    :first => {}
+    :added_up(test) => @repeated.add(test)
+    :too_long => @skipped_lines.push(line_number)
+  }
 }

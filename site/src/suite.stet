@@ -33,8 +33,8 @@ pub data Run {
   name: Text,
   times: Map<Text, Millis?> = Map(),
   files: Map<Text, Text> = Map(),
-  // For a test with a file that also had cases with none, how much of its time was theirs. They
-  // keep their name if it's ever told apart.
+  // For a test with a file that also had cases with none, how much of its time was theirs. It's
+  // kept for namesakes.stet.
   unfiled: Map<Text, Int> = Map(),
 }
 
@@ -44,9 +44,21 @@ pub fn Run.time_of(self, test: Str) -> Millis? {
   try @times.get(test)
 }
 
-// The time of a test's cases that had a file.
-pub fn Run.filed_time(self, test: Str) -> Millis? {
-  Millis.of((try @time_of(test)) - (@unfiled.get(test) else 0))
+// What became of a time that was added to a run. If the test had one already, the two are added up,
+// or else the new one is left out, since their sum would be over a day.
+pub type Addition = first | added_up(test: Text) | too_long
+
+// A test's times in one run are added up, since its phases and its retries all take time.
+pub fn Run.add_time(edit self, test: Str, time: Millis?) -> Addition {
+  earlier = @time_of(test)
+  (some(first), some(second)) = (earlier, time) else {
+    @times[test] = time else earlier
+    return :first
+  }
+
+  total = Millis.of(first + second) else return :too_long
+  @times[test] = total
+  :added_up(test)
 }
 
 // A setup is needed by the tests that it names, and by those that fit one of its patterns.

@@ -8,7 +8,7 @@ import widgets/dialog
 import widgets/toasts
 import ../durations { show }
 import ../example { without_example }
-import ../namesakes { shared_names, tell_apart, with_runs }
+import ../namesakes { all_told_apart, tell_apart, with_runs }
 import ../pasted { Pasted }
 import ../session
 import ../suite { Run, Suite }
@@ -198,8 +198,8 @@ fn timings_in(runs: [Run]) -> List<Timing> {
 
 // The slowest come first, where a misread line is likely to show.
 view Preview(runs: [Run]) {
-  live shared = shared_names(session.suite, @found.told_apart)
-  live rows = timings_in(runs.map(run => tell_apart(run, @shared)))
+  live told_apart = all_told_apart(session.suite, @found.told_apart)
+  live rows = timings_in(runs.map(run => tell_apart(run, @told_apart)))
   live columns = [
     data_table.column("test", "Test", cell_class: "wrap"),
     data_table.column("run", "Run"),
