@@ -1,13 +1,13 @@
 // Reads the timings that a developer pastes in, in whichever form her tools gave them.
+import ./colors { without_colors }
 import ./durations { Millis }
 import ./go_output
 import ./junit { Case }
 import ./namesakes { Namesakes, cases_in }
+import ./sections { Line, Section, lines_of, sections_of, texts_of }
 import ./suite { Addition, Run }
 import ./timing_lines
 import ./timing_tables
-
-const color_start = "\u{1B}["
 
 pub data Pasted {
   runs: List<Run> = [],
@@ -25,31 +25,14 @@ pub fn Pasted.marked_lines(self) -> List<Int> {
   Set.of(@skipped_lines + @doubtful_lines).into_list().sorted()
 }
 
-// Lines are numbered from 1. The first `report_size` bytes of one are part of a whole JUnit report.
-data Line { number: Int, text: Text, report_size: Int }
-
-fn Line.is_in_report(self) -> Bool { @report_size > 0 }
-
-// An indented comment or a closing "Time:" is never a test, and has no say in a run's form.
-fn Line.is_aside(self) -> Bool {
-  if @is_in_report() { return false }
-  words = @text.words_n(2)
-  words is ["Time:", ..] or (words is ["#", ..] and not @text.starts_with("#"))
-}
-
-fn Line.is_pytest_duration(self) -> Bool { timing_lines.pytest_time(@text) is not none }
-
-fn texts_of(lines: [Line]) -> List<Text> { lines.map(line => line.text) }
-
-// The lines under one heading, such as "# Monday", apart from the blank ones.
-data Section { title: Text, lines: List<Line> = [] }
+fn is_pytest_duration(line: Line) -> Bool { timing_lines.pytest_time(line.text) is not none }
 
 // `title` names a run that has no heading.
 pub fn read(text: Str, title: Str = "") -> Pasted {
   var pasted = Pasted {}
   var lines = lines_of(without_colors(text.replace("\u{FEFF}", "")))
   pasted.leave_out(edit lines, line => line.is_aside())
-  for section in sections(lines, title) { pasted.add_section(section) }
+  for section in sections_of(lines, title) { pasted.add_section(section) }
   pasted.skipped_lines = Set.of(pasted.skipped_lines).into_list().sorted()
   pasted.runs.retain(run => not run.times.is_empty())
   pasted
@@ -73,64 +56,11 @@ pub fn Pasted.as_one_run(self) -> Pasted {
   whole
 }
 
-// A code is dropped when its "m" is reached, so one that another was printed inside goes too.
-fn without_colors(text: Str) -> Text {
-  if not text.contains(color_start) { return text }
-  var kept = List<u8>()
-  for byte in text.bytes {
-    if byte == 'm' and open_color(kept) is some(start) {
-      kept.truncate(start)
-    } else {
-      kept.push(byte)
-    }
-  }
-
-  kept.into_text() else panic("only ASCII was dropped")
-}
-
-// Where the code starts, if `bytes` end with all of one but its "m".
-fn open_color(bytes: [u8]) -> Int? {
-  last = try bytes.find_last_where(byte => byte is not '0'..='9' | ';')
-  (try bytes[..last + 1].strip_suffix(color_start)).size
-}
-
-// Leaves out the blank lines.
-fn lines_of(text: Str) -> List<Line> {
-  var lines = List<Line>(), start = 0, report_end = 0
-  for index, ended in text.split_inclusive('\n') {
-    line = ended.trim_suffix("\n").trim_suffix("\r")
-    if not line.is_blank() {
-      if start >= report_end { report_end = start + junit.whole_size(text[start..]) }
-      report_size = min(line.size, report_end - start)
-      lines.push(Line { number: index + 1, text: line, report_size })
-    }
-
-    start += ended.size
-  }
-
-  lines
-}
-
-// The asides have gone from `lines`, so a # that starts one outside a report is at the left edge.
-fn sections(lines: [Line], title: Str) -> List<Section> {
-  var found = List<Section>(), section = Section { title }
-  for line in lines {
-    (first_word, rest) = line.text.trim().cut(' ')
-    if first_word == "#" and not line.is_in_report() {
-      found.push(replace(edit section, Section { title: (rest else "").trim() }))
-    } else {
-      section.lines.push(line)
-    }
-  }
-
-  found + [section]
-}
-
 fn Pasted.add_section(edit self, section: Section) {
   run = @runs.size
   @runs.push(Run { name: section.title })
   text = texts_of(section.lines).join("\n")
-  if is_from_tool(section.lines, text, line => line.is_pytest_duration()) {
+  if is_from_tool(section.lines, text, line => is_pytest_duration(line)) {
     return @add_pytest(run, section.lines)
   }
 
@@ -161,7 +91,7 @@ fn Pasted.leave_out(edit self, edit lines: List<Line>, is_unwanted: fn(Line) -> 
 }
 
 fn Pasted.add_pytest(edit self, run: Int, take lines: List<Line>) {
-  @leave_out(edit lines, line => not line.is_pytest_duration())
+  @leave_out(edit lines, line => not is_pytest_duration(line))
   @add_lines(run, lines, untimed: timing_lines.skipped_by_pytest(texts_of(lines)))
 }
 
