@@ -42,13 +42,13 @@ type Tests = List<Drawn> where 1 <= it.size <= 12
 
 test "a verbose run has just its tests, each time as slow as its slowest subtest" (tests: Tests) {
   var lines: List<Text> = ["=== RUN   TestA"], run = Run { name: "" }
-  var expected = Pasted { skipped_lines: [1] }
+  var expected = Pasted { lossy_lines: [1] }
   for test in tests {
     name = test.name.text
     lines.push("--- {test.verdict.text}: {name} ({test.seconds}.00s)")
     for stray in test.strays {
       lines.push(stray.text)
-      expected.skipped_lines.push(lines.size)
+      expected.lossy_lines.push(lines.size)
     }
 
     var time = max(1, test.seconds * 1000)
@@ -78,13 +78,13 @@ test "among plain lines, a result line is left out, wherever it is" {
   without = pasted.read(lines.join("\n"))
   at = each(0..=2)
   lines.insert(at, result)
-  expect pasted.read(lines.join("\n")) == Pasted { ..without, skipped_lines: [at + 1] }
+  expect pasted.read(lines.join("\n")) == Pasted { ..without, lossy_lines: [at + 1] }
 }
 
 test "a passed test is enough to make a run verbose, and that ends with the run" {
   expect pasted.read("# Mon\n--- PASS: TestA (1.00s)\nok shop 1s\n# Tue\nok shop 2s") == Pasted {
     runs: [run_of("Mon", [("TestA", 1)]), run_of("Tue", [("shop", 2)])],
-    skipped_lines: [3],
+    lossy_lines: [3],
   }
 }
 
@@ -95,18 +95,18 @@ test "a subtest may come before its test" {
 
 test "pytest's rule wins over Go's" {
   expect pasted.read("--- PASS: TestA (1.00s)\n2.00s call b")
-    == Pasted { runs: [run_of("", [("b", 2)])], skipped_lines: [1] }
+    == Pasted { runs: [run_of("", [("b", 2)])], lossy_lines: [1] }
 }
 
 test "of a report and Go's lines under one heading, the first is read and the other is marked" {
   (report, result) = ("<testcase name='a' time='1'/>", "--- PASS: TestB (2.00s)")
   expect pasted.read("{report}\n{result}")
-    == Pasted { runs: [run_of("", [("a", 1)])], skipped_lines: [2] }
+    == Pasted { runs: [run_of("", [("a", 1)])], lossy_lines: [2] }
   expect pasted.read("{result}\n{report}")
-    == Pasted { runs: [run_of("", [("TestB", 2)])], skipped_lines: [2] }
+    == Pasted { runs: [run_of("", [("TestB", 2)])], lossy_lines: [2] }
 }
 
 test "tags that Go's tests print don't hide the result lines between them" {
   expect pasted.read("$ go test -v\n<testsuite>\n--- PASS: TestB (2.00s)\n</testsuite>")
-    == Pasted { runs: [run_of("", [("TestB", 2)])], skipped_lines: [1, 2, 4] }
+    == Pasted { runs: [run_of("", [("TestB", 2)])], lossy_lines: [1, 2, 4] }
 }

@@ -11,8 +11,9 @@ import ./timing_tables
 
 pub data Pasted {
   runs: List<Run> = [],
-  // The numbers of the lines that weren't understood.
-  skipped_lines: List<Int> = [],
+  // The numbers of the lines that were left out, and of a broken report's that were read but may
+  // have lost something.
+  lossy_lines: List<Int> = [],
   // The numbers of the lines that were read, but could have been read in another way.
   doubtful_lines: List<Int> = [],
   // The tests that one run timed more than once, whose times were added up.
@@ -22,7 +23,7 @@ pub data Pasted {
 }
 
 pub fn Pasted.marked_lines(self) -> List<Int> {
-  Set.of(@skipped_lines + @doubtful_lines).into_list().sorted()
+  Set.of(@lossy_lines + @doubtful_lines).into_list().sorted()
 }
 
 fn is_pytest_duration(line: Line) -> Bool { timing_lines.pytest_time(line.text) is not none }
@@ -33,7 +34,7 @@ pub fn read(text: Str, title: Str = "") -> Pasted {
   var lines = lines_of(without_colors(text.replace("\u{FEFF}", "")))
   pasted.leave_out(edit lines, line => line.is_aside())
   for section in sections_of(lines, title) { pasted.add_section(section) }
-  pasted.skipped_lines = Set.of(pasted.skipped_lines).into_list().sorted()
+  pasted.lossy_lines = Set.of(pasted.lossy_lines).into_list().sorted()
   pasted.runs.retain(run => not run.times.is_empty())
   pasted
 }
@@ -41,7 +42,7 @@ pub fn read(text: Str, title: Str = "") -> Pasted {
 pub fn joined(parts: [Pasted]) -> Pasted {
   Pasted {
     runs: parts.flat_map(part => part.runs),
-    skipped_lines: parts.flat_map(part => part.skipped_lines),
+    lossy_lines: parts.flat_map(part => part.lossy_lines),
     doubtful_lines: parts.flat_map(part => part.doubtful_lines),
     repeated: Set.of(parts.flat_map(part => part.repeated.keys())),
     told_apart: Set.of(parts.flat_map(part => part.told_apart.keys())),
@@ -86,7 +87,7 @@ fn is_from_tool(lines: [Line], text: Str, is_telltale: fn(Line) -> Bool) -> Bool
 }
 
 fn Pasted.leave_out(edit self, edit lines: List<Line>, is_unwanted: fn(Line) -> Bool) {
-  @skipped_lines.append(lines.filter(is_unwanted).map(line => line.number))
+  @lossy_lines.append(lines.filter(is_unwanted).map(line => line.number))
   lines.retain(line => not is_unwanted(line))
 }
 
@@ -98,7 +99,7 @@ fn Pasted.add_pytest(edit self, run: Int, take lines: List<Line>) {
 fn Pasted.add_go(edit self, run: Int, lines: [Line]) {
   output = go_output.read(texts_of(lines))
   for at, test in output.tests { @record(run, test.name, test.time, lines[at].number) }
-  @skipped_lines.append(output.left_out.map(at => lines[at].number))
+  @lossy_lines.append(output.left_out.map(at => lines[at].number))
 }
 
 fn Pasted.add_lines(edit self, run: Int, lines: [Line], untimed: Set<Text> = Set()) {
@@ -108,7 +109,7 @@ fn Pasted.add_lines(edit self, run: Int, lines: [Line], untimed: Set<Text> = Set
         @record(run, name, if untimed.has(name) { none } else { time }, line.number)
         if timing_lines.is_doubtful(line.text, name) { @doubtful_lines.push(line.number) }
       }
-      none => @skipped_lines.push(line.number)
+      none => @lossy_lines.push(line.number)
     }
   }
 }
@@ -123,7 +124,7 @@ fn Pasted.add_reports(edit self, run: Int, lines: [Line]) {
     is_doubtful = junit.may_hide_another(report)
     for line in part {
       outside = line.text[line.report_size..]
-      if is_doubtful or not junit.is_only_tags(outside) { @skipped_lines.push(line.number) }
+      if is_doubtful or not junit.is_only_tags(outside) { @lossy_lines.push(line.number) }
     }
   }
 
@@ -131,7 +132,7 @@ fn Pasted.add_reports(edit self, run: Int, lines: [Line]) {
 }
 
 fn Pasted.add_table(edit self, section: Section, table: timing_tables.Table) {
-  if table.header == :unfamiliar { @skipped_lines.push(section.lines[0].number) }
+  if table.header == :unfamiliar { @lossy_lines.push(section.lines[0].number) }
   if table.header == :ambiguous { @doubtful_lines.push(section.lines[0].number) }
   first_run = @runs.size
   for title in table.titles {
@@ -146,7 +147,7 @@ fn Pasted.add_table(edit self, section: Section, table: timing_tables.Table) {
         for column, time in row.times { @record(first_run + column, row.name, time, line.number) }
         if row.is_doubtful { @doubtful_lines.push(line.number) }
       }
-      none => @skipped_lines.push(line.number)
+      none => @lossy_lines.push(line.number)
     }
   }
 }
@@ -166,6 +167,6 @@ fn Pasted.report(edit self, addition: Addition, line_number: Int) {
   match addition {
     :first => {}
     :added_up(test) => @repeated.add(test)
-    :too_long => @skipped_lines.push(line_number)
+    :too_long => @lossy_lines.push(line_number)
   }
 }

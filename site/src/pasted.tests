@@ -30,20 +30,20 @@ test "a heading starts a run" {
 
 test "lines that aren't timings are reported by their numbers" {
   pasted = read("=== slowest ===\na 1s\n\nb -4s\n12 passed\nTime: 5.2 s")
-  expect pasted == Pasted { runs: [run_of("", [("a", 1)])], skipped_lines: [1, 4, 5, 6] }
+  expect pasted == Pasted { runs: [run_of("", [("a", 1)])], lossy_lines: [1, 4, 5, 6] }
 }
 
 test "a test's times in one run are added up, and that's reported" {
   pasted = read("3s call a\n1s teardown a\n# Tue\nb 20h\nb 20h")
   expect pasted.runs == [run_of("", [("a", 4)]), run_of("Tue", [("b", 72_000)])]
-  expect pasted.repeated.keys() == ["a"] and pasted.skipped_lines == [5]
+  expect pasted.repeated.keys() == ["a"] and pasted.lossy_lines == [5]
 }
 
 test "a table has a run in each column, and a blank cell isn't a zero" {
   pasted = read("test,4811,4812\n\"a, b\",1,2\nc,,3\nd,oops,4")
   expect pasted.runs[0].name == "4811" and pasted.runs[0].times.values() == [1000, none]
   expect pasted.runs[1] == run_of("4812", [("a, b", 2), ("c", 3)])
-  expect pasted.skipped_lines == [4]
+  expect pasted.lossy_lines == [4]
 }
 
 test "a column whose title says milliseconds is read in those" {
@@ -131,7 +131,7 @@ test "a whole report gives just its cases, in one run, whatever it quotes" (
     text.add("# Run {number}\n")
     if has_command {
       text.add("$ cat report.xml\n")
-      expected.skipped_lines.push(text.count("\n"))
+      expected.lossy_lines.push(text.count("\n"))
     }
 
     var run = Run { name: "Run {number}" }, parts: List<Text> = [report.frame.opening]
@@ -171,7 +171,7 @@ test "wherever a report is cut short, what follows it is read or else marked" {
   if cut.contains(`time="1">`) { expect pasted.runs[0].time_of("a") == 1000 }
   title = if heading.is_empty() { "Mon" } else { "Tue" }
   expect pasted.runs.any(run => run.name == title and run.time_of("z") == 7000)
-    or pasted.skipped_lines.has(text.lines().size)
+    or pasted.lossy_lines.has(text.lines().size)
 }
 
 test "a report that's cut short ends at a heading, and its lines of text are marked" {
@@ -185,14 +185,14 @@ test "a report that's cut short ends at a heading, and its lines of text are mar
     """
   expect read(text) == Pasted {
     runs: [run_of("", [("a", 1), ("b", 2)]), run_of("Tue", [("a", 4)])],
-    skipped_lines: [3, 4],
+    lossy_lines: [3, 4],
   }
 }
 
 test "text after a whole report needs a heading, and is marked without one" {
   gap = each(" ", "\n")
   expect read("<testsuite><testcase name='a' time='1'/></testsuite>{gap}Done in 5s")
-    == Pasted { runs: [run_of("", [("a", 1)])], skipped_lines: [1 + gap.count("\n")] }
+    == Pasted { runs: [run_of("", [("a", 1)])], lossy_lines: [1 + gap.count("\n")] }
 }
 
 test "a report joins the lines before it, but not a table's column" {
@@ -213,7 +213,7 @@ test "a failed pytest run gives no tests or headings from the source that it quo
     FAILED t.py::a - assert 500 == 200
     """)
   expect pasted.runs == [run_of("Mon", [("t.py::a", 22)])]
-  expect pasted.skipped_lines == [2, 3, 4, 7]
+  expect pasted.lossy_lines == [2, 3, 4, 7]
 }
 
 test "pytest's rule ends with its run, and an indented comment is left out of any" {
@@ -228,7 +228,7 @@ test "pytest's rule ends with its run, and an indented comment is left out of an
     """)
   expect pasted.runs
     == [run_of("Mon", [("t.py::a", 5)]), run_of("Tue", [("t.py::a", 7), ("passed in review", 3)])]
-  expect pasted.skipped_lines == [3, 6]
+  expect pasted.lossy_lines == [3, 6]
 }
 
 type Phase = setup | call | teardown
@@ -237,7 +237,7 @@ type Output = duration(Name, Phase, Seconds) | other(Text) | quoted(Quote)
 
 test "a pytest run has just the tests and times of its duration lines" (outputs: List<Output>) {
   opening = each("=== test session starts ===", "<tests.Cart object>", "test,Mon,Tue")
-  var lines: List<Text> = [opening], skipped: List<Int> = [1], seconds = Map<Text, Int>()
+  var lines: List<Text> = [opening], left_out: List<Int> = [1], seconds = Map<Text, Int>()
   for output in outputs + [Output.duration(:a, :call, 1), :other("3 passed in")] {
     match output {
       :duration(name, phase, time) => {
@@ -253,13 +253,13 @@ test "a pytest run has just the tests and times of its duration lines" (outputs:
       :quoted(quote) => lines.push(quote.text)
     }
 
-    skipped.push(lines.size)
+    left_out.push(lines.size)
   }
 
   pasted = read(lines.join("\n"))
   expect pasted.runs.size == 1 and pasted.runs[0].times.size == seconds.size
   for name, time in seconds { expect pasted.runs[0].time_of(name) == time * 1000 }
-  expect pasted.skipped_lines == skipped
+  expect pasted.lossy_lines == left_out
 }
 
 // Puts `stray` at each place in a paste of each form, which has to read as if it were a blank line,
@@ -275,7 +275,7 @@ fn expect_left_out(stray: Str) {
   at = each(0..=lines.size)
   (above, below) = (lines[..at].map(line => "{line}\n").join(""), lines[at..].join("\n"))
   expect read("{above}{stray}\n{below}")
-    == Pasted { ..read("{above}\n{below}"), skipped_lines: [at + 1] }
+    == Pasted { ..read("{above}\n{below}"), lossy_lines: [at + 1] }
 }
 
 table Word    | text: Str {
@@ -303,15 +303,13 @@ test "a Time: line is left out, wherever it is and whatever follows" (
 
 test "of a report and pytest's lines under one heading, the first is read and the other is marked" {
   (report, duration) = ("<testcase name='a' time='1'/>", "2.00s call b")
-  expect read("{report}\n{duration}")
-    == Pasted { runs: [run_of("", [("a", 1)])], skipped_lines: [2] }
-  expect read("{duration}\n{report}")
-    == Pasted { runs: [run_of("", [("b", 2)])], skipped_lines: [2] }
+  expect read("{report}\n{duration}") == Pasted { runs: [run_of("", [("a", 1)])], lossy_lines: [2] }
+  expect read("{duration}\n{report}") == Pasted { runs: [run_of("", [("b", 2)])], lossy_lines: [2] }
 }
 
 test "tags that pytest prints don't hide the duration lines between them" {
   pasted = read("--- Captured stdout ---\n<testsuite>\n2.00s call b\nFAILED b - '</testsuite>'")
-  expect pasted == Pasted { runs: [run_of("", [("b", 2)])], skipped_lines: [1, 2, 4] }
+  expect pasted == Pasted { runs: [run_of("", [("b", 2)])], lossy_lines: [1, 2, 4] }
   expect read("1s call b\n<testsuite>\n1s setup b\nE </testsuite>").runs == pasted.runs
 }
 
@@ -398,7 +396,7 @@ test "each pytest run lists all of its tests, and times those that it called or 
 
 test "go test without -v gives its packages, and not its failed tests too" {
   expect read("ok shop/cart 12.0s\n--- FAIL: TestPay (20.00s)\nFAIL shop/pay 21.0s")
-    == Pasted { runs: [run_of("", [("shop/cart", 12), ("shop/pay", 21)])], skipped_lines: [2] }
+    == Pasted { runs: [run_of("", [("shop/cart", 12), ("shop/pay", 21)])], lossy_lines: [2] }
 }
 
 test "a report that's cut short gives its suite's file to its own cases, and not to the next report's" {

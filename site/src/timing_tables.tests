@@ -4,11 +4,9 @@ import ./pasted { Pasted }
 
 test "a first line that's taken for a header is marked, if it may have been a test" {
   first = each("a,oops", "a,25h", "adds[1,2] 5s", "test,5s", "spec,5", "name, age are saved 5s")
-  expect pasted.read("{first}\nb,2")
-    == Pasted { runs: [run_of("", [("b", 2)])], skipped_lines: [1] }
-  expect pasted.read(
-    "# Mon\n{each("a,1,n/a", "tests,1.5,2.5", "tests,1s,2s")}\nb,2,3"
-  ).skipped_lines == [2]
+  expect pasted.read("{first}\nb,2") == Pasted { runs: [run_of("", [("b", 2)])], lossy_lines: [1] }
+  expect pasted.read("# Mon\n{each("a,1,n/a", "tests,1.5,2.5", "tests,1s,2s")}\nb,2,3").lossy_lines
+    == [2]
 }
 
 test "a row that's taken for the header doesn't set a column's unit" {
@@ -17,20 +15,20 @@ test "a row that's taken for the header doesn't set a column's unit" {
 
 test "a header that can only be a header isn't marked" {
   header = each("test,seconds", ",Mon,Tue", "File,4811,4812", "name,run 1,run 2")
-  expect pasted.read("{header}\nb,2").skipped_lines.is_empty()
+  expect pasted.read("{header}\nb,2").lossy_lines.is_empty()
 }
 
 test "the rows of a table that's read as plain lines are marked" {
   gap = each("\t", ", ", " | ")
   found = pasted.read("Results\na{gap}1{gap}2\nb{gap}3{gap}4")
-  expect found.skipped_lines == [1] and found.doubtful_lines == [2, 3]
+  expect found.lossy_lines == [1] and found.doubtful_lines == [2, 3]
   expect pasted.read("Results\n\"a\"{gap}1").doubtful_lines == [2]
   expect pasted.read("Results\nok\t1\t2").doubtful_lines == [2]
 }
 
 test "a table's total isn't a test" {
   expect pasted.read("a\t10\nb\t20\nTotal\t30")
-    == Pasted { runs: [run_of("", [("a", 10), ("b", 20)])], skipped_lines: [3] }
+    == Pasted { runs: [run_of("", [("a", 10), ("b", 20)])], lossy_lines: [3] }
 }
 
 test "a first line that could be a header or a test is marked, whichever it's taken for" {
@@ -156,7 +154,7 @@ fn run_columns(rows: Map<Text, Cells>, header: Header, width: Width, found: Past
   cells = rows.values()
   top = cells.first() else return []
   is_titled = rows.key_at(0) == "tests" or top.has(:unreadable)
-  kept = List.filled_by(cells.size, at => at).filter(at => not found.skipped_lines.has(at + 1))
+  kept = List.filled_by(cells.size, at => at).filter(at => not found.lossy_lines.has(at + 1))
   List.filled_by(top.size, column => column).filter(column => {
     (is_titled and top[column] != :blank) or kept.any(at => time_in(cells[at], column) is not none)
   })
@@ -284,6 +282,6 @@ test "a title that's itself a time names no unit" {
 test "a row is marked if its unit comes from a header that may be a plain line" {
   found = pasted.read("{each("adds[1,2] 5ms", "PASS a, 3 (1000 ms)")}\nb, 2000\nc, 3s")
   expect found
-    == Pasted { runs: [run_of("", [("b", 2), ("c", 3)])], skipped_lines: [1], doubtful_lines: [2] }
+    == Pasted { runs: [run_of("", [("b", 2), ("c", 3)])], lossy_lines: [1], doubtful_lines: [2] }
   expect pasted.read("{each("Suite,Time (ms)", "test,run2_ms")}\nb,2000").doubtful_lines.is_empty()
 }

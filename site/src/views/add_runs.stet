@@ -160,10 +160,10 @@ fn first_place(first_line: fn(Pasted) -> Int?) -> Text? {
 }
 
 view Warnings() {
-  if not @found.skipped_lines.is_empty() {
+  if not @found.lossy_lines.is_empty() {
     <p class="alert warning">
-      "{@found.skipped_lines.size.with_noun("line", "lines")} with no test and time will be left out."
-      if first_place(part => part.skipped_lines.first()) is some(place) { " The first is {place}." }
+      "{@found.lossy_lines.size.with_noun("line", "lines")} with no test and time will be left out."
+      if first_place(part => part.lossy_lines.first()) is some(place) { " The first is {place}." }
     </p>
   }
   if not @found.doubtful_lines.is_empty() {

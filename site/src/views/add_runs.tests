@@ -283,7 +283,7 @@ test "go test -v gives its tests, and no subtest, message or package" {
     """
   runs = [run_of("", [("a", 1), ("b", 2)])]
   expect pasted.read(report) == Pasted { runs }
-  expect pasted.read("$ cat report.xml\n{report}") == Pasted { runs, skipped_lines: [1] }
+  expect pasted.read("$ cat report.xml\n{report}") == Pasted { runs, lossy_lines: [1] }
 }
 
 // JUnit reports.
