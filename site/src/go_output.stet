@@ -1,13 +1,8 @@
 // Reads the result lines of `go test -v`, such as "--- PASS: TestCart (10.00s)".
 import ./durations { Millis }
+import ./reading { Case, Line, Reading }
 
 data ResultLine { name: Text, time: Millis, is_skipped: Bool, is_indented: Bool }
-
-// A test that was skipped has no time.
-pub data Test { name: Text, time: Millis? }
-
-// Both of these go by the lines' positions.
-pub data Output { tests: Map<Int, Test> = Map(), left_out: List<Int> = [] }
 
 // Without -v, Go prints a result line only for a failure.
 pub fn is_verbose(line: Str) -> Bool {
@@ -16,35 +11,34 @@ pub fn is_verbose(line: Str) -> Bool {
 
 pub fn is_result(line: Str) -> Bool { read_result(line) is not none }
 
-pub fn read(lines: [Text]) -> Output {
-  results = lines.map(line => read_result(line))
+pub fn read(lines: [Line]) -> Reading {
+  results = lines.map(line => read_result(line.text))
 
   // A test may be listed several times. A subtest belongs to the last above it, or else the first.
-  var output = Output {}, parents = Map<Text, Int>()
+  // Both `tests` and `parents` go by the lines' positions.
+  var tests = Map<Int, Case>(), parents = Map<Text, Int>()
   for at, found in results {
     if found is some(line) and not line.is_indented {
-      output.tests[at] = Test {
-        name: line.name,
-        time: if line.is_skipped { none } else { line.time },
-      }
-
+      tests[at] = Case { name: line.name, time: if line.is_skipped { none } else { line.time } }
       if not parents.has(line.name) { parents[line.name] = at }
     }
   }
 
+  var reading = Reading {}
   for at, found in results {
-    if output.tests.get(at) is some(test) {
+    if tests.get(at) is some(test) {
       parents[test.name] = at
     } else if found is some(subtest) and subtest.parent_in(parents) is some(parent_at) {
       // Go leaves parallel subtests out of their parent's time.
-      edit parent = output.tests[parent_at]
+      edit parent = tests[parent_at]
       parent.time = parent.time.map(time => max(time, subtest.time))
     } else {
-      output.left_out.push(at)
+      reading.lossy_lines.push(lines[at].number)
     }
   }
 
-  output
+  for at, test in tests { reading.add(test, lines[at]) }
+  reading
 }
 
 fn ResultLine.parent_in(self, parents: Map<Text, Int>) -> Int? {

@@ -1,9 +1,7 @@
 // Finds the test cases in a JUnit report, which nearly every test tool can write. This reads only
 // as much of XML as that takes.
 import ./durations { Millis }
-
-// A case that didn't run has no time, though reports give it one of zero.
-pub data Case { name: Text, time: Millis?, file: Text? = none }
+import ./reading { Case, Line, Reading, texts_of }
 
 const name_ends = ascii_set(" \t\r\n/>")
 
@@ -16,18 +14,34 @@ pub fn opens_report(text: Str) -> Bool {
   root_name(rest) is not none
 }
 
-pub fn read(report: Str) -> List<Case> {
+// Nothing shows where a report that's cut short ends, so any text that's outside a whole one may
+// have been meant as a timing, and is marked.
+pub fn read(lines: [Line]) -> Reading {
+  var reader = Reader {}, reading = Reading {}
+  for part in lines.chunks_by(line => line.is_in_report()) {
+    report = texts_of(part).join("\n")
+    for case in take reader.read(report) { reading.add(case, part[0]) }
+    may_have_lost_some = may_hide_another(report)
+    for line in part {
+      outside = line.text[line.report_size..]
+      if may_have_lost_some or not is_only_tags(outside) { reading.lossy_lines.push(line.number) }
+    }
+  }
+
+  reading
+}
+
+// A case that didn't run has no time, though reports give it one of zero.
+pub fn read_cases(report: Str) -> List<Case> {
   var reader = Reader {}
   reader.read(report)
 }
 
 // A report that's cut short is read in parts, and a suite may stay open from one to the next.
 // `open_suites` has the file that each of those gives its cases, from the outermost in.
-pub type Reader { open_suites: List<Text?> = [] }
+type Reader { open_suites: List<Text?> = [] }
 
-pub fn Reader.new() -> Reader { Reader {} }
-
-pub fn Reader.read(edit self, part: Str) -> List<Case> {
+fn Reader.read(edit self, part: Str) -> List<Case> {
   var cases = List<Case>(), rest = part
   var open_case: Str? = none
   while next_tag(rest) is some(markup) {
@@ -83,7 +97,7 @@ pub fn whole_size(text: Str) -> Int {
 }
 
 // A report that's cut short inside a quote looks whole if a later report closes that quote for it.
-pub fn may_hide_another(report: Str) -> Bool {
+fn may_hide_another(report: Str) -> Bool {
   var rest = report
   while rest.find('<') is some(at) {
     markup = rest[at..]

@@ -9,7 +9,7 @@ test "cases are named by their class, and a skipped one has no time" {
     </testsuite>
     """
   expect is_report(report)
-  expect read(report) == [
+  expect read_cases(report) == [
     Case { name: "Cart::adds", time: 1500 },
     Case { name: "a > b & c!", time: 1_204_500 },
     Case { name: "Cart::later", time: none },
@@ -22,32 +22,34 @@ test "comments and captured output aren't taken for tags" {
     <!-- <testcase name="old" time="1"/> -->
     <testcase name="a" time="2"><system-out><![CDATA[<skipped/>]]></system-out></testcase>
     """
-  expect read(report) == [Case { name: "a", time: 2000 }]
+  expect read_cases(report) == [Case { name: "a", time: 2000 }]
 }
 
 test "a report that's cut short gives what it has" {
   report = `<testcase name="a" time="2"/><testcase name="b" time="35"/>`
-  cases = read(report.first_bytes(each(29..57)))
+  cases = read_cases(report.first_bytes(each(29..57)))
   expect cases.filter(case => case.time is not none) == [Case { name: "a", time: 2000 }]
 }
 
 test "a line break in a name is a space, unless it's escaped" {
-  expect read("<testcase name='a\nb&#10;c' time='1'/>") == [Case { name: "a b\nc", time: 1000 }]
+  expect read_cases("<testcase name='a\nb&#10;c' time='1'/>")
+    == [Case { name: "a b\nc", time: 1000 }]
 }
 
 test "a case that GoogleTest or CTest didn't run has no time" {
   status = each("notrun", "disabled")
-  expect read("<testcase name='a' status='{status}' time='0'/>") == [Case { name: "a", time: none }]
+  expect read_cases("<testcase name='a' status='{status}' time='0'/>")
+    == [Case { name: "a", time: none }]
 }
 
 test "a skip takes no time from the case before it" {
   after = each("<testsuite><skipped/></testsuite>", "<testcase classname='B'><skipped/></testcase>")
-  expect read("<testcase name='a' time='5'/>{after}")[0] == Case { name: "a", time: 5000 }
+  expect read_cases("<testcase name='a' time='5'/>{after}")[0] == Case { name: "a", time: 5000 }
 }
 
 test "a case that has only a class is named by that" {
-  expect read("<testcase classname='Cart' time='5'/>") == [Case { name: "Cart", time: 5000 }]
-  expect read("<testcase classname='Cart' name='ad").is_empty()
+  expect read_cases("<testcase classname='Cart' time='5'/>") == [Case { name: "Cart", time: 5000 }]
+  expect read_cases("<testcase classname='Cart' name='ad").is_empty()
 }
 
 table Outcome | ending: Str                           | has_run: Bool {
@@ -80,7 +82,7 @@ test "each case has its own time, or none if it wasn't run, whatever is around i
     for stray in strays { report.add(stray.text) }
   }
 
-  expect read(report) == expected
+  expect read_cases(report) == expected
 }
 
 table Status | attribute: Str      | has_run: Bool {
@@ -130,7 +132,7 @@ test "a case is timed just when it ran, which takes a millisecond if it may neve
     expected.push(Case { name: "t{at}", time: if has_run { clocked.millis } else { none } })
   }
 
-  expect read(report) == expected
+  expect read_cases(report) == expected
 }
 
 type Named = missing | empty | one | two
@@ -169,5 +171,5 @@ test "a case's file is its own, or else that of the nearest suite around it with
     }
   }
 
-  expect read(report).map(case => case.file) == expected
+  expect read_cases(report).map(case => case.file) == expected
 }

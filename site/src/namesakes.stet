@@ -3,7 +3,7 @@
 // A case with no file always keeps its name.
 import json
 import ./durations { Millis }
-import ./junit { Case }
+import ./reading { Case, Finding }
 import ./renaming { loses_nothing, with_new_names }
 import ./suite { Addition, Run, Suite }
 
@@ -14,9 +14,10 @@ fn without_file(file: Str, name: Str) -> Str? { name.strip_prefix("{file}::") }
 // The files that each name has among one run's cases.
 pub type Namesakes { files: Map<Text, Set<Text>> = Map() }
 
-pub fn Namesakes.new(cases: [Case]) -> Namesakes {
+pub fn Namesakes.new(findings: [Finding]) -> Namesakes {
   var found = Namesakes {}
-  for case in cases {
+  for finding in findings {
+    case = finding.case
     if case.file is some(file) { found.files.get_or_insert(case.name, Set()).add(file) }
   }
 

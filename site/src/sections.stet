@@ -1,19 +1,13 @@
 // Cuts a paste into lines, and those into a section for each heading.
 import ./junit
-
-// Lines are numbered from 1. The first `report_size` bytes of one are part of a whole JUnit report.
-pub data Line { number: Int, text: Text, report_size: Int }
-
-pub fn Line.is_in_report(self) -> Bool { @report_size > 0 }
+import ./reading { Line }
 
 // An indented comment or a closing "Time:" is never a test, and has no say in a run's form.
-pub fn Line.is_aside(self) -> Bool {
-  if @is_in_report() { return false }
-  words = @text.words_n(2)
-  words is ["Time:", ..] or (words is ["#", ..] and not @text.starts_with("#"))
+pub fn is_aside(line: Line) -> Bool {
+  if line.is_in_report() { return false }
+  words = line.text.words_n(2)
+  words is ["Time:", ..] or (words is ["#", ..] and not line.text.starts_with("#"))
 }
-
-pub fn texts_of(lines: [Line]) -> List<Text> { lines.map(line => line.text) }
 
 // The lines under one heading, such as "# Monday", apart from the blank ones.
 pub data Section { title: Text, lines: List<Line> = [] }

@@ -1,6 +1,7 @@
-// Reads a line that has one test and its time, such as "PASS login.test.js (5.1 s)".
+// Reads plain lines, each with one test and its time, such as "PASS login.test.js (5.1 s)".
 import ./durations { Millis }
 import ./go_output
+import ./reading { Case, Line, Reading }
 
 // Test tools print these before a test's name.
 const verdicts: List<Text> = ["PASS", "FAIL", "ok"]
@@ -11,16 +12,26 @@ const summaries: List<Text> = ["time", "total", "duration"]
 // "1h 2m 30s" is as many words as a time can have.
 const max_time_words = 3
 
-// A pytest test that spends this long outside its call wasn't merely skipped.
-const slow_setup: Millis = 1000
-
 // A tab parts a table's cells, and a lone carriage return parts lines in some files.
 const gaps = ascii_set("\t\r")
 const separators = ascii_set(",;|")
 
-pub fn read(line: Str) -> (Text, Millis)? {
-  if pytest_time(line) is some(time) { return (line.words_n(3)[2], time) }
+pub fn read(lines: [Line]) -> Reading {
+  var reading = Reading {}
+  for line in lines {
+    match read_line(line.text) {
+      some((name, time)) => {
+        if is_doubtful(line.text, name) { reading.doubtful_lines.push(line.number) }
+        reading.add(Case { name, time }, line)
+      }
+      none => reading.lossy_lines.push(line.number)
+    }
+  }
 
+  reading
+}
+
+pub fn read_line(line: Str) -> (Text, Millis)? {
   // This time is part of its package's, which has a line of its own.
   if go_output.is_result(line) { return none }
 
@@ -30,9 +41,19 @@ pub fn read(line: Str) -> (Text, Millis)? {
 }
 
 // Whether a line that was read as a time for `name` may have been about some other test.
-pub fn is_doubtful(line: Str, name: Str) -> Bool {
-  if spans_a_gap(line, name) or is_raw_cell(name) or is_time(name) { return true }
-  (starts_doubtfully(line, name) or ends_doubtfully(line, name)) and pytest_time(line) is none
+fn is_doubtful(line: Str, name: Str) -> Bool {
+  is_doubtful_name(line, name) or starts_doubtfully(line, name) or ends_doubtfully(line, name)
+}
+
+// Whether `name` looks like a piece of a table, or of several lines, and not like a test's name.
+pub fn is_doubtful_name(line: Str, name: Str) -> Bool {
+  spans_a_gap(line, name) or is_raw_cell(name) or is_time(name)
+}
+
+// Whether `text` could be the end of a plain line, as "5s" or "2] (5 ms)" could.
+pub fn ends_in_time(text: Str) -> Bool {
+  words = text.words().map(word => "{word}")
+  last_time(words) is not none
 }
 
 // As a table's row, such a line keeps its verdict, or has a number such as 1,204 cut in two.
@@ -89,32 +110,15 @@ fn ends_doubtfully(line: Str, name: Str) -> Bool {
   })
 }
 
-// The time on a line of pytest's --durations, such as "1.20s call test_cart.py::test_total".
-pub fn pytest_time(line: Str) -> Millis? {
-  [time, "setup" | "call" | "teardown", _, ..] = line.words().list() else return none
-  durations.read(time)
-}
-
-// A test that pytest skipped is set up and torn down in next to no time, and is never called. One
-// whose slow setup failed isn't called either, but that time was really spent.
-pub fn skipped_by_pytest(duration_lines: [Text]) -> Set<Text> {
-  var called = Set<Text>(), overheads = Map<Text, Int>()
-  for line in duration_lines {
-    [time, phase, name] = line.words_n(3) else panic("a duration line has three parts")
-    if phase == "call" {
-      called.add(name)
-    } else {
-      millis = durations.read_unbounded(time) else panic("a duration line starts with a time")
-      overheads.get_or_insert(name, 0) += millis
-    }
-  }
-
-  Set.of(overheads.keys().filter(name => not called.has(name) and overheads[name] < slow_setup))
-}
-
 fn read_time_last(words: [Text]) -> (Text, Millis)? {
-  for start in max(1, words.size - max_time_words)..words.size {
-    if read_time(words[start..]) is some(time) { return (try read_name(words[..start]), time) }
+  (start, time) = try last_time(words, earliest_start: 1)
+  (try read_name(words[..start]), time)
+}
+
+// The longest time that `words` end with, and where it starts.
+fn last_time(words: [Text], earliest_start: Int = 0) -> (Int, Millis)? {
+  for start in max(earliest_start, words.size - max_time_words)..words.size {
+    if read_time(words[start..]) is some(time) { return (start, time) }
   }
 
   none

@@ -16,14 +16,14 @@ test "a line that could be about another test is marked" {
 }
 
 test "a time that comes first may have several parts" {
-  expect read("1m 30s login") == ("login", 90_000)
-  expect read("1h 2m 3s log in") == ("log in", 3_723_000)
-  expect read("5s 10s timeout") == ("10s timeout", 5000)
+  expect read_line("1m 30s login") == ("login", 90_000)
+  expect read_line("1h 2m 3s log in") == ("log in", 3_723_000)
+  expect read_line("5s 10s timeout") == ("10s timeout", 5000)
 }
 
 test "one comma or colon after a name isn't part of it" {
-  expect read(each("a, 1s", "a: 1s", "PASS a, (1s)", "1s a,")) == ("a", 1000)
-  expect read("a,: 1s") == ("a,", 1000)
+  expect read_line(each("a, 1s", "a: 1s", "PASS a, (1s)", "1s a,")) == ("a", 1000)
+  expect read_line("a,: 1s") == ("a,", 1000)
 }
 
 test "numbers and punctuation in a name are no cause for doubt" {
@@ -86,7 +86,7 @@ test "each plain line gives its test with its time, or else is marked" (drawn: L
   tests = Map.of(drawn, test => (test.name.map(word => "{word.text}").join(" "), test))
   lines = tests.map((name, test) => test.line(name))
   found = pasted.read(lines.join("\n"))
-  table = timing_tables.read(lines)
+  table = timing_tables.table_in(lines)
   for at, name in tests.keys() {
     if found.marked_lines().has(at + 1) { continue }
 

@@ -2,6 +2,7 @@
 import csv
 import unicode
 import ./durations { Millis }
+import ./reading { Case, Line, Reading, texts_of }
 import ./timing_lines
 
 // A row is doubtful if it could have been read in another way.
@@ -26,7 +27,30 @@ const name_titles: List<Text> = ["", "test", "tests", "test name", "name", "file
 const total_titles: List<Text> = ["total", "total:", "totals", "grand total"]
 
 // Returns none unless at least half of the lines are rows of such a table.
-pub fn read(lines: [Text]) -> Table? {
+pub fn read(lines: [Line]) -> Reading? {
+  table = try table_in(texts_of(lines))
+
+  // A lone column's title is something like "seconds", which is no name for a run.
+  var reading = Reading { column_titles: if table.titles.size > 1 { table.titles } else { [""] } }
+  if table.header == :unfamiliar { reading.lossy_lines.push(lines[0].number) }
+  if table.header == :ambiguous { reading.doubtful_lines.push(lines[0].number) }
+  for at, line in lines.last_items(table.rows.size) {
+    match table.rows[at] {
+      some(row) => {
+        for column, time in row.times {
+          reading.add(Case { name: row.name, time }, line, column: column)
+        }
+
+        if row.is_doubtful { reading.doubtful_lines.push(line.number) }
+      }
+      none => reading.lossy_lines.push(line.number)
+    }
+  }
+
+  reading
+}
+
+pub fn table_in(lines: [Text]) -> Table? {
   separator = csv.guess_separator(lines.first_items(20).join("\n"))
   top = cells_of(try lines.first(), separator)
   if top.size < 2 { return none }
@@ -93,7 +117,7 @@ fn header_kind(cells: [Text]) -> HeaderKind {
 fn is_familiar_header(cells: [Text]) -> Bool {
   name_titles.has(cells[0].lower_ascii()) and cells[1..].all(title => {
     is_numbered = cells.size > 2 and title.words().list().last()?.to_int() is not none
-    is_numbered or timing_lines.read("test {title}") is none
+    is_numbered or not timing_lines.ends_in_time(title)
   })
 }
 

@@ -128,7 +128,7 @@ test "each row of a table gives its test with its times, or else is marked" (
   first_row = lines.size + 1
   for name, cells in named(rows) { lines.push(line_for(name, cells, separator)) }
   found = pasted.read(lines.join("\n"))
-  is_table = read(lines) is not none and not junit.is_report(lines.join("\n"))
+  is_table = table_in(lines) is not none and not junit.is_report(lines.join("\n"))
   columns = run_columns(named(rows), header, width, found)
   for at, row in named(rows).entry_list() {
     (number, name, cells) = (first_row + at, row.key, row.value)
@@ -164,7 +164,7 @@ fn run_columns(rows: Map<Text, Cells>, header: Header, width: Width, found: Past
 // cells is about login, and a lone "<test>" is a scrap of a report.
 fn expect_plain_line(found: Pasted, line: Str, name: Str, times: [Millis]) {
   if junit.is_only_tags(line) { return }
-  (test, time) = timing_lines.read(line) else panic("it should have been marked")
+  (test, time) = timing_lines.read_line(line) else panic("it should have been marked")
   expect found.runs[0].time_of(test) == time or found.repeated.has(test)
 
   var bare = name

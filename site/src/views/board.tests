@@ -2,7 +2,6 @@ import test_tabs { css, open_tab, role, wait }
 import ../helpers {
   bar, figures, open_pasted, open_with, small_suite, style_of, three_files, totals,
 }
-import ../suite { Suite }
 
 with test_tabs
 
