@@ -81,6 +81,11 @@ test "among plain lines, a result line is left out, wherever it is" {
   expect pasted.read(lines.join("\n")) == Pasted { ..without, lossy_lines: [at + 1] }
 }
 
+test "go test without -v gives its packages, and not its failed tests too" {
+  expect pasted.read("ok shop/cart 12.0s\n--- FAIL: TestPay (20.00s)\nFAIL shop/pay 21.0s")
+    == Pasted { runs: [run_of("", [("shop/cart", 12), ("shop/pay", 21)])], lossy_lines: [2] }
+}
+
 test "a passed test is enough to make a run verbose, and that ends with the run" {
   expect pasted.read("# Mon\n--- PASS: TestA (1.00s)\nok shop 1s\n# Tue\nok shop 2s") == Pasted {
     runs: [run_of("Mon", [("TestA", 1)]), run_of("Tue", [("shop", 2)])],

@@ -1,3 +1,7 @@
+import ./helpers { Quote, run_of }
+import ./pasted { Pasted }
+import ./suite { Run }
+
 test "cases are named by their class, and a skipped one has no time" {
   report = """
     <?xml version="1.0"?>
@@ -172,4 +176,119 @@ test "a case's file is its own, or else that of the nearest suite around it with
   }
 
   expect read_cases(report).map(case => case.file) == expected
+}
+
+// The rest read a report as it's pasted, among other text.
+
+type Quoting = in_text | in_attribute | in_cdata | in_comment
+
+table Frame | opening: Str                         | closing: Str {
+  bare      | ""                                   | ""
+  suite     | "<testsuite name='a/>b'>"            | "</testsuite>"
+  nested    | "<testsuite><testsuite/><testsuite>" | "</testsuite></testsuite >"
+  declared  | "<?xml version='1.0'?>\n<testsuites><testsuite>" | "</testsuite></testsuites>"
+  commented | "<!--\n# generated\n-->\n<testsuite\n name='s'>" | "</testsuite>"
+  second    | "<testsuite/><?xml version='1.0'?><testsuite>" | "</testsuite>"
+}
+
+type Seconds = Int where 1 <= it <= 999
+data DrawnCase { seconds: Seconds, quoting: Quoting, quotes: List<Quote> }
+data DrawnReport { frame: Frame, is_indented: Bool, cases: List<DrawnCase> }
+
+fn DrawnCase.xml(self, name: Str) -> Text {
+  quoted = @quotes.map(quote => "\n{quote.text}").join("")
+  escaped = quoted.replace("<", "&lt;")
+  inside = match @quoting {
+    :in_text => "<failure>{escaped}</failure>"
+    :in_attribute => "<failure message='{escaped}'/>"
+    :in_cdata => "<system-out><![CDATA[{quoted}]]></system-out>"
+    :in_comment => "<!--{quoted.replace("--", "")}-->"
+  }
+
+  "<testcase name='{name}' time='{@seconds}'>{inside}</testcase>"
+}
+
+test "a whole report gives just its cases, in one run, whatever it quotes" (
+  reports: List<(DrawnReport, Bool)>,
+  has_returns: Bool,
+) {
+  var text = "", expected = Pasted {}
+  for number, (report, has_command) in reports {
+    text.add("# Run {number}\n")
+    if has_command {
+      text.add("$ cat report.xml\n")
+      expected.lossy_lines.push(text.count("\n"))
+    }
+
+    var run = Run { name: "Run {number}" }, parts: List<Text> = [report.frame.opening]
+    for at, case in report.cases {
+      parts.push(case.xml("t{at}"))
+      run.times["t{at}"] = case.seconds * 1000
+    }
+
+    parts.push("{report.frame.closing}\n")
+    text.add(parts.join(if report.is_indented { "\n  " } else { "" }))
+    if not report.cases.is_empty() { expected.runs.push(run) }
+  }
+
+  expect pasted.read(if has_returns { text.replace("\n", "\r\n") } else { text }) == expected
+}
+
+test "text after a whole report needs a heading, and is marked without one" {
+  gap = each(" ", "\n")
+  expect pasted.read("<testsuite><testcase name='a' time='1'/></testsuite>{gap}Done in 5s")
+    == Pasted { runs: [run_of("", [("a", 1)])], lossy_lines: [1 + gap.count("\n")] }
+}
+
+test "wherever a report is cut short, what follows it is read or else marked" {
+  report = """
+    <?xml version="1.0"?><!-- ours -->
+    <testsuite name="s"><testcase name="a" time="1"><failure>no</failure>
+    <system-out><![CDATA[<p>hi]]></system-out><!-- ok --></testcase>
+    <testcase name="b" time="2"/>
+    </testsuite>
+    """
+  cut = report.first_bytes(each(1..report.size))
+  heading = each("", "# Tue\n")
+  more = each(
+    "z 7s",
+    "7.00s call z",
+    `<testcase name="z" time="7"/>`,
+    `<?xml version="1.0"?><!-- c --><testsuite><testcase name="z" time="7"/></testsuite>`,
+    `<testsuite><testcase name="z" time="7"><![CDATA[x]]><!-- c --></testcase></testsuite>`,
+  )
+
+  text = "# Mon\n{cut}\n{heading}{more}"
+  found = pasted.read(text)
+  if cut.contains(`time="1">`) { expect found.runs[0].time_of("a") == 1000 }
+  title = if heading.is_empty() { "Mon" } else { "Tue" }
+  expect found.runs.any(run => run.name == title and run.time_of("z") == 7000)
+    or found.lossy_lines.has(text.lines().size)
+}
+
+test "a report that's cut short ends at a heading, and its lines of text are marked" {
+  text = """
+    <testsuite>
+    <testcase name="a" time="1"/>
+    <testcase name="b" time="2"><failure>it broke
+    c 3s
+    # Tue
+    a 4s
+    """
+  expect pasted.read(text) == Pasted {
+    runs: [run_of("", [("a", 1), ("b", 2)]), run_of("Tue", [("a", 4)])],
+    lossy_lines: [3, 4],
+  }
+}
+
+test "a report that's cut short gives its suite's file to its own cases, and not to the next report's" {
+  next = each(
+    "<?xml version='1.0'?><testsuite><testcase name='c'/></testsuite>",
+    "<testsuites><testsuite><testcase name='c'/></testsuite></testsuites>",
+  )
+  run = pasted.read(
+    "<testsuite file='a.rb'>\n<testcase name='a'/>\n<testcase name='b'/>\n{next}"
+  ).runs[0]
+  expect run.times.keys() == ["a", "b", "c"]
+  expect run.files == Map.of_pairs([("a", "a.rb"), ("b", "a.rb")])
 }

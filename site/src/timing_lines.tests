@@ -2,6 +2,33 @@ import ./helpers { run_of }
 import ./pasted { Pasted }
 import ./timing_tables
 
+test "a line may be spelled in many ways" {
+  line = each(
+    "log in 90",
+    "log in: 1m 30s",
+    "log in, 1:30",
+    "log in,90",
+    "log in\t90000ms\r\n",
+    "\u{FEFF}90s log in",
+    "90.00s call     log in",
+    "PASS log in (90 s)",
+    "ok  \tlog in\t90.0s",
+  )
+  expect pasted.read(line) == Pasted { runs: [run_of("", [("log in", 90)])] }
+}
+
+test "numbers and commas in a name stay in it" {
+  name =
+    each("adds[1,2]", "retries 3", "expires after 1 hour", "404 page", "#save works", "waits 5s")
+  expect pasted.read("{name} 2s\nother {name} 3s").runs
+    == [run_of("", [(name, 2), ("other {name}", 3)])]
+}
+
+test "lines that aren't timings are reported by their numbers" {
+  found = pasted.read("=== slowest ===\na 1s\n\nb -4s\n12 passed\nTime: 5.2 s")
+  expect found == Pasted { runs: [run_of("", [("a", 1)])], lossy_lines: [1, 4, 5, 6] }
+}
+
 test "a line that could be about another test is marked" {
   line = each(
     "5s retries 3",

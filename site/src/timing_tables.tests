@@ -2,6 +2,13 @@ import ./helpers { run_of }
 import ./junit
 import ./pasted { Pasted }
 
+test "a table has a run in each column, and a blank cell isn't a zero" {
+  found = pasted.read("test,4811,4812\n\"a, b\",1,2\nc,,3\nd,oops,4")
+  expect found.runs[0].name == "4811" and found.runs[0].times.values() == [1000, none]
+  expect found.runs[1] == run_of("4812", [("a, b", 2), ("c", 3)])
+  expect found.lossy_lines == [4]
+}
+
 test "a first line that's taken for a header is marked, if it may have been a test" {
   first = each("a,oops", "a,25h", "adds[1,2] 5s", "test,5s", "spec,5", "name, age are saved 5s")
   expect pasted.read("{first}\nb,2") == Pasted { runs: [run_of("", [("b", 2)])], lossy_lines: [1] }
@@ -231,6 +238,12 @@ test "a column with no title and no time changes nothing, wherever it is" (
   column = each(1..=3)
   for edit cells in rows { cells.insert(column, "") }
   expect pasted.read(rows.map(cells => cells.join(separator.text)).join("\n")) == expected
+}
+
+test "a column whose title says milliseconds is read in those" {
+  expect pasted.read("name,{each("ms", "duration_ms", "Time (ms)")}\na,2000").runs
+    == [run_of("", [("a", 2)])]
+  expect pasted.read("name,forms\na,2").runs == [run_of("", [("a", 2)])]
 }
 
 test "columns may be titled in milliseconds or minutes" {
