@@ -1,10 +1,11 @@
-// Works out which tests have to share a runner, and in what order.
+// Works out what has to share a runner, and in what order. It goes by names alone, which may be
+// those of tests, of files or of knots.
 import graph
 
 // `later` depends on `earlier`, so it has to run after it on the same runner.
 pub data Link { earlier: Text, later: Text }
 
-// A test's depth is the length of the longest chain of links that leads to it.
+// A name's depth is the length of the longest chain of links that leads to it.
 pub type Depths { by_name: Map<Text, Int> = Map() }
 
 pub fn Depths.of(self, name: Str) -> Int { @by_name.get(name) else 0 }
@@ -66,7 +67,7 @@ pub fn knots(links: [Link]) -> Knots {
   knots
 }
 
-// Two tests are linked, directly or through others, if they can't be parted without cutting a link.
+// Two names are linked, directly or through others, if they can't be parted without cutting a link.
 pub spec fn are_linked(links: [Link], one: Str, other: Str) -> Bool {
   every side: List<Text> {
     if cuts_no_link(links, side) { side.has(one) == side.has(other) }
@@ -77,7 +78,7 @@ pub spec fn cuts_no_link(links: [Link], side: [Text]) -> Bool {
   every link in links { side.has(link.earlier) == side.has(link.later) }
 }
 
-// Tests that are linked make a group. Its leader is the one whose name sorts first.
+// Names that are linked make a group. Its leader is the one that sorts first.
 pub type Leaders { by_name: Map<Text, Text> = Map() }
 
 pub fn Leaders.of(self, name: Str) -> Text { @by_name.get(name) else name }

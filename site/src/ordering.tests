@@ -26,7 +26,7 @@ test "links are refused only when they make a circle" (pairs: List<(Letter, Lett
   expect (depths(links_of(pairs)) is none) == has_circle
 }
 
-test "only linked tests are grouped" (pairs: List<(Letter, Letter)>, one: Letter, other: Letter) {
+test "only linked names are grouped" (pairs: List<(Letter, Letter)>, one: Letter, other: Letter) {
   both_ways = pairs + pairs.map(((from, to)) => (to, from))
   are_linked = one == other or reached(both_ways, one).has(other)
   found = leaders(links_of(pairs))

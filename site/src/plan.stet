@@ -1,5 +1,5 @@
-// Turns a proposal into a plan. The rules are kept here, whatever was proposed, so the search for a
-// good proposal is free to be as clever as it likes.
+// Turns an assignment of tests to runners into a plan. The rules are kept here, whatever was
+// assigned, so the search for a good split is free to be as clever as it likes.
 import ./ordering { Link, are_linked }
 import ./suite { RunnerCount }
 import ./workload { Test, Workload }
@@ -10,12 +10,12 @@ pub data Runner { tests: List<Int>, setups: List<Int>, load: Int }
 
 pub type Plan { pub readonly runners: List<Runner> }
 
-// `proposal` has a runner for each group, by its leader's name.
-pub fn Plan.new(workload: Workload, runner_count: RunnerCount, proposal: Map<Text, Int>) -> Plan {
+// `assignment` has a runner for each group, by its leader's name.
+pub fn Plan.new(workload: Workload, runner_count: RunnerCount, assignment: Map<Text, Int>) -> Plan {
   claim result.runners.size == runner_count and keeps_the_rules(workload, result.runners)
 
   pins = group_pins(workload.tests, runner_count)
-  places = workload.tests.map(test => runner_for(test.leader, pins, proposal, runner_count))
+  places = workload.tests.map(test => runner_for(test.leader, pins, assignment, runner_count))
   runners = List.filled_by(runner_count, index => runner_with(workload, placed_on(index, places)))
   prove every test, place in places { runners[place].tests.has(test) }
   Plan { runners }
@@ -208,14 +208,14 @@ pub fn group_pins(tests: [Test], runner_count: RunnerCount) -> Map<Text, Int> {
   pins
 }
 
-// A group that the proposal forgot, or put on a runner that isn't there, still has to be run.
+// A group that the assignment forgot, or put on a runner that isn't there, still has to be run.
 fn runner_for(
   leader: Str,
   pins: Map<Text, Int>,
-  proposal: Map<Text, Int>,
+  assignment: Map<Text, Int>,
   count: RunnerCount,
 ) -> Int {
-  (pins.get(leader) else proposal.get(leader) else 0).clamp(0, count - 1)
+  (pins.get(leader) else assignment.get(leader) else 0).clamp(0, count - 1)
 }
 
 fn placed_on(runner: Int, places: [Int]) -> List<Int> {

@@ -8,22 +8,22 @@ fn shop() -> Suite {
   }
 }
 
-fn loads(suite: Suite, proposal: List<(Text, Int)>) -> List<Int> {
-  Plan(Workload(suite), 3, Map.of_pairs(proposal)).runners.map(runner => runner.load / 1000)
+fn loads(suite: Suite, assignment: List<(Text, Int)>) -> List<Int> {
+  Plan(Workload(suite), 3, Map.of_pairs(assignment)).runners.map(runner => runner.load / 1000)
 }
 
 test "a setup is paid for once on each runner that needs it" {
   expect loads(shop(), [("db/a", 0), ("db/b", 0), ("db/c", 1), ("lint", 2)]) == [130, 140, 5]
 }
 
-test "a pin overrules the proposal, unless its runner isn't there" {
+test "a pin overrules the assignment, unless its runner isn't there" {
   var suite = shop()
   suite.pin("db/a", 2)
   suite.pin("db/c", 3)
   expect loads(suite, [("db/a", 0), ("db/b", 0), ("db/c", 1), ("lint", 2)]) == [120, 140, 115]
 }
 
-test "a senseless proposal still runs every test" {
+test "a senseless assignment still runs every test" {
   expect loads(shop(), [("db/a", -1), ("lint", 9)]) == [170, 0, 5]
 }
 

@@ -24,12 +24,12 @@ pub fn split(workload: Workload, runner_count: RunnerCount, caution: Caution) ->
   pins = group_pins(workload.tests, runner_count)
   bins = pack(problem, runner_count, problem.bundles.map(bundle => pins.get(bundle.leader)))
 
-  var proposal = Map<Text, Int>()
+  var assignment = Map<Text, Int>()
   for runner, bin in bins {
-    for bundle in bin.members { proposal[problem.bundles[bundle].leader] = runner }
+    for bundle in bin.members { assignment[problem.bundles[bundle].leader] = runner }
   }
 
-  Plan(workload, runner_count, proposal)
+  Plan(workload, runner_count, assignment)
 }
 
 // This begins as if nothing were pinned, so that a pin disturbs that split no more than it has to.

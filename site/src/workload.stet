@@ -40,7 +40,7 @@ pub type Workload {
   pub readonly unit_links: List<Link>,
   pub readonly run_names: List<Text>,
   timed_counts: List<Int>,
-  linked_names: Set<Text>,
+  ordered_names: Set<Text>,
 }
   claim @timed_counts.size == @run_names.size
   claim every run, count in @timed_counts {
@@ -114,7 +114,7 @@ pub fn Workload.new(suite: Suite) -> Workload {
     unit_links,
     run_names,
     timed_counts,
-    linked_names: Set.of(links.flat_map(link => [link.earlier, link.later])),
+    ordered_names: Set.of(links.flat_map(link => [link.earlier, link.later])),
   }
 }
 
@@ -136,7 +136,8 @@ pub spec fn Workload.timed_in(self, run: Int) -> Int {
 
 pub spec fn Workload.fullest_run(self) -> Int? { @timed_counts.find_max_by(count => count) }
 
-pub fn Workload.is_linked(self, name: Str) -> Bool { @linked_names.has(name) }
+// Whether any required order names this test.
+pub fn Workload.is_ordered(self, name: Str) -> Bool { @ordered_names.has(name) }
 
 // A test has the file, the history, the pin and the setups that the suite gives it, and is labeled
 // as an estimate just when no run has timed it.
@@ -215,6 +216,8 @@ fn describe(suite: Suite, name: Str, leaders: Leaders, knots: Knots, medians: Me
     setups,
     leader: leaders.of(unit),
     is_tangled: knots.is_tangled(unit),
+    // By Test there are no circles, so `knots` would give the name too. But nothing is proved about
+    // which names share a knot, and the claims on Slowest first need each test to be its own.
     knot: if suite.split_by == :file { knots.of(unit) } else { name },
     pin: suite.pins.get(name),
   }

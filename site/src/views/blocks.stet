@@ -78,7 +78,7 @@ view TestBlock(test: Test, time: Int) {
     <span class="detail">
       if test.pin is not none { <Icon name={icons.pin}/> }
       if test.forecast.is_erratic() { <Icon name={icons.activity}/> }
-      if session.workload.is_linked(test.name) { <Icon name={icons.link}/> }
+      if session.workload.is_ordered(test.name) { <Icon name={icons.link}/> }
       <span class="time">
         if @is_estimate { "est. " } {show(time)}
       </span>
@@ -122,7 +122,7 @@ view FileBlock(positions: [Int], time: Int, is_sliver: Bool, ...button) {
 view Marks(tests: [Test]) {
   if tests.any(test => test.pin is not none) { <Icon name={icons.pin}/> }
   if tests.any(test => test.forecast.is_erratic()) { <Icon name={icons.activity}/> }
-  if tests.any(test => session.workload.is_linked(test.name)) { <Icon name={icons.link}/> }
+  if tests.any(test => session.workload.is_ordered(test.name)) { <Icon name={icons.link}/> }
 }
 
 fn without_folder(file: Str) -> Str {

@@ -25,7 +25,7 @@ fn row_for(test: Test) -> Row {
     time: time_in(test, focus.run),
     is_estimate: is_estimated_in(test, focus.run),
     is_erratic: test.forecast.is_erratic(),
-    is_ordered: session.workload.is_linked(test.name),
+    is_ordered: session.workload.is_ordered(test.name),
     is_pinned: test.pin is not none,
   }
 }
