@@ -211,6 +211,25 @@ pub fn Suite.chains_with(self, chain: Chain, replacing: Chain?) -> Chains? {
   Chains.of(Set.of(chains).into_list())
 }
 
+// A zero is read as a millisecond, so a guess has to be longer than that not to be free.
+const least_guess = 2
+
+pub data BadGuess {}
+
+// A blank field is no guess.
+pub fn read_guess(typed: Str) -> Millis? {
+  if typed.is_blank() { return none }
+  guess = durations.read(typed) else fail BadGuess {}
+  if guess < least_guess { fail BadGuess {} }
+  guess
+}
+
+// A guess makes a test an added one, which outlasts its runs. Erasing the guess takes that back,
+// unless the test `was_added` before its details were opened.
+pub fn Suite.set_guess(edit self, test: Str, guess: Millis?, was_added: Bool) {
+  if was_added or guess is not none { @added[test] = guess } else { @added.swap_remove(test) }
+}
+
 // Linked units share a runner, so this pin takes the place of any other in the test's group.
 pub fn Suite.pin(edit self, test: Str, runner: RunnerIndex) {
   claim @pins.get(test) == runner

@@ -37,6 +37,20 @@ test "a pin replaces the others in its group, and no more" {
   expect suite.pins.keys() == ["z", "c"]
 }
 
+test "a guess is a time of over a millisecond, or else blank" {
+  expect read_guess("2ms") == 2 and read_guess("1m 30s") == 90_000 and read_guess(" ") is none
+  expect read_guess(each("0s", "1ms", "1.4ms", "soon", "25h")) fails BadGuess {}
+}
+
+test "erasing a guess leaves a test added only if it already was" {
+  was_added = each(false, true)
+  var suite = Suite {}
+  suite.set_guess("new", 5000, was_added)
+  expect suite.added == Map.of_pairs([("new", 5000)])
+  suite.set_guess("new", none, was_added)
+  expect suite.added.values() == if was_added { [none] } else { [] }
+}
+
 test "removing a test closes up its chains" {
   var suite = Suite { runs: [run_of("one", [("b", 1)])], chains: [["a", "b", "c"], ["b", "c"]] }
   suite.pin("b", 0)

@@ -3,6 +3,7 @@ import widgets/dialog
 import widgets/toasts
 import ../durations { show, show_exactly }
 import ../session
+import ../suite { read_guess }
 import ../workload { Test }
 import ./focus
 import ./pins { PinSelect }
@@ -53,26 +54,22 @@ view History(test: Test) {
 }
 
 view Estimate(test: Test) {
-  var guess = if test.forecast.basis == :guess { show_exactly(test.forecast.expected) } else { "" }
+  var typed = if test.forecast.basis == :guess { show_exactly(test.forecast.expected) } else { "" }
+  var was_added = session.suite.added.has(test.name)
   var is_refused = false
 
   // Undo or another tab may change the guess meanwhile, so only what's typed is saved.
   var is_edited = false
 
-  // A guess makes a test an added one, which outlasts its runs. An empty field mustn't.
-  var was_added = session.suite.added.has(test.name)
-
   fn save() {
     if not @is_edited { return }
-    @is_edited = false
-    time = durations.read(@guess)
-    is_free = time == 1  // That's what a zero is read as.
-    @is_refused = is_free or (time is none and not @guess.is_blank())
-    if @is_refused { return }
-    is_added = @was_added or time is not none
-    session.change(it => {
-      if is_added { it.added[test.name] = time } else { it.added.swap_remove(test.name) }
-    })
+    (@is_edited, @is_refused) = (false, false)
+    guess = read_guess(@typed) catch _ {
+      @is_refused = true
+      return
+    }
+
+    session.change(it => it.set_guess(test.name, guess, @was_added))
   }
 
   <p class="about">
@@ -84,7 +81,7 @@ view Estimate(test: Test) {
     <input
       placeholder="45s"
       aria-invalid={@is_refused}
-      value={edit @guess}
+      value={edit @typed}
       on.input={@is_edited = true}
       on.change={save()}
       on.keydown.escape={save()}
