@@ -165,22 +165,22 @@ pub fn style_of(tab: BrowserTab, selector: Str) -> Text {
 }
 
 // What a report or a failed test may quote. In a paste of plain lines, each would mean something.
-pub table Quote    | text: Str {
-  heading      | "# seeding"
-  bare_heading | "#"
-  comment      | "    # wait 5"
-  timing       | "ghost 5s"
-  row          | "ghost,1,2"
-  duration     | "5.00s call t.py::ghost"
-  go_start     | "=== RUN   TestGhost"
-  go_result    | "--- PASS: TestGhost (5.00s)"
-  summary      | "Time: 5 s"
-  blank        | ""
-  html         | "<p><!-- cut"
-  suite_start  | "<testsuite>"
-  case         | `<testcase name="ghost" time="5"/>`
-  skipped      | "<skipped/>"
-  suite_end    | "</testcase></testsuite></testsuites>"
+pub table Quote | text: Str {
+  heading       | "# seeding"
+  bare_heading  | "#"
+  comment       | "    # wait 5"
+  timing        | "ghost 5s"
+  row           | "ghost,1,2"
+  duration      | "5.00s call t.py::ghost"
+  go_start      | "=== RUN   TestGhost"
+  go_result     | "--- PASS: TestGhost (5.00s)"
+  summary       | "Time: 5 s"
+  blank         | ""
+  html          | "<p><!-- cut"
+  suite_start   | "<testsuite>"
+  case          | `<testcase name="ghost" time="5"/>`
+  skipped       | "<skipped/>"
+  suite_end     | "</testcase></testsuite></testsuites>"
 }
 
 // Cart::adds has moved to another file since Monday, and Tuesday gives no file for the others.

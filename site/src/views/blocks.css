@@ -2,11 +2,13 @@
   position: absolute;
   top: calc(var(--lane) * var(--lane-height));
   height: var(--lane-height);
-  container-type: size;
 }
 
+/* A sliver's slot does without these, which are what's slow. */
+.worded { container-type: size }
+
 @media (prefers-reduced-motion: no-preference) {
-  .slot { transition: top 0.45s, left 0.45s, width 0.45s }
+  .worded { transition: top 0.45s, left 0.45s, width 0.45s }
 }
 
 .block {
@@ -29,8 +31,7 @@
 }
 
 .sliver {
-  inset: calc(var(--lane) * var(--lane-height) + 0.3rem) auto auto;
-  height: calc(var(--lane-height) - 0.6rem);
+  right: 0;
   padding: 0;
   box-shadow: inset -0.5px 0 var(--card);
 }

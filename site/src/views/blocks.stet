@@ -9,37 +9,43 @@ import ./drag_to_pin
 import ./focus
 import ./tones { tone }
 
-pub view BlockView(block: Block, axis: Axis, is_crowded: Bool) {
-  // Thousands of files are slow to draw, so one that has no room for words does without a slot.
-  if is_crowded and block.content is :file(tests) and axis.percent(block.time) < 1.5 {
-    <FileBlock
-      positions={tests}
-      time={block.time}
-      is_sliver={true}
-      data-runner={block.runner + 1}
-      style.--lane={block.runner}
-      style.left="{axis.percent(block.start)}%"
-      style.width="{axis.percent(block.time)}%"
-    />
-    return
-  }
+// Thousands of files are slow to draw. So with more blocks than `crowd`, a file that takes less of
+// the axis than `sliver_percent` is a sliver, which has no words and doesn't glide.
+const crowd = 300
+const sliver_percent = 1.5
 
+pub view Blocks(blocks: [Block], axis: Axis) {
+  live is_crowded = blocks.size > crowd
+
+  // An element that changes its place among the others would jump instead of gliding.
+  for block in blocks.sorted_by(block => block.id) {
+    <BlockView block={block} axis={axis} is_crowded={@is_crowded}/>
+  }
+}
+
+view BlockView(block: Block, axis: Axis, is_crowded: Bool) {
+  width = axis.percent(block.time)
+  is_sliver = is_crowded and block.content is :file(_) and width < sliver_percent
+
+  // The key keeps a file from gliding out of being a sliver.
   <div
+    key={is_sliver}
     class="slot"
+    class.worded={not is_sliver}
     data-runner={block.runner + 1}
     style.--lane={block.runner}
     style.left="{axis.percent(block.start)}%"
-    style.width="{axis.percent(block.time)}%"
+    style.width="{width}%"
   >
     match block.content {
       :setup(at) => <SetupBlock at={at} time={block.time}/>
-      :test(at) => <TestBlock test={session.workload.tests[at]} time={block.time}/>
-      :short_tests(tests) => <ShortTests
-        first={session.workload.tests[tests[0]]}
-        count={tests.size}
+      :test(at) => <TestsBlock positions={[at]} time={block.time} look={:test}/>
+      :short_tests(tests) => <ShortTests positions={tests} time={block.time}/>
+      :file(tests) => <TestsBlock
+        positions={tests}
         time={block.time}
+        look={if is_sliver { :sliver } else { :file }}
       />
-      :file(tests) => <FileBlock positions={tests} time={block.time} is_sliver={false}/>
     }
   </div>
 }
@@ -60,60 +66,40 @@ view SetupBlock(at: Int, time: Int) {
   </div>
 }
 
-view TestBlock(test: Test, time: Int) {
-  live is_estimate = is_estimated_in(test, focus.run)
-  live summary = "{test.name} · {show(time)}{if @is_estimate { " (estimate)" } else { "" }}"
+type Look = test | file | sliver
 
-  <button
-    class="plain block {tone(test.setups.first())}"
-    class.estimate={@is_estimate}
-    class.pinned={test.pin is not none}
-    aria-label={@summary}
-    data-tip={@summary}
-    class.held={drag_to_pin.held == test.name}
-    on.pointerdown={drag_to_pin.begin(test.name, event.handle)}
-    on.click={focus.show_test(test.name)}
-  >
-    <span class="title">{test.short_name()}</span>
-    <span class="detail">
-      if test.pin is not none { <Icon name={icons.pin}/> }
-      if test.forecast.is_erratic() { <Icon name={icons.activity}/> }
-      if session.workload.is_ordered(test.name) { <Icon name={icons.link}/> }
-      <span class="time">
-        if @is_estimate { "est. " } {show(time)}
-      </span>
-    </span>
-  </button>
-}
-
-view FileBlock(positions: [Int], time: Int, is_sliver: Bool, ...button) {
+// The button for one test, or for all of a file's tests. Dragging it pins the first of them.
+view TestsBlock(positions: [Int], time: Int, look: Look) {
   tests = positions.map(at => session.workload.tests[at])
   first = tests[0]
+  is_file = look != :test
   has_estimate = tests.any(test => is_estimated_in(test, focus.run))
-  is_pinned = tests.any(test => test.pin is not none)
-  summary = "{first.file} · {show(time)}{if has_estimate { " (holds an estimate)" } else { "" }}"
+  summary = if is_file {
+    summary_of(first.file, time, has_estimate, label: "holds an estimate")
+  } else {
+    summary_of(first.name, time, has_estimate)
+  }
 
   <button
     class="plain block {tone(tests.filter_map(test => test.setups.first()).min())}"
-    class.sliver={is_sliver}
+    class.sliver={look == :sliver}
     class.estimate={has_estimate}
-    class.pinned={is_pinned}
+    class.pinned={tests.any(test => test.pin is not none)}
     aria-label={summary}
     data-tip={summary}
     class.held={drag_to_pin.held == first.name}
     on.pointerdown={drag_to_pin.begin(first.name, event.handle)}
-    on.click={focus.show_file(first.file)}
-    ...
+    on.click={if is_file { focus.show_file(first.file) } else { focus.show_test(first.name) }}
   >
-    if is_sliver {
+    if look == :sliver {
       <Marks tests={tests}/>
     } else {
-      <span class="title">{without_folder(first.file)}</span>
+      <span class="title">
+        {if is_file { without_folder(first.file) } else { first.short_name() }}
+      </span>
       <span class="detail">
         <Marks tests={tests}/>
-        <span class="time">
-          if has_estimate { "est. " } {show(time)}
-        </span>
+        <span class="time">{time_label(time, has_estimate)}</span>
       </span>
     }
   </button>
@@ -133,21 +119,29 @@ expect ["spec/cart.rb", "Mail", "GET /"].map(file => without_folder(file))
   == ["cart.rb", "Mail", "GET /"]
 
 // These tests all have the same setups, and either all or none of them are estimates.
-view ShortTests(first: Test, count: Int, time: Int) {
-  live is_estimate = is_estimated_in(first, focus.run)
-  live summary = "{count} short tests · {show(time)}{if @is_estimate { " (estimate)" } else { "" }}"
+view ShortTests(positions: [Int], time: Int) {
+  first = session.workload.tests[positions[0]]
+  is_estimate = is_estimated_in(first, focus.run)
+  summary = summary_of("{positions.size} short tests", time, is_estimate)
 
   <div
     class="block many {tone(first.setups.first())}"
-    class.estimate={@is_estimate}
+    class.estimate={is_estimate}
     role="img"
     tabindex="0"
-    aria-label={@summary}
-    data-tip={@summary}
+    aria-label={summary}
+    data-tip={summary}
   >
-    <span class="title">"{count} tests"</span>
-    <span class="detail time">
-      if @is_estimate { "est. " } {show(time)}
-    </span>
+    <span class="title">"{positions.size} tests"</span>
+    <span class="detail time">{time_label(time, is_estimate)}</span>
   </div>
+}
+
+// A block's tooltip, which is also what a screen reader says.
+fn summary_of(name: Str, time: Int, is_estimate: Bool, label: Str = "estimate") -> Text {
+  "{name} · {show(time)}{if is_estimate { " ({label})" } else { "" }}"
+}
+
+fn time_label(time: Int, is_estimate: Bool) -> Text {
+  if is_estimate { "est. {show(time)}" } else { show(time) }
 }

@@ -3,12 +3,9 @@ import ../bars { Axis }
 import ../durations { show, show_exactly }
 import ../plan { Runner }
 import ../session
-import ./blocks { BlockView }
+import ./blocks { Blocks }
 import ./drag_to_pin
 import ./focus
-
-// With more blocks than this, the narrowest files are drawn plainly.
-const crowd = 300
 
 pub view Chart() {
   live runners = session.chosen.plan.runners
@@ -21,7 +18,6 @@ pub view Chart() {
   // A test gets a block of its own if that would be a few pixels wide, and there aren't too many.
   live shortest = max(@axis.end / 150, session.chosen.machine_time() / 600)
   live blocks = bars.blocks(session.workload, session.chosen.plan, focus.run, @shortest)
-  live is_crowded = @blocks.size > crowd
 
   <div
     id="chart"
@@ -36,10 +32,7 @@ pub view Chart() {
           <span>{show_exactly(tick)}</span>
         </div>
       }
-      // An element that changes its place among the others would jump instead of gliding.
-      for block in @blocks.sorted_by(block => block.id) {
-        <BlockView block={block} axis={@axis} is_crowded={@is_crowded}/>
-      }
+      <Blocks blocks={@blocks} axis={@axis}/>
     </div>
   </div>
 }
