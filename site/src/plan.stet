@@ -1,5 +1,7 @@
 // Turns an assignment of tests to runners into a plan. The rules are kept here, whatever was
 // assigned, so the search for a good split is free to be as clever as it likes.
+part proofs/plan
+
 import ./ordering { Link, are_linked }
 import ./suite { RunnerCount }
 import ./workload { Test, Workload }
@@ -147,25 +149,6 @@ pub spec fn follows_later_pin(workload: Workload, runners: [Runner], at: Int) ->
       and pin < runners.size
       and runners[pin].tests.has(at)
   }
-}
-
-// Whatever else is pinned, a unit that no order names is where its last pinned test was pinned.
-pub proof fn lone_pin_holds(workload: Workload, runners: [Runner], at: Int, pin: Int) {
-  require keeps_pins(workload, runners), 0 <= at < workload.tests.size, 0 <= pin < runners.size
-  require workload.tests[at].pin == pin
-  require every link in workload.unit_links {
-    link.earlier != workload.tests[at].unit and link.later != workload.tests[at].unit
-  }
-
-  require workload.split_by == :test or every later, other in workload.tests {
-    later <= at or other.file != workload.tests[at].file or other.pin is none
-  }
-
-  claim runners[pin].tests.has(at)
-
-  // Such a unit can be parted from all the others, so it's linked with none of them.
-  alone: List<Text> = [workload.tests[at].unit]
-  prove ordering.cuts_no_link(workload.unit_links, alone)
 }
 
 // A runner pays once for each setup that any of its tests needs, and for no other.

@@ -1,4 +1,6 @@
 // Plays a past run again, as if it had been split by a plan.
+part proofs/replay
+
 import ./durations { Millis }
 import ./plan { Plan, Runner, is_counted_rightly }
 import ./suite { Tolerance }
@@ -44,15 +46,6 @@ pub spec fn setup_costs(workload: Workload, runner: Runner) -> Int {
 pub spec fn recorded_time(workload: Workload, at: Int, run: Int) -> Int {
   test = workload.tests.get(at) else return 0
   if test.history.get(run) is some(some(time)) { time } else { test.forecast.expected }
-}
-
-pub proof fn only_idle_is_free(workload: Workload, runner: Runner, run: Int) {
-  require is_counted_rightly(workload, runner)
-  require every at in runner.tests { 0 <= at < workload.tests.size }
-
-  claim (would_take(workload, runner, run) > 0) != runner.tests.is_empty()
-
-  prove if runner.setups.first() is some(setup) { runner.setups.has(setup) }
 }
 
 // A runner is busy if it has tests, which is just when its time isn't zero.
