@@ -1,4 +1,5 @@
-// Puts a runner's slowest tests or files first, as far as the required orders allow.
+// Puts a runner's slowest tests or files first, as far as the required orders allow. What that
+// promises is at the end of this file, and what each step promises is in proofs/slowest_first.
 part proofs/slowest_first
 
 import ./ordering { Link }
@@ -13,25 +14,8 @@ pub fn sorted(workload: Workload, tests: [Int]) -> List<Int> {
   claim has_slowest_first(workload, tests, result)
 
   turns = turns_for(knots_by_time(workload, tests), knot_links(workload, tests))
-  prove every one in tests {
-    every other in tests {
-      if depends_on(workload, other, one) and not share_a_knot(workload, one, other) {
-        turns[workload.tests[one].knot] < turns[workload.tests[other].knot]
-      }
-    }
-  }
-
-  prove every one in tests {
-    every other in tests {
-      if turns[workload.tests[one].knot] < turns[workload.tests[other].knot] {
-        knot_outranks(workload, tests, one, other) or any later in tests {
-          turns[workload.tests[later].knot] <= turns[workload.tests[other].knot]
-            and leads_to(workload, tests, one, later)
-        }
-      }
-    }
-  }
-
+  prove turns_keep_orders(workload, tests, turns)
+  prove turns_go_by_time(workload, tests, turns)
   moved = tests.sorted_by(at => (turns[workload.tests[at].knot], at))
   prove every at in tests { moved.has(at) }
   moved
@@ -39,6 +23,97 @@ pub fn sorted(workload: Workload, tests: [Int]) -> List<Int> {
 
 fn are_in(workload: Workload, tests: [Int]) -> Bool {
   tests.all(at => 0 <= at < workload.tests.size)
+}
+
+// The knots as they'd go if there were no orders.
+fn knots_by_time(workload: Workload, tests: [Int]) -> List<Text> {
+  proved require are_in(workload, tests)
+  claim result.all_distinct(knot => knot)
+  claim every at in tests { result.has(workload.tests[at].knot) }
+  claim are_knots_ranked(workload, tests, result)
+
+  ranked = tests_by_time(workload, tests)
+  knots = ranked.map(at => workload.tests[at].knot)
+  wanted = without_repeats(knots)
+  proof first_tests_rank_knots(workload, tests, ranked, knots, wanted)
+  wanted
+}
+
+fn without_repeats(knots: [Text]) -> List<Text> {
+  claim result.all_distinct(knot => knot) and every knot in knots { result.has(knot) }
+  claim goes_by_first_places(knots, result)
+
+  Set.of(knots).into_list()
+}
+
+fn tests_by_time(workload: Workload, tests: [Int]) -> List<Int> {
+  proved require are_in(workload, tests)
+  claim are_in(workload, result) and every at in tests { result.has(at) }
+  claim are_tests_ranked(workload, tests, result)
+
+  times = unit_times(workload, tests)
+  tests.sorted_by(at => (-times[workload.tests[at].unit], at))
+}
+
+fn unit_times(workload: Workload, tests: [Int]) -> Map<Text, Int> {
+  proved require are_in(workload, tests)
+  claim are_unit_times(workload, tests, result)
+
+  var times = Map<Text, Int>()
+  for turn, at in tests {
+    invariant are_unit_times(workload, tests[..turn], times)
+
+    test = workload.tests[at]
+    times.get_or_insert(test.unit, 0) += test.forecast.expected
+  }
+
+  times
+}
+
+// The orders that lead from one of these tests' knots to another.
+fn knot_links(workload: Workload, tests: [Int]) -> List<Link> {
+  proved require are_in(workload, tests)
+  claim has_every_knot_link(workload, tests, result)
+  claim has_only_knot_links(workload, tests, result)
+
+  knots = Map.of(tests, at => (workload.tests[at].name, workload.tests[at].knot))
+  workload.links
+    .filter(link => knots.has(link.earlier) and knots.has(link.later))
+    .map(link => Link { earlier: knots[link.earlier], later: knots[link.later] })
+    .filter(link => link.earlier != link.later)
+}
+
+// Each knot's turn, as near to the order of `wanted` as the links allow. The turns are given out
+// from the last, so what a slow knot depends on is moved up, and the slow one isn't held back.
+fn turns_for(wanted: [Text], links: [Link]) -> Map<Text, Int> {
+  proved require wanted.all_distinct(knot => knot)
+  claim every knot in wanted { result.has(knot) }
+  claim follows_links(wanted, links, result)
+  claim shares_no_turn(result)
+  claim overtakes_only_for_links(wanted, links, result)
+
+  var followers = Map<Text, List<Text>>()
+  for at, link in links {
+    invariant are_followers_so_far(links, at, followers)
+
+    followers.get_or_insert(link.earlier, []).push(link.later)
+  }
+
+  var waiting: List<Text> = wanted, turns = Map<Text, Int>()
+  while not waiting.is_empty() {
+    invariant are_the_rest(wanted, turns, waiting) and keeps_wanted_order(wanted, waiting)
+    invariant are_the_last_turns(links, waiting, turns) and shares_no_turn(turns)
+    invariant passes_over_only_for_links(wanted, links, turns)
+
+    last = waiting.find_last_where(knot => {
+      followers.get(knot) is not some(later) or later.all(follower => turns.has(follower))
+    }) else panic("every circle is inside one knot")
+
+    knot = waiting.remove(last)
+    turns[knot] = waiting.size
+  }
+
+  turns
 }
 
 // The same tests are there. A knot's are in running order, and come after all that they depend on.
@@ -113,210 +188,4 @@ pub spec fn depends_on(workload: Workload, later: Int, earlier: Int) -> Bool {
     earlier: workload.tests[earlier].name,
     later: workload.tests[later].name,
   })
-}
-
-// The knots as they'd go if there were no orders.
-fn knots_by_time(workload: Workload, tests: [Int]) -> List<Text> {
-  proved require are_in(workload, tests)
-  claim result.all_distinct(knot => knot)
-  claim every at in tests { result.has(workload.tests[at].knot) }
-  claim every one in tests {
-    every other in tests {
-      every i, first in result {
-        every j, second in result {
-          if i < j and first == workload.tests[one].knot and second == workload.tests[other].knot {
-            knot_outranks(workload, tests, one, other)
-          }
-        }
-      }
-    }
-  }
-
-  ranked = tests_by_time(workload, tests)
-  knots = ranked.map(at => workload.tests[at].knot)
-  wanted = without_repeats(knots)
-  prove every turn, other in ranked {
-    every j, second in wanted {
-      every i in 0..j {
-        every one in tests {
-          if workload.tests[one].knot == wanted[i] and workload.tests[other].knot == second {
-            knot_outranks(workload, tests, one, other)
-          }
-        }
-      }
-    }
-  } by {
-    prove knots[turn] == second and not share_a_knot(workload, one, other)
-    prove any before in 0..turn {
-      knots[before] == wanted[i] and share_a_knot(workload, one, ranked[before])
-    }
-  }
-
-  wanted
-}
-
-fn without_repeats(knots: [Text]) -> List<Text> {
-  claim result.all_distinct(knot => knot) and every knot in knots { result.has(knot) }
-  claim every j, second in result {
-    every i in 0..j {
-      every turn, knot in knots {
-        if knot == second {
-          any before in 0..turn { knots[before] == result[i] }
-        }
-      }
-    }
-  }
-
-  Set.of(knots).into_list()
-}
-
-fn tests_by_time(workload: Workload, tests: [Int]) -> List<Int> {
-  proved require are_in(workload, tests)
-  claim are_in(workload, result) and every at in tests { result.has(at) }
-  claim every turn, other in result {
-    every before in 0..turn {
-      every one in tests {
-        if share_a_knot(workload, one, result[before]) and not share_a_knot(workload, one, other) {
-          knot_outranks(workload, tests, one, other)
-        }
-      }
-    }
-  }
-
-  times = unit_times(workload, tests)
-  tests.sorted_by(at => (-times[workload.tests[at].unit], at))
-}
-
-fn unit_times(workload: Workload, tests: [Int]) -> Map<Text, Int> {
-  proved require are_in(workload, tests)
-  claim every unit: Text {
-    (result.get(unit) else 0) == unit_time(workload, tests, unit)
-  }
-
-  var times = Map<Text, Int>()
-  for turn, at in tests {
-    invariant every unit: Text {
-      (times.get(unit) else 0) == unit_time(workload, tests[..turn], unit)
-    }
-
-    test = workload.tests[at]
-    times.get_or_insert(test.unit, 0) += test.forecast.expected
-  }
-
-  times
-}
-
-// The orders that lead from one of these tests' knots to another.
-fn knot_links(workload: Workload, tests: [Int]) -> List<Link> {
-  proved require are_in(workload, tests)
-  claim every one in tests {
-    every other in tests {
-      if depends_on(workload, other, one) and not share_a_knot(workload, one, other) {
-        result.has(Link { earlier: workload.tests[one].knot, later: workload.tests[other].knot })
-      }
-    }
-  }
-
-  claim every link in result {
-    any one in tests {
-      any other in tests {
-        depends_on(workload, other, one)
-          and not share_a_knot(workload, one, other)
-          and link == Link { earlier: workload.tests[one].knot, later: workload.tests[other].knot }
-      }
-    }
-  }
-
-  knots = Map.of(tests, at => (workload.tests[at].name, workload.tests[at].knot))
-  workload.links
-    .filter(link => knots.has(link.earlier) and knots.has(link.later))
-    .map(link => Link { earlier: knots[link.earlier], later: knots[link.later] })
-    .filter(link => link.earlier != link.later)
-}
-
-// Each knot's turn, as near to the order of `wanted` as the links allow. The turns are given out
-// from the last, so what a slow knot depends on is moved up, and the slow one isn't held back.
-fn turns_for(wanted: [Text], links: [Link]) -> Map<Text, Int> {
-  proved require wanted.all_distinct(knot => knot)
-  claim every knot in wanted { result.has(knot) }
-  claim every link in links {
-    if wanted.has(link.earlier) {
-      result.has(link.later) and result[link.earlier] < result[link.later]
-    }
-  }
-
-  claim every one, turn in result {
-    every other, other_turn in result { one == other or turn != other_turn }
-  }
-
-  claim every i, first in wanted {
-    every j, second in wanted {
-      if i < j and result[second] < result[first] {
-        any link in links {
-          link.earlier == second and result.get(link.later) is some(turn) and turn <= result[first]
-        }
-      }
-    }
-  }
-
-  var followers = Map<Text, List<Text>>()
-  for at, link in links {
-    invariant every done in links[..at] {
-      followers.get(done.earlier) is some(later) and later.has(done.later)
-    }
-
-    invariant every earlier, laters in followers {
-      every later in laters { links.has(Link { earlier, later }) }
-    }
-
-    followers.get_or_insert(link.earlier, []).push(link.later)
-  }
-
-  var waiting: List<Text> = wanted, turns = Map<Text, Int>()
-  while not waiting.is_empty() {
-    invariant waiting.all_distinct(knot => knot) and every knot in waiting { not turns.has(knot) }
-    invariant every knot in wanted { waiting.has(knot) or turns.has(knot) }
-    invariant every _, turn in turns { turn >= waiting.size }
-    invariant every link in links {
-      if turns.has(link.earlier) {
-        turns.has(link.later) and turns[link.earlier] < turns[link.later]
-      }
-    }
-
-    invariant every one, turn in turns {
-      every other, other_turn in turns { one == other or turn != other_turn }
-    }
-
-    // Those that wait are in the order that's wanted.
-    invariant every a, first in waiting {
-      every b, second in waiting {
-        every i in 0..wanted.size {
-          every j in 0..wanted.size {
-            if wanted[i] == first and wanted[j] == second and i < j { a < b }
-          }
-        }
-      }
-    }
-
-    // A knot is only passed over while something that depends on it is still waiting.
-    invariant every i, first in wanted {
-      every j, second in wanted {
-        if i < j and turns.has(first) and (not turns.has(second) or turns[second] < turns[first]) {
-          any link in links {
-            link.earlier == second
-              and (not turns.has(link.later) or turns[link.later] <= turns[first])
-          }
-        }
-      }
-    }
-
-    last = waiting.find_last_where(knot => {
-      followers.get(knot) is not some(later) or later.all(follower => turns.has(follower))
-    }) else panic("every circle is inside one knot")
-
-    knot = waiting.remove(last)
-    turns[knot] = waiting.size
-  }
-
-  turns
 }
