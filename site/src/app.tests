@@ -1,5 +1,5 @@
-import test_tabs { css, open_tab }
-import ./helpers { bar, open_with, small_suite, totals }
+import test_tabs { css, open_tab, role }
+import ./helpers { add_paste, bar, exported, open_with, small_suite, totals }
 
 with test_tabs
 
@@ -7,6 +7,47 @@ test "a first visit shows the example, with every test drawn once" {
   tab = open_tab("/")
   expect totals(tab).size == 6
   expect tab.count(css(".block:not(.setup)")) == 36
+}
+
+test "README's example gives the figures and the export that it shows" {
+  set_time_limit(120s)  // The preview needs Chromium, which can be slow.
+  tab = open_tab("/")
+  add_paste(tab, """
+    # Mon
+    api/orders.test.ts 40s
+    api/users.test.ts 20s
+    e2e/login.spec.ts 20s
+    e2e/pay.spec.ts 50s
+    unit/money.test.ts 10s
+    # Tue
+    api/orders.test.ts 40s
+    api/users.test.ts 20s
+    e2e/login.spec.ts 20s
+    e2e/pay.spec.ts 1m 30s
+    unit/money.test.ts 10s
+    """)
+
+  for label in ["Setups (0)", "Add a setup"] { tab.click(label) }
+  tab.type("Name", "Database")
+  tab.type("How long it takes", "30s")
+  tab.type("Tests that need it", "api/*")
+  tab.click(role(:option, "All that fit api/* (2)"))
+  for label in ["Save", "Required order (0)", "Add an order"] { tab.click(label) }
+  for name in ["e2e/login.spec.ts", "e2e/pay.spec.ts"] {
+    tab.type("Next test", name)
+    tab.click(role(:option, name))
+  }
+
+  tab.click("Save")
+  tab.type("Runners", "2")
+  tab.press("enter")
+  expect totals(tab) == ["1m 40s", "1m 30s"]
+  expect tab.texts(css(".figure")) == ["1m 45s", "1m 50s", "1 of 2", "3m 10s"]
+  expect tab.texts(css(".replay:first-child .verdict")) == ["Runner 1 lagged by 30s."]
+  expect tab.texts(css(".saving"))[2..4] == ["saves 15s", "no saving"]
+  expect exported(tab).list
+    == "# Runner 1, with Database\napi/orders.test.ts\napi/users.test.ts\nunit/money.test.ts\n\n"
+      + "# Runner 2\ne2e/login.spec.ts\ne2e/pay.spec.ts\n"
 }
 
 test "clearing everything can be undone and redone" {
